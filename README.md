@@ -1,0 +1,3 @@
+# Tablets from Nowhere
+
+An HTTP service that runs a decipherment hunt. SPEC.md describes it.
