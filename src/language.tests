@@ -1,0 +1,52 @@
+import ./scenes { Event }
+
+// A language that a reader of the tests knows already: English stems, with made-up endings.
+fn plain_draft() -> Draft {
+  var sounds = Map<Morpheme, Text>()
+  for noun in Noun.all {
+    sounds[:noun(noun)] = noun.name
+    sounds[:number(noun.kind, :two)] = "du"
+    sounds[:number(noun.kind, :many)] = "s"
+  }
+
+  for verb in Verb.all { sounds[:verb(verb)] = verb.name }
+  sounds[:agreement(:two)] = "ed"
+  sounds[:agreement(:many)] = "en"
+  sounds[:role(:object)] = "um"
+  sounds[:role(:to)] = "to"
+  sounds[:role(:from)] = "fro"
+  Draft {
+    grammar: Grammar { word_order: :svo, partner: :after_object, endings: :number_then_role },
+    sounds,
+  }
+}
+
+fn plain_language() -> Language { Language.of(plain_draft()) else panic("it isn't ambiguous") }
+
+const purchase = Sentence {
+  verb: :buy,
+  event: Event {
+    agent: Group { noun: :potter, count: :one },
+    action: :sell,
+    object: Group { noun: :jar, count: :many },
+    recipient: Group { noun: :queen, count: :two },
+  },
+}
+
+test "a sentence is written as stems with their endings" {
+  expect plain_language().write(purchase) == "queendu buyed jarsum potterfro"
+}
+
+test "reading tells a sentence from an unknown word and from bad grammar" {
+  language = plain_language()
+  expect language.read_sentence(" queendu\tbuyed  jarsum\npotterfro ") == :sentence(purchase)
+  expect language.read_sentence("queendu buyed jarums potterfro") == :unknown_word("jarums")
+  expect language.read_sentence("queendu buy jarsum potterfro") == :ungrammatical
+  expect language.read_sentence("") == :ungrammatical
+}
+
+test "a draft is refused if two words are alike, or one is empty or not all letters" {
+  var draft = plain_draft()
+  draft.sounds[:noun(:cat)] = each("dog", "dogs", "wash", "", "c t", "c.t", "Cat")
+  expect Language.of(draft) is none
+}
