@@ -1,0 +1,64 @@
+// Makes up a language at random.
+import random { Rng }
+import ./grammar { EndingOrder, Grammar, Morpheme, PartnerPlace, Role, Verb, WordOrder }
+import ./language { Draft, Language }
+import ./scenes { Count, Kind, Noun }
+
+const all_consonants: List<Text> = [
+  "p", "t", "k", "b", "d", "g", "m", "n", "l", "r", "s", "z", "v", "sh", "th", "kh",
+]
+
+const all_vowels: List<Text> = ["a", "e", "i", "o", "u"]
+
+// No stem begins with another, and every ending is a different syllable, so a word can only be
+// taken apart in one way.
+pub fn invent_language(edit rng: Rng) -> Language {
+  grammar = Grammar {
+    word_order: pick(edit rng, WordOrder.all),
+    partner: pick(edit rng, PartnerPlace.all),
+    endings: pick(edit rng, EndingOrder.all),
+  }
+
+  // Each language uses only some of the sounds, which gives it a look of its own.
+  consonants = rng.sample(all_consonants, 10)
+  vowels = rng.sample(all_vowels, 4)
+  syllables = consonants.flat_map(consonant => vowels.map(vowel => consonant + vowel))
+
+  var sounds = Map<Morpheme, Text>()
+  stems = Noun.all.map(noun => Morpheme.noun(noun)) + Verb.all.map(verb => Morpheme.verb(verb))
+  for stem in stems {
+    while not sounds.has(stem) {
+      sound = draw_stem(edit rng, syllables, consonants)
+      clashes = sounds.any((_, other) => other.starts_with(sound) or sound.starts_with(other))
+      if not clashes { sounds[stem] = sound }
+    }
+  }
+
+  endings = spoken_endings(marks_singular: rng.below(2) == 0)
+  for at, sound in rng.sample(syllables, endings.size) { sounds[endings[at]] = sound }
+  Language.of(Draft { grammar, sounds }) else panic("an invented language isn't ambiguous")
+}
+
+fn draw_stem(edit rng: Rng, syllables: [Text], consonants: [Text]) -> Text {
+  start = pick(edit rng, syllables)
+  match rng.below(4) {
+    0 => start + pick(edit rng, consonants)
+    1 => start + pick(edit rng, syllables) + pick(edit rng, consonants)
+    else => start + pick(edit rng, syllables)
+  }
+}
+
+fn spoken_endings(marks_singular: Bool) -> List<Morpheme> {
+  var endings = Role.all.map(role => Morpheme.role(role))
+  for count in Count.all {
+    if count is :one and not marks_singular { continue }
+    endings.push(:agreement(count))
+    for kind in Kind.all { endings.push(:number(kind, count)) }
+  }
+
+  endings
+}
+
+pub fn pick<T: Copy>(edit rng: Rng, choices: [T]) -> T {
+  rng.choice(choices) else panic("there's something to choose from")
+}
