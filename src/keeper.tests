@@ -1,0 +1,43 @@
+import ./pidgin { plain_language }
+import ./scenes { Event, Group }
+
+const child = Group { noun: :child, count: :one }
+const goats = Group { noun: :goat, count: :many }
+const queens = Group { noun: :queen, count: :two }
+const leading = Event { agent: child, action: :lead, object: goats }
+const gift = Event { agent: queens, action: :give, object: goats, recipient: child }
+
+fn ask(request: Str) -> Outcome {
+  carry_out(plain_language(), request, Scene { events: [leading, gift] })
+}
+
+test "any way of putting the scene is accepted" {
+  first = each("child lead goatsum", "goats followen childum")
+  second = each("queendu giveed goatsum childto", "child receive goatsum queendufro")
+  request = each(
+    "{first}. {second}.",
+    "{second}.{first}",
+    "{first}. {second}. {first}.",
+    " {first.upper_ascii()} ...\n{second} . ",
+  )
+  expect ask(request) is :as_requested(_)
+}
+
+test "too little, too much or the wrong way round makes another scene" {
+  expect ask("child lead goatsum.") == :other_scene(Scene { events: [leading] })
+  expect ask(".") == :other_scene(Scene { events: [] })
+
+  first = each("child follow goatsum", "child lead goatduum", "child lead goatsum. jar wash catum")
+  expect ask("{first}. queendu giveed goatsum childto") is :other_scene(_)
+}
+
+test "the keeper does nothing if one sentence is beyond him, and says which" {
+  right = "child lead goatsum. queendu giveed goatsum childto."
+  expect ask("{right} Pléase") == :not_understood(Confusion { sentence: 3, unknown_word: "pléase" })
+  expect ask("lead child goatsum. {right}") == :not_understood(Confusion { sentence: 1 })
+}
+
+test "an inscription is a sentence with its scene" {
+  expect inscribe(plain_language(), Sentence { verb: :follow, event: leading })
+    == Inscription { text: "goats followen childum.", scene: Scene { events: [leading] } }
+}
