@@ -105,6 +105,11 @@ pub fn Grammar.words(self, sentence: Sentence) -> List<Word> {
   }
 }
 
+// All the stems and endings that the sentence is written with.
+pub fn Grammar.morphemes_in(self, sentence: Sentence) -> List<Morpheme> {
+  @words(sentence).flat_map(word => @morphemes(word))
+}
+
 fn Grammar.objects(self, cast: Cast, partner_role: Role) -> List<Word> {
   object = Word.noun(cast.object, :object)
   partner = Word.noun(cast.partner else return [object], partner_role)
