@@ -105,7 +105,7 @@ pub fn draw_sentence(
   wanted: [Morpheme],
   taken: [Event],
 ) -> Sentence {
-  claim every morpheme in grammar.morphemes_in(result) { known.has(morpheme) }
+  claim every word in grammar.words(result) { every morpheme in grammar.morphemes(word) { known.has(morpheme) } }
 
   verbs = Verb.all.filter(verb => known.has(:verb(verb)))
   groups = Noun.all.filter(noun => known.has(:noun(noun))).flat_map(noun => {

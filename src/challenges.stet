@@ -1,0 +1,97 @@
+// Sets the scenes that teams have to get arranged.
+import random { Rng }
+import ./grammar { Grammar, Morpheme, Sentence, scene_of }
+import ./lessons { days_in_hunt, draw_sentence }
+import ./scenes { Event, Scene }
+
+const challenges_a_day = 3
+
+// How many nights the keeper takes requests for a challenge, unless the hunt ends first.
+pub const nights_open = 3
+
+pub type Day = Int where 1 <= it <= days_in_hunt
+
+// `answer` is one request that would do. It's kept secret until the hunt is over.
+pub data Challenge { day: Day, answer: List<Sentence> }
+
+pub fn Challenge.goal(self) -> Scene { scene_of(@answer) }
+
+pub fn Challenge.last_day(self) -> Day { min(@day + nights_open - 1, days_in_hunt) }
+
+// Whether each of the sentence's stems and endings is on a tablet of one of these days.
+pub spec fn is_taught(grammar: Grammar, days: [List<Sentence>], sentence: Sentence) -> Bool {
+  every word in grammar.words(sentence) {
+    every morpheme in grammar.morphemes(word) { is_shown(grammar, days, morpheme) }
+  }
+}
+
+spec fn is_shown(grammar: Grammar, days: [List<Sentence>], morpheme: Morpheme) -> Bool {
+  any tablets in days {
+    any tablet in tablets {
+      any word in grammar.words(tablet) { grammar.morphemes(word).has(morpheme) }
+    }
+  }
+}
+
+// `tablets` has the sentences of each day. The challenges come out in order of their days.
+pub fn set_challenges(
+  edit rng: Rng,
+  grammar: Grammar,
+  tablets: [List<Sentence>],
+) -> List<Challenge> {
+  require tablets.size == days_in_hunt
+  claim every challenge in result {
+    every sentence in challenge.answer { is_taught(grammar, tablets[..challenge.day], sentence) }
+  }
+
+  var challenges = List<Challenge>()
+  for day in 1..=days_in_hunt {
+    known = morphemes_on(grammar, tablets[..day])
+    known_before = morphemes_on(grammar, tablets[..day - 1])
+    new = known.filter(morpheme => not known_before.has(morpheme))
+
+    // An answer can't be copied from a tablet, even one that's found while the challenge is open.
+    told = tablets.first_items(day + nights_open - 1).flat_map(found => found.map(it => it.event))
+    var taken = told + challenges.flat_map(earlier => earlier.answer.map(it => it.event))
+    for slot in 0..challenges_a_day {
+      var answer = List<Sentence>()
+      for _ in 0..event_count(day, slot) {
+        invariant every sentence in answer { is_taught(grammar, tablets[..day], sentence) }
+
+        wanted = if slot == 0 { new[..] } else { [] }
+        sentence = draw_sentence(edit rng, grammar, known, wanted, taken)
+        proof known_is_taught(grammar, tablets[..day], known, sentence)
+        taken.push(sentence.event)
+        answer.push(sentence)
+      }
+
+      challenges.push(Challenge { day, answer })
+    }
+  }
+
+  challenges
+}
+
+// A day's first challenge has one event. The others have up to two from day 10, and three from 20.
+fn event_count(day: Day, slot: Int) -> Int { 1 + min(slot, day / 10) }
+
+fn morphemes_on(grammar: Grammar, days: [List<Sentence>]) -> List<Morpheme> {
+  claim every morpheme in result { is_shown(grammar, days, morpheme) }
+
+  shown = days.flat_map(tablets => tablets.flat_map(tablet => grammar.morphemes_in(tablet)))
+  Set.of(shown).keys()
+}
+
+proof fn known_is_taught(
+  grammar: Grammar,
+  days: [List<Sentence>],
+  known: [Morpheme],
+  sentence: Sentence,
+) {
+  require every morpheme in known { is_shown(grammar, days, morpheme) }
+  require every word in grammar.words(sentence) {
+    every morpheme in grammar.morphemes(word) { known.has(morpheme) }
+  }
+
+  claim is_taught(grammar, days, sentence)
+}
