@@ -1,15 +1,14 @@
 // Sets the scenes that teams have to get arranged.
 import random { Rng }
+import ./calendar { Day, days_in_hunt }
 import ./grammar { Grammar, Morpheme, Sentence, scene_of }
-import ./lessons { days_in_hunt, draw_sentence }
+import ./lessons { draw_sentence }
 import ./scenes { Event, Scene }
 
 const challenges_a_day = 3
 
 // How many nights the keeper takes requests for a challenge, unless the hunt ends first.
 pub const nights_open = 3
-
-pub type Day = Int where 1 <= it <= days_in_hunt
 
 // `answer` is one request that would do. It's kept secret until the hunt is over.
 pub data Challenge { day: Day, answer: List<Sentence> }

@@ -107,8 +107,13 @@ pub fn Grammar.words(self, sentence: Sentence) -> List<Word> {
 
 // All the stems and endings that the sentence is written with.
 pub fn Grammar.morphemes_in(self, sentence: Sentence) -> List<Morpheme> {
-  claim every word in @words(sentence) { every morpheme in @morphemes(word) { result.has(morpheme) } }
-  claim every morpheme in result { any word in @words(sentence) { @morphemes(word).has(morpheme) } }
+  claim every word in @words(sentence) {
+    every morpheme in @morphemes(word) { result.has(morpheme) }
+  }
+
+  claim every morpheme in result {
+    any word in @words(sentence) { @morphemes(word).has(morpheme) }
+  }
 
   @words(sentence).flat_map(word => @morphemes(word))
 }

@@ -1,11 +1,55 @@
-import server/scenarios { anonymous }
+import server/scenarios { anonymous, day, kill, move_clock, start, wait }
 import ./playing { sign_up, with_server }
 
-test "a member can host a hunt" with scenarios {
+test "a member can host a hunt, which is listed only for them" with scenarios {
   with_server(() => {
     hal = sign_up("hal")
-    expect hal.post("/hunts", `{"title":"Clay"}`).text_at("title") == "Clay"
-    expect hal.post("/hunts", `{"title":" "}`).status() == 400
+    id = hal.post("/hunts", `{"title":"Clay"}`).text_at("id")
+    expect hal.get("/hunts").text_at("hosting.0.id") == id
+
+    ann = sign_up("ann")
+    expect ann.get("/hunts").int_at("hosting.size") == 0
+    expect ann.get("/hunts/{id}").text_at("title") == "Clay"
+    expect ann.get("/hunts/{id}").int_at("day") == 1
+    expect ann.get("/hunts/nowhere").status() == 404
     expect anonymous().post("/hunts", `{"title":"Clay"}`).status() == 401
+  })
+}
+
+test "a hunt with a blank title or an impossible calendar is refused" with scenarios {
+  with_server(() => {
+    hal = sign_up("hal")
+    for body in [
+      `{"title":" "}`,
+      `{"title":"Clay","day_seconds":0}`,
+      `{"title":"Clay","starts_at":"2027-02-28T00:00:00Z"}`,
+      `{"title":"Clay","starts_at":"9999-12-31T00:00:00Z"}`,
+    ] {
+      expect hal.post("/hunts", body).status() == 400
+    }
+  })
+}
+
+test "days pass while the server is down, and never go back" with scenarios {
+  with_server(() => {
+    hal = sign_up("hal")
+    created = hal.post("/hunts", `{"title":"Clay","starts_at":"2027-03-02T00:00:00Z"}`)
+    hunt = "/hunts/{created.text_at("id")}"
+    expect created.text_at("phase") == "upcoming"
+
+    move_clock(day)
+    wait(3s)
+    expect hal.get(hunt).int_at("day") == 1
+
+    kill()
+    move_clock(day * 3)
+    start([])
+    wait(3s)
+    expect hal.get(hunt).int_at("day") == 4
+
+    move_clock(-48h)
+    wait(3s)
+    expect hal.get(hunt).int_at("day") == 4
+    expect hal.get(hunt).text_at("next_dawn") == "2027-03-06T00:00:00.000Z"
   })
 }

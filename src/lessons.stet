@@ -1,10 +1,10 @@
 // Chooses the sentences on each day's tablets, so that the language comes out a little at a time.
 import random { Rng }
+import ./calendar { days_in_hunt }
 import ./grammar { Grammar, Morpheme, Sentence, Verb }
 import ./invention { pick }
 import ./scenes { Action, Count, Event, Group, Kind, Noun }
 
-pub const days_in_hunt = 30
 const min_tablets_a_day = 6
 
 // One example of a new stem or ending wouldn't be enough to tell what it means.
@@ -105,7 +105,9 @@ pub fn draw_sentence(
   wanted: [Morpheme],
   taken: [Event],
 ) -> Sentence {
-  claim every word in grammar.words(result) { every morpheme in grammar.morphemes(word) { known.has(morpheme) } }
+  claim every word in grammar.words(result) {
+    every morpheme in grammar.morphemes(word) { known.has(morpheme) }
+  }
 
   verbs = Verb.all.filter(verb => known.has(:verb(verb)))
   groups = Noun.all.filter(noun => known.has(:noun(noun))).flat_map(noun => {

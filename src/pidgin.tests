@@ -24,4 +24,3 @@ pub fn plain_draft() -> Draft {
 }
 
 pub fn plain_language() -> Language { Language.of(plain_draft()) else panic("it isn't ambiguous") }
-

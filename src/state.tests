@@ -1,15 +1,21 @@
 // These tests break each rule in `State.rules` on purpose. The routes never do, so nothing else
 // would notice if a rule were weakened or removed.
 
-// Returns whether the rules let `user_id` make this edit to `before`.
+// Returns whether the rules let `user_id` make this edit to `before`, as the second day begins.
 fn is_allowed(before: State, user_id: Str, make_edit: fn(edit State)) -> Bool {
-  var after = copy before, tx = saved_state.fake_tx(user_id, Moment.epoch())
+  var after = copy before, tx = saved_state.fake_tx(user_id, dawn_of(2))
   make_edit(edit after)
   saved_state.run_rules(before, after, edit tx)
   tx.broken_rule is none
 }
 
-fn add_hunt(edit state: State, id: Str) { state.hunts.put(id, Hunt { host: "hal", title: "Clay" }) }
+fn dawn_of(day: Int) -> Moment { Moment.epoch() + 24h * day }
+
+fn on_day(day: Int) -> Calendar { Calendar(dawn_of(1), 86_400).advanced_to(dawn_of(day)) }
+
+fn add_hunt(edit state: State, id: Str) {
+  state.hunts.put(id, Hunt { host: "hal", title: "Clay", calendar: on_day(1) })
+}
 
 test "a hunt's host is the member who made it" {
   expect is_allowed(State {}, "hal", state => add_hunt(edit state, "h"))
@@ -19,4 +25,16 @@ test "a hunt's host is the member who made it" {
 test "a member hosts at most 100 hunts" {
   expect is_allowed(State {}, "hal", state => for i in 0..100 { add_hunt(edit state, "{i}") })
   expect not is_allowed(State {}, "hal", state => for i in 0..101 { add_hunt(edit state, "{i}") })
+}
+
+fn set_day(edit state: State, day: Int) {
+  expect state.hunts.update("h", hunt => { hunt.calendar = on_day(day) })
+}
+
+test "a hunt only changes as its days pass" {
+  var before = State {}
+  add_hunt(edit before, "h")
+  expect is_allowed(before, "", state => set_day(edit state, 2))
+  expect not is_allowed(before, "hal", state => set_day(edit state, each(0, 3)))
+  expect not is_allowed(before, "hal", state => state.hunts.remove("h"))
 }
