@@ -61,12 +61,16 @@ fn create(caller: SignedIn<Text>, request: Request, new: NewHunt) -> Response {
   })
 }
 
-data HuntList is Json { hosting: List<HuntView> }
+data HuntList is Json { hosting: List<HuntView>, playing: List<HuntView> }
 
 fn list(caller: SignedIn<Text>, request: Request) -> HuntList {
   database.read(request, state => {
     hosted = state.hunts.all_with_key(it => it.host, caller.id).to_list()
-    HuntList { hosting: hosted.map(((id, hunt)) => view(id, hunt)) }
+    played = state.hunts.get_all(state.players.all().under(caller.id).keys().map(key => copy key.1))
+    HuntList {
+      hosting: hosted.map(((id, hunt)) => view(id, hunt)),
+      playing: played.map(((id, hunt)) => view(id, hunt)),
+    }
   })
 }
 

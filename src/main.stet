@@ -8,14 +8,21 @@ import server/auth
 import server/config
 import server/http
 import server/members
+import server/private_rows
 import server/saved_state
+import ./access
 import ./accounts
 import ./hunts
 import ./state { database }
+import ./teams
+
+// With the claims of these two functions, a team's `Private` rows open only for its members.
+claim never uses private_rows.read_as except [access.player_for, access.player_in]
 
 fn add_routes(edit router: http.Router<Text>) {
   accounts.add_routes(edit router)
   hunts.add_routes(edit router)
+  teams.add_routes(edit router)
   router.health("/healthz", () => true)
 }
 

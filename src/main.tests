@@ -2,11 +2,18 @@
 import server/access_test { Customer }
 import server/request_search
 import server/scenarios { day, wait }
-import ./playing { log_in, sign_up, with_server }
+import ./playing { found_team, host_hunt, join_team, log_in, sign_up, with_server }
 
+// A customer here is a host and a team that plays in their hunt.
 fn set_up_customer(name: Str) -> Customer {
-  (owner, spare) = (sign_up(name), log_in(name))
-  Customer { people: [owner], leavers: [(spare, spare.new_request("POST", "/logout", ""))] }
+  (founder, friend, host) = (sign_up(name), sign_up("{name}friend"), sign_up("{name}host"))
+  hunt = host_hunt(host)
+  _ = join_team(friend, hunt, found_team(founder, hunt, "{name}team").text_at("code"))
+  spare = log_in(name)
+  Customer {
+    people: [founder, friend, host],
+    leavers: [(spare, spare.new_request("POST", "/logout", ""))],
+  }
 }
 
 test "each route keeps customers apart" with scenarios {
@@ -14,6 +21,10 @@ test "each route keeps customers apart" with scenarios {
   access_test.run(with_server, set_up_customer, [
     // A hunt's id is its invitation, so these are for whoever has it.
     :shared_input("GET /hunts/:hunt", "hunt"),
+    :shared_input("POST /hunts/:hunt/teams", "hunt"),
+    :shared_input("POST /hunts/:hunt/join", "hunt"),
+    // So is a team's code.
+    :shared_input("POST /hunts/:hunt/join", "code"),
   ])
 }
 

@@ -1,6 +1,7 @@
 // Steps that the tests of the routes share. They run the real server on a simulated network, disk
 // and clock.
-import server/scenarios { TestClient, anonymous, as_user }
+import json
+import server/scenarios { Reply, TestClient, anonymous, as_user, day, move_clock, wait }
 import ./main
 
 pub fn with_server(scenario: fn()) { scenarios.run(main.main, scenario) }
@@ -11,4 +12,22 @@ pub fn log_in(name: Str) -> TestClient { enter("/login", name) }
 
 fn enter(path: Str, name: Str) -> TestClient {
   as_user(name).with_login(anonymous().post(path, "name={name}&password={name}+password", :form))
+}
+
+// Starts a hunt now, and returns its path.
+pub fn host_hunt(host: TestClient) -> Text {
+  "/hunts/{host.post("/hunts", `{"title":"Clay"}`).text_at("id")}"
+}
+
+pub fn pass_nights(count: Int) {
+  move_clock(day * count)
+  wait(3s)  // A job takes up to two seconds to notice that the clock has jumped.
+}
+
+pub fn found_team(player: TestClient, hunt: Str, name: Str) -> Reply {
+  player.post("{hunt}/teams", json.object().put("name", name).finish())
+}
+
+pub fn join_team(player: TestClient, hunt: Str, code: Str) -> Reply {
+  player.post("{hunt}/join", json.object().put("code", code).finish())
 }

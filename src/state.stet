@@ -1,7 +1,11 @@
 // The stored data, and the rules that every change to it has to pass.
+import error
+import sha256
+import unicode
+import server/private_rows { Private }
 import server/saved_state { Tx }
 import server/store
-import ./calendar { Calendar }
+import ./calendar { Calendar, Today }
 
 pub type Name = Text
   where 1 <= it.size <= 200 and not it.is_blank(), "must have 1 to 200 bytes, and not be blank"
@@ -18,29 +22,67 @@ pub HuntIndexes is store.Indexes<Text, Hunt> {
   }
 }
 
-pub type State { pub hunts: store.Table<Text, Hunt, store.InMemory, HuntIndexes> = store.Table() }
+// Whoever has the code can join the team. Its `Private` owner is the team's id.
+pub data Team { name: Name, code: Private<Text> }
+
+// Both keys begin with the hunt's id.
+pub data TeamIndexes { name: store.Index<(Text, Text)>, code: store.Index<(Text, [u8; 32])> }
+
+pub TeamIndexes is store.Indexes<(Text, Text), Team> {
+  fn add_keys(edit self, key: (Text, Text), team: Team) {
+    @name.add_unique((key.0, unicode.name_key(team.name)))
+    hash = code_hash(team.code.read_for_index(@code))
+    @code.add_unique((key.0, hash))
+  }
+}
+
+// Any module can read an index, so it doesn't hold the code itself.
+pub fn code_hash(code: Str) -> [u8; 32] { sha256.sha256(code) }
+
+pub data PlayerIndexes { team: store.Index<(Text, Text)> }
+
+pub PlayerIndexes is store.Indexes<(Text, Text), Text> {
+  fn add_keys(edit self, key: (Text, Text), team: Text) { @team.add((key.1, team)) }
+}
+
+pub type State {
+  pub hunts: store.Table<Text, Hunt, store.InMemory, HuntIndexes> = store.Table(),
+  // By hunt and team.
+  pub teams: store.Table<(Text, Text), Team, store.InMemory, TeamIndexes> = store.Table(),
+  // The id of each player's team, by member and hunt.
+  pub players: store.Table<(Text, Text), Text, store.InMemory, PlayerIndexes> = store.Table(),
+}
 
 pub State is store.Tables
 
 pub const database = saved_state.Database<State>.new()
+
+// Fails with 404 if there's no such hunt.
+pub fn State.today_in(self, hunt_id: Str) -> Today {
+  error.found(@hunts.get(hunt_id)).calendar.today
+}
 
 // Brings a hunt's day up to date, if there's such a hunt.
 pub fn State.pass_nights(edit self, edit tx: Tx, hunt_id: Str) {
   _ = @hunts.update(hunt_id, hunt => { hunt.calendar = hunt.calendar.advanced_to(tx.now) })
 }
 
-// Forgets a member who has deleted their account. The hunts that they host go on, since other
-// people are playing them.
-pub fn State.remove_member(edit self, edit _tx: Tx, _member_id: Str) {
-  State { hunts: _ } = self  // A new table won't compile until it's listed here.
+// Forgets a member who has deleted their account. Their hunts and teams go on, since other people
+// are playing in them.
+pub fn State.remove_member(edit self, edit tx: Tx, _member_id: Str) {
+  // A new table won't compile until it's listed here.
+  State { hunts: _, teams: _, players: _ } = self
+  _ = @players.remove_range(:under(tx.user_id))
 }
 
 pub State is saved_state.Stored {
   keeps_members = true
 
   fn rules(before: State, after: State, edit tx: Tx) {
-    State { hunts: _ } = after  // A new table won't compile until it's listed here.
+    // A new table won't compile until it's listed here.
+    State { hunts: _, teams: _, players: _ } = after
     guard_hunts(before, after, edit tx)
+    guard_teams(before, after, edit tx)
   }
 }
 
@@ -59,5 +101,38 @@ fn guard_hunts(before: State, after: State, edit tx: Tx) {
     "a member hosts at most 100 hunts",
     after.hunts.count_by(it => it.host, tx.user_id) <= 100,
     message: "You already host 100 hunts.",
+  )
+}
+
+fn guard_teams(before: State, after: State, edit tx: Tx) {
+  State { teams, players, .. } = after
+  tx.guard_rule("a team never changes", teams.all_old_rows(before.teams, _ => false))
+
+  own_place = players.all_changes(before.players, ((member, _), old_team, new_team) => {
+    member == tx.user_id and (old_team is none or new_team is none)
+  })
+
+  tx.guard_rule("a member picks their own team, and never switches", own_place)
+
+  tx.guard_rule(
+    "a hunt has at most 500 teams",
+    teams.all_changes(before.teams, ((hunt, _), _, _) => teams.count_under(hunt) <= 500),
+    message: "This hunt already has 500 teams.",
+  )
+
+  has_room = players.all_changes(before.players, ((_, hunt), _, team) => {
+    players.count_by(it => it.team, (hunt, team else return true)) <= 50
+  })
+
+  tx.guard_rule(
+    "a team has at most 50 members",
+    has_room,
+    message: "This team already has 50 members.",
+  )
+
+  tx.guard_rule(
+    "a member plays in at most 100 hunts",
+    players.count_under(tx.user_id) <= 100,
+    message: "You already play in 100 hunts.",
   )
 }

@@ -38,3 +38,42 @@ test "a hunt only changes as its days pass" {
   expect not is_allowed(before, "hal", state => set_day(edit state, each(0, 3)))
   expect not is_allowed(before, "hal", state => state.hunts.remove("h"))
 }
+
+fn add_team(edit state: State, id: Str) {
+  state.teams.put(("h", id), Team { name: "Team {id}", code: Private(id, "code {id}") })
+}
+
+fn with_ann_on_owls() -> State {
+  var state = State {}
+  add_hunt(edit state, "h")
+  add_team(edit state, "owls")
+  state.players.put(("ann", "h"), "owls")
+  state
+}
+
+test "a team never changes" {
+  expect not is_allowed(with_ann_on_owls(), "ann", state => state.teams.remove(("h", "owls")))
+}
+
+test "a member picks their own team, and never switches" {
+  before = with_ann_on_owls()
+  expect is_allowed(before, "bo", state => state.players.put(("bo", "h"), "owls"))
+  expect not is_allowed(before, "ann", state => state.players.put(("bo", "h"), "owls"))
+  expect not is_allowed(before, "ann", state => state.players.put(("ann", "h"), "larks"))
+}
+
+test "teams, their members and a member's hunts have quotas" {
+  extra = each(0, 1)
+  fits = extra == 0
+  expect fits == is_allowed(State {}, "bo", state => {
+    for i in 0..500 + extra { add_team(edit state, "{i}") }
+  })
+
+  expect fits == is_allowed(State {}, "bo", state => {
+    for i in 0..100 + extra { state.players.put(("bo", "{i}"), "owls") }
+  })
+
+  var before = State {}
+  for i in 0..49 + extra { before.players.put(("{i}", "h"), "owls") }
+  expect fits == is_allowed(before, "bo", state => state.players.put(("bo", "h"), "owls"))
+}

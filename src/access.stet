@@ -1,0 +1,45 @@
+// Who may do what. Handlers reach a team's secrets only through these functions.
+import error
+import server/http { SignedIn }
+import server/private_rows { Private, Reader }
+import server/saved_state { Tx }
+import ./state { State }
+
+// A member, as part of their team in one hunt.
+pub check Player { hunt: Text, reader: Reader }
+
+pub fn player_for(state: State, caller: SignedIn<Text>, hunt: Str) -> Player {
+  claim if succeeds { state.players.row((caller.id, hunt)) == result.reader.owner }
+
+  Player { hunt, reader: private_rows.read_as(team_of(state, caller.id, hunt)) }
+}
+
+// The same, inside a change.
+pub fn player_in(state: State, tx: Tx, hunt: Str) -> Player {
+  claim if succeeds { state.players.row((tx.user_id, hunt)) == result.reader.owner }
+
+  Player { hunt, reader: private_rows.read_as(team_of(state, tx.user_id, hunt)) }
+}
+
+fn team_of(state: State, member: Str, hunt: Str) -> Text {
+  if not state.hunts.has(hunt) { fail error.not_found() }
+  state.players.get((member, hunt))
+    else fail error.forbidden("You aren't on a team in this hunt.", code: "no_team")
+}
+
+pub fn Player.team_key(self) -> (Text, Text) { (@hunt, @reader.owner) }
+
+pub fn Player.open<T: Copy>(self, stored: Private<T>) -> T {
+  stored.read(@reader) else panic("a row under a team's key belongs to that team")
+}
+
+// Fails unless the change's member may found or join a team in this hunt.
+pub fn check_may_enter(state: State, tx: Tx, hunt: Str) {
+  if error.found(state.hunts.get(hunt)).host == tx.user_id {
+    fail error.forbidden("The host knows the seed, and so can't play.", code: "host_cannot_play")
+  }
+
+  if state.players.has((tx.user_id, hunt)) {
+    fail error.conflict("You're already on a team in this hunt.", code: "already_playing")
+  }
+}

@@ -1,0 +1,74 @@
+// The routes for founding a team and joining one.
+import codec
+import error
+import json { Json }
+import server/http { Created, Reply, Request, Response, SignedIn }
+import server/members { Members }
+import server/private_rows { Private }
+import server/saved_state { Tx }
+import server/verbs { Verbs }
+import ./access { Player }
+import ./calendar { phase_of }
+import ./state { code_hash, database, Name, State, Team }
+
+pub fn add_routes(edit router: http.Router<Text>) {
+  router.write("POST /hunts/:hunt/teams", found)
+  router.write("POST /hunts/:hunt/join", join)
+  router.read("GET /hunts/:hunt/team", show)
+}
+
+data TeamView is Json { name: Text, code: Text, members: List<Text> }
+
+fn view(state: State, accounts: Members, player: Player) -> TeamView {
+  team = state.teams.get(player.team_key()) else panic("a player's team exists")
+  places = state.players.all_with_key(it => it.team, player.team_key()).keys()
+
+  // A deleted account keeps its place for a moment, until `State.remove_member` has run.
+  names = places.filter_map(((member, _)) => accounts.get(member)?.name)
+  TeamView { name: team.name, code: player.open(team.code), members: names.sorted() }
+}
+
+fn show(caller: SignedIn<Text>, request: Request, hunt: Str) -> TeamView {
+  accounts = database.members()
+  database.read(request, state => view(state, accounts, access.player_for(state, caller, hunt)))
+}
+
+data NewTeam is Json { name: Name }
+
+fn found(caller: SignedIn<Text>, request: Request, hunt: Str, new: NewTeam) -> Response {
+  database.write(request, caller, (state, tx) => {
+    check_can_enter(state, tx, hunt)
+    id = tx.new_id()
+    code = codec.hex(Random.bytes(16))
+    team = Team { name: new.name, code: Private(id, code) }
+    if state.teams.has_conflict((hunt, id), team) {
+      fail error.conflict("Another team has that name.", code: "name_taken")
+    }
+
+    state.teams.insert((hunt, id), team)
+    Created(enter(edit state, edit tx, hunt, id)).respond()
+  })
+}
+
+data Invitation is Json { code: Text }
+
+fn join(caller: SignedIn<Text>, request: Request, hunt: Str, invitation: Invitation) -> Response {
+  database.write(request, caller, (state, tx) => {
+    check_can_enter(state, tx, hunt)
+    ((_, id), _) = error.found(state.teams.find(it => it.code, (hunt, code_hash(invitation.code))))
+    http.json_of(200, enter(edit state, edit tx, hunt, id))
+  })
+}
+
+fn check_can_enter(state: State, tx: Tx, hunt: Str) {
+  access.check_may_enter(state, tx, hunt)
+  if phase_of(state.today_in(hunt)) is :over {
+    fail error.conflict("The hunt is over.", code: "hunt_over")
+  }
+}
+
+fn enter(edit state: State, edit tx: Tx, hunt: Str, team: Str) -> TeamView {
+  state.players.insert((tx.user_id, hunt), team)
+  tx.mark_response_secret()  // It has the team's code.
+  view(state, tx.members, access.player_in(state, tx, hunt))
+}

@@ -1,0 +1,49 @@
+import tasks
+import server/scenarios { wait }
+import ./playing { found_team, host_hunt, join_team, pass_nights, sign_up, with_server }
+
+test "a team's code lets a friend join it, until they delete their account" with scenarios {
+  with_server(() => {
+    (hal, ann, bo) = (sign_up("hal"), sign_up("ann"), sign_up("bo"))
+    (hunt, other_hunt) = (host_hunt(hal), host_hunt(hal))
+    code = found_team(ann, hunt, "Owls").text_at("code")
+    expect bo.get("{hunt}/team").text_at("error") == "no_team"
+    expect join_team(bo, hunt, "guess").status() == 404
+    expect join_team(bo, other_hunt, code).status() == 404
+
+    expect join_team(bo, hunt, code).text_at("name") == "Owls"
+    expect ann.get("{hunt}/team").json_at("members") == `["ann","bo"]`
+    expect "/hunts/{bo.get("/hunts").text_at("playing.0.id")}" == hunt
+
+    expect ann.delete("/me").status() == 204 and hal.delete("/me").status() == 204
+    wait(10s)
+    expect bo.get("{hunt}/team").json_at("members") == `["bo"]`
+    expect scenarios.stored_rows("players").size == 1
+  })
+}
+
+test "nobody plays in their own hunt, on two teams, or after the end" with scenarios {
+  with_server(() => {
+    (hal, ann, bo) = (sign_up("hal"), sign_up("ann"), sign_up("bo"))
+    hunt = host_hunt(hal)
+    code = found_team(ann, hunt, "Owls").text_at("code")
+    expect found_team(hal, hunt, "Hosts").text_at("error") == "host_cannot_play"
+    expect join_team(hal, hunt, code).text_at("error") == "host_cannot_play"
+
+    expect found_team(bo, hunt, " OWLS").text_at("error") == "name_taken"
+    expect found_team(bo, hunt, "Larks").status() == 201
+    expect join_team(bo, hunt, code).text_at("error") == "already_playing"
+
+    pass_nights(30)
+    expect join_team(sign_up("cy"), hunt, code).text_at("error") == "hunt_over"
+  })
+}
+
+test "when a member founds two teams at once, only one is made" with scenarios {
+  with_server(() => {
+    (hunt, ann) = (host_hunt(sign_up("hal")), sign_up("ann"))
+    statuses =
+      simulate(only: [], () => tasks.map_index(2, i => found_team(ann, hunt, "Team {i}").status()))
+    expect statuses.sorted() == [201, 409]
+  })
+}
