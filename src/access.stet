@@ -3,6 +3,7 @@ import error
 import server/http { SignedIn }
 import server/private_rows { Private, Reader }
 import server/saved_state { Tx }
+import ./puzzle { Puzzle }
 import ./state { State }
 
 // A member, as part of their team in one hunt.
@@ -35,11 +36,21 @@ pub fn Player.open<T: Copy>(self, stored: Private<T>) -> T {
 
 // Fails unless the change's member may found or join a team in this hunt.
 pub fn check_may_enter(state: State, tx: Tx, hunt: Str) {
-  if error.found(state.hunts.get(hunt)).host == tx.user_id {
+  if is_host(state, tx.user_id, hunt) {
     fail error.forbidden("The host knows the seed, and so can't play.", code: "host_cannot_play")
   }
 
   if state.players.has((tx.user_id, hunt)) {
     fail error.conflict("You're already on a team in this hunt.", code: "already_playing")
   }
+}
+
+// A hunt's tablets and challenges are for its teams and its host.
+pub fn puzzle_for(state: State, caller: SignedIn<Text>, hunt: Str) -> Puzzle {
+  if not is_host(state, caller.id, hunt) { _ = team_of(state, caller.id, hunt) }
+  state.puzzles.get(hunt) else panic("every hunt has a puzzle")
+}
+
+fn is_host(state: State, member: Str, hunt: Str) -> Bool {
+  error.found(state.hunts.get(hunt)).host == member
 }

@@ -5,6 +5,7 @@ import server/http { Created, Reply, Request, Response, SignedIn }
 import server/jobs
 import server/verbs { Verbs }
 import ./calendar { Calendar, Day, DaySeconds, Phase, phase_of }
+import ./puzzle { Puzzle }
 import ./state { database, Hunt, Name, State }
 
 pub fn add_routes(edit router: http.Router<Text>) {
@@ -42,9 +43,16 @@ fn view(id: Str, hunt: Hunt) -> HuntView {
 
 const longest_wait = 24h * 3_653
 
-data NewHunt is Json { title: Name, starts_at: Moment?, day_seconds: DaySeconds = 86_400 }
+data NewHunt is Json {
+  title: Name,
+  seed: Int,
+  starts_at: Moment?,
+  day_seconds: DaySeconds = 86_400,
+}
 
 fn create(caller: SignedIn<Text>, request: Request, new: NewHunt) -> Response {
+  // This comes before the change, so that other writers don't wait for it.
+  puzzle = Puzzle(caller.id, new.seed)
   database.write(request, caller, (state, tx) => {
     starts_at = new.starts_at else tx.now
     error.check(
@@ -57,6 +65,7 @@ fn create(caller: SignedIn<Text>, request: Request, new: NewHunt) -> Response {
     calendar = Calendar(starts_at, new.day_seconds).advanced_to(tx.now)
     hunt = Hunt { host: tx.user_id, title: new.title, calendar }
     state.hunts.insert(id, hunt)
+    state.puzzles.insert(id, puzzle)
     Created(view(id, hunt)).respond()
   })
 }

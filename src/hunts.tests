@@ -4,7 +4,7 @@ import ./playing { sign_up, with_server }
 test "a member can host a hunt, which is listed only for them" with scenarios {
   with_server(() => {
     hal = sign_up("hal")
-    id = hal.post("/hunts", `{"title":"Clay"}`).text_at("id")
+    id = hal.post("/hunts", `{"seed":1,"title":"Clay"}`).text_at("id")
     expect hal.get("/hunts").text_at("hosting.0.id") == id
 
     ann = sign_up("ann")
@@ -12,7 +12,7 @@ test "a member can host a hunt, which is listed only for them" with scenarios {
     expect ann.get("/hunts/{id}").text_at("title") == "Clay"
     expect ann.get("/hunts/{id}").int_at("day") == 1
     expect ann.get("/hunts/nowhere").status() == 404
-    expect anonymous().post("/hunts", `{"title":"Clay"}`).status() == 401
+    expect anonymous().post("/hunts", `{"seed":1,"title":"Clay"}`).status() == 401
   })
 }
 
@@ -20,10 +20,10 @@ test "a hunt with a blank title or an impossible calendar is refused" with scena
   with_server(() => {
     hal = sign_up("hal")
     for body in [
-      `{"title":" "}`,
-      `{"title":"Clay","day_seconds":0}`,
-      `{"title":"Clay","starts_at":"2027-02-28T00:00:00Z"}`,
-      `{"title":"Clay","starts_at":"9999-12-31T00:00:00Z"}`,
+      `{"seed":1,"title":" "}`,
+      `{"seed":1,"title":"Clay","day_seconds":0}`,
+      `{"seed":1,"title":"Clay","starts_at":"2027-02-28T00:00:00Z"}`,
+      `{"seed":1,"title":"Clay","starts_at":"9999-12-31T00:00:00Z"}`,
     ] {
       expect hal.post("/hunts", body).status() == 400
     }
@@ -33,7 +33,7 @@ test "a hunt with a blank title or an impossible calendar is refused" with scena
 test "days pass while the server is down, and never go back" with scenarios {
   with_server(() => {
     hal = sign_up("hal")
-    created = hal.post("/hunts", `{"title":"Clay","starts_at":"2027-03-02T00:00:00Z"}`)
+    created = hal.post("/hunts", `{"seed":1,"title":"Clay","starts_at":"2027-03-02T00:00:00Z"}`)
     hunt = "/hunts/{created.text_at("id")}"
     expect created.text_at("phase") == "upcoming"
 

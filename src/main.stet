@@ -14,6 +14,7 @@ import ./access
 import ./accounts
 import ./hunts
 import ./state { database }
+import ./tablets
 import ./teams
 
 // With the claims of these two functions, a team's `Private` rows open only for its members.
@@ -23,6 +24,7 @@ fn add_routes(edit router: http.Router<Text>) {
   accounts.add_routes(edit router)
   hunts.add_routes(edit router)
   teams.add_routes(edit router)
+  tablets.add_routes(edit router)
   router.health("/healthz", () => true)
 }
 

@@ -15,8 +15,9 @@ fn enter(path: Str, name: Str) -> TestClient {
 }
 
 // Starts a hunt now, and returns its path.
-pub fn host_hunt(host: TestClient) -> Text {
-  "/hunts/{host.post("/hunts", `{"title":"Clay"}`).text_at("id")}"
+pub fn host_hunt(host: TestClient, seed: Int = 1) -> Text {
+  body = json.object().put("title", "Clay").put("seed", seed).finish()
+  "/hunts/{host.post("/hunts", body).text_at("id")}"
 }
 
 pub fn pass_nights(count: Int) {

@@ -6,6 +6,7 @@ import server/private_rows { Private }
 import server/saved_state { Tx }
 import server/store
 import ./calendar { Calendar, Today }
+import ./puzzle { Puzzle }
 
 pub type Name = Text
   where 1 <= it.size <= 200 and not it.is_blank(), "must have 1 to 200 bytes, and not be blank"
@@ -47,6 +48,8 @@ pub PlayerIndexes is store.Indexes<(Text, Text), Text> {
 
 pub type State {
   pub hunts: store.Table<Text, Hunt, store.InMemory, HuntIndexes> = store.Table(),
+  // By hunt.
+  pub puzzles: store.Table<Text, Puzzle> = store.Table(),
   // By hunt and team.
   pub teams: store.Table<(Text, Text), Team, store.InMemory, TeamIndexes> = store.Table(),
   // The id of each player's team, by member and hunt.
@@ -71,7 +74,7 @@ pub fn State.pass_nights(edit self, edit tx: Tx, hunt_id: Str) {
 // are playing in them.
 pub fn State.remove_member(edit self, edit tx: Tx, _member_id: Str) {
   // A new table won't compile until it's listed here.
-  State { hunts: _, teams: _, players: _ } = self
+  State { hunts: _, puzzles: _, teams: _, players: _ } = self
   _ = @players.remove_range(:under(tx.user_id))
 }
 
@@ -80,7 +83,7 @@ pub State is saved_state.Stored {
 
   fn rules(before: State, after: State, edit tx: Tx) {
     // A new table won't compile until it's listed here.
-    State { hunts: _, teams: _, players: _ } = after
+    State { hunts: _, puzzles: _, teams: _, players: _ } = after
     guard_hunts(before, after, edit tx)
     guard_teams(before, after, edit tx)
   }
@@ -96,6 +99,7 @@ fn guard_hunts(before: State, after: State, edit tx: Tx) {
   })
 
   tx.guard_rule("a hunt only changes as its days pass", only_time_passes)
+  tx.guard_rule("a puzzle never changes", after.puzzles.all_old_rows(before.puzzles, _ => false))
 
   tx.guard_rule(
     "a member hosts at most 100 hunts",

@@ -39,6 +39,12 @@ test "a hunt only changes as its days pass" {
   expect not is_allowed(before, "hal", state => state.hunts.remove("h"))
 }
 
+test "a puzzle never changes" {
+  var before = State {}
+  before.puzzles.put("h", Puzzle("hal", 1))
+  expect not is_allowed(before, "hal", state => state.puzzles.put("h", Puzzle("hal", 2)))
+}
+
 fn add_team(edit state: State, id: Str) {
   state.teams.put(("h", id), Team { name: "Team {id}", code: Private(id, "code {id}") })
 }

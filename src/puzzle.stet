@@ -1,0 +1,58 @@
+// All that a hunt's seed gives: the language, the tablets and the challenges. The fields are
+// private, and each method gives out only what has come to light by `today`.
+import random
+import sha256
+import server/store
+import ./calendar { Day, Today, days_in_hunt }
+import ./challenges { Challenge, is_taught, set_challenges }
+import ./grammar { Sentence }
+import ./invention { invent_language }
+import ./keeper { Inscription }
+import ./language { Language }
+import ./lessons { plan_tablets }
+
+// This is saved in place of the seed, so that a release that invents or teaches differently leaves
+// running hunts as they are.
+pub type Puzzle { language: Language, tablets: List<List<Sentence>>, challenges: List<Challenge> }
+  claim @tablets.size == days_in_hunt
+
+pub Puzzle is store.Row
+pub Puzzle is Equal
+
+// The host's id goes into the seed, or a player could guess a seed such as 42, host a quick hunt
+// with it, and read the answers.
+pub fn Puzzle.new(host: Str, seed: Int) -> Puzzle {
+  claim every challenge in result.challenges {
+    every sentence in challenge.answer {
+      is_taught(result.language.draft.grammar, result.tablets[..challenge.day], sentence)
+    }
+  }
+
+  var rng = random.new(sha256.sha256("{seed} {host}").load_le64(0))
+  language = invent_language(edit rng)
+  tablets = plan_tablets(edit rng, language.draft.grammar)
+  challenges = set_challenges(edit rng, language.draft.grammar, tablets)
+  Puzzle { language, tablets, challenges }
+}
+
+// Returns none for a day that hasn't come.
+pub fn Puzzle.inscriptions(self, day: Day, today: Today) -> List<Inscription>? {
+  claim (result is not none) == (day <= today)
+  claim if result is some(shown) {
+    shown.size == @tablets[day - 1].size and every i, sentence in @tablets[day - 1] {
+      shown[i] == keeper.inscribe(@language, sentence)
+    }
+  }
+
+  if day > today { return none }
+  @tablets[day - 1].map(sentence => keeper.inscribe(@language, sentence))
+}
+
+// Challenges are numbered from 1, in the order of their days.
+pub fn Puzzle.challenge(self, number: Int, today: Today) -> Challenge? {
+  claim if result is some(challenge) { challenge.day <= today and @challenges.has(challenge) }
+
+  if not 1 <= number <= @challenges.size { return none }
+  challenge = @challenges[number - 1]
+  if challenge.day <= today { challenge } else { none }
+}

@@ -1,0 +1,35 @@
+test "a host's seed always gives the same puzzle, and another host's doesn't" {
+  puzzle = Puzzle("hal", 42)
+  expect puzzle == Puzzle("hal", 42)
+  expect puzzle.language != Puzzle("hal", 43).language
+  expect puzzle.language != Puzzle("ann", 42).language
+}
+
+// This looks at the texts that players get, and not at the sentences behind them.
+test "inscriptions parse back, and have the pieces of an answer that wins" (seed: Int) {
+  puzzle = Puzzle("hal", seed)
+  draft = puzzle.language.draft
+  var corpus = ""
+  for day in 1..=days_in_hunt {
+    for Inscription { text, scene } in (puzzle.inscriptions(day, day)
+        else panic("the day has come")) {
+      expect keeper.carry_out(puzzle.language, text, scene) == :as_requested(scene)
+      corpus.add(text)
+    }
+
+    for challenge in puzzle.challenges.filter(challenge => challenge.day == day) {
+      pieces = challenge.answer.flat_map(sentence => draft.grammar.morphemes_in(sentence))
+      expect pieces.all(piece => corpus.contains(draft.sound(piece)))
+
+      request = challenge.answer.map(sentence => puzzle.language.write(sentence)).join(". ")
+      expect keeper.carry_out(puzzle.language, request, challenge.goal()) is :as_requested(_)
+    }
+  }
+}
+
+test "nothing is given out before its day" {
+  puzzle = Puzzle("hal", 1)
+  expect puzzle.inscriptions(1, 0) is none and puzzle.inscriptions(3, 2) is none
+  expect puzzle.challenge(6, 2)?.day == 2 and puzzle.challenge(7, 2) is none
+  for number in [Int.min_value(), 0, 91] { expect puzzle.challenge(number, 31) is none }
+}
