@@ -1,0 +1,100 @@
+// One team's requests for one challenge, and the points that they earn.
+//
+// What the keeper will do with a request is worked out as it's sent, so a night takes no work and
+// can't be missed or done twice. This module keeps that outcome sealed until the day has changed.
+import server/store
+import ./calendar { Day, Today }
+import ./challenges { Challenge, nights_open }
+import ./keeper { Outcome }
+
+pub type RequestText = Text where 1 <= it.size <= 1_000
+
+// `worth` is what it earns if it's right.
+pub data Attempt { day: Day, text: RequestText, outcome: Outcome, worth: Int }
+
+fn Attempt.is_right(self) -> Bool { @outcome is :as_requested(_) }
+
+pub fn Attempt.points(self) -> Int {
+  if @is_right() { @worth } else { 0 }
+}
+
+pub type Attempts { sent: List<Attempt> }
+  // There's one for each night at most, and none after one that's right.
+  claim every at, later in @sent {
+    every i in 0..at { @sent[i].day < later.day and not @sent[i].is_right() }
+  }
+
+pub Attempts is store.Row
+pub Attempts is Equal
+
+pub fn Attempts.new() -> Attempts { Attempts { sent: [] } }
+
+// The attempts whose nights have passed.
+pub fn Attempts.reports(self, today: Today) -> List<Attempt> {
+  claim every attempt in result { attempt.day < today }
+
+  @sent.filter(attempt => attempt.day < today)
+}
+
+// The request that the keeper will read tonight.
+pub fn Attempts.waiting(self, today: Today) -> Text? {
+  last = try @sent.last()
+  if last.day == today { last.text } else { none }
+}
+
+// The attempt that solved the challenge, once its night has passed.
+pub fn Attempts.winner(self, today: Today) -> read Attempt? {
+  claim (result is not none) == any attempt in @sent { attempt.day < today and attempt.is_right() }
+  claim if result is some(attempt) { @sent.has(attempt) and attempt.is_right() }
+
+  last = try @sent.last()
+  if last.day < today and last.is_right() { last } else { none }
+}
+
+pub type Status = open | solved | closed
+
+pub fn Attempts.status(self, challenge: Challenge, today: Today) -> Status {
+  if @winner(today) is not none { return :solved }
+  if challenge.day <= today <= challenge.last_day() { :open } else { :closed }
+}
+
+// What a right request earns if it's sent today: 3, 2 or 1 for each event, by the night.
+pub fn worth(challenge: Challenge, today: Today) -> Int {
+  require challenge.day <= today <= challenge.last_day()
+  claim challenge.answer.size <= result <= 3 * challenge.answer.size
+
+  challenge.answer.size * (nights_open - (today - challenge.day))
+}
+
+// Leaves a request for tonight, in place of any that's waiting. Returns false unless the challenge
+// is open. A waiting request that's right can be replaced too, since a refusal would give it away.
+pub fn Attempts.send(
+  edit self,
+  challenge: Challenge,
+  today: Today,
+  take text: RequestText,
+  take outcome: Outcome,
+) -> Bool {
+  require @is_no_later_than(today)
+  claim result == ((old self).status(challenge, today) is :open)
+  claim if result {
+    @sent.last() is some(last)
+      and last.day == today
+      and last.text == old text
+      and last.outcome == old outcome
+  } else {
+    self == old self
+  }
+
+  claim @reports(today) == (old self).reports(today)
+
+  if @status(challenge, today) is not :open { return false }
+  @sent = @reports(today)
+  @sent.push(Attempt { day: today, text, outcome, worth: worth(challenge, today) })
+  true
+}
+
+// A hunt's day never goes back, so this is true of any saved attempts.
+pub fn Attempts.is_no_later_than(self, today: Today) -> Bool {
+  @sent.all(attempt => attempt.day <= today)
+}
