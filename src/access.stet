@@ -3,6 +3,7 @@ import error
 import server/http { SignedIn }
 import server/private_rows { Private, Reader }
 import server/saved_state { Tx }
+import ./attempts { Attempts }
 import ./puzzle { Puzzle }
 import ./state { State }
 
@@ -32,6 +33,20 @@ pub fn Player.team_key(self) -> (Text, Text) { (@hunt, @reader.owner) }
 
 pub fn Player.open<T: Copy>(self, stored: Private<T>) -> T {
   stored.read(@reader) else panic("a row under a team's key belongs to that team")
+}
+
+pub fn Player.attempts(self, state: State, challenge: Int) -> Attempts {
+  @open(state.attempts.get((@hunt, @reader.owner, challenge)) else return Attempts())
+}
+
+pub fn Player.save_attempts(self, edit state: State, challenge: Int, take sent: Attempts) {
+  state.attempts.put((@hunt, @reader.owner, challenge), Private(@reader.owner, sent))
+}
+
+// What the caller's team has sent for a challenge. The host has no team, and so has sent nothing.
+pub fn attempts_for(state: State, caller: SignedIn<Text>, hunt: Str, challenge: Int) -> Attempts {
+  if is_host(state, caller.id, hunt) { return Attempts() }
+  player_for(state, caller, hunt).attempts(state, challenge)
 }
 
 // Fails unless the change's member may found or join a team in this hunt.

@@ -20,6 +20,7 @@ pub fn Attempt.points(self) -> Int {
 
 pub type Attempts { sent: List<Attempt> }
   // There's one for each night at most, and none after one that's right.
+  // allow(slow-guard): a challenge is open for only three nights
   claim every at, later in @sent {
     every i in 0..at { @sent[i].day < later.day and not @sent[i].is_right() }
   }

@@ -13,18 +13,24 @@ import server/saved_state
 import ./access
 import ./accounts
 import ./hunts
+import ./requests
 import ./state { database }
 import ./tablets
 import ./teams
 
-// With the claims of these two functions, a team's `Private` rows open only for its members.
-claim never uses private_rows.read_as except [access.player_for, access.player_in]
+// With the claims of the first two functions, a team's `Private` rows open only for its members.
+claim never uses private_rows.read_as except [
+  access.player_for,
+  access.player_in,
+  state.State.rules,
+]
 
 fn add_routes(edit router: http.Router<Text>) {
   accounts.add_routes(edit router)
   hunts.add_routes(edit router)
   teams.add_routes(edit router)
   tablets.add_routes(edit router)
+  requests.add_routes(edit router)
   router.health("/healthz", () => true)
 }
 

@@ -2,13 +2,14 @@
 import server/access_test { Customer }
 import server/request_search
 import server/scenarios { day, wait }
-import ./playing { found_team, host_hunt, join_team, log_in, sign_up, with_server }
+import ./playing { found_team, host_hunt, join_team, log_in, send, sign_up, with_server }
 
 // A customer here is a host and a team that plays in their hunt.
 fn set_up_customer(name: Str) -> Customer {
   (founder, friend, host) = (sign_up(name), sign_up("{name}friend"), sign_up("{name}host"))
   hunt = host_hunt(host)
   _ = join_team(friend, hunt, found_team(founder, hunt, "{name}team").text_at("code"))
+  _ = send(founder, hunt, 1, "{name}request")
   spare = log_in(name)
   Customer {
     people: [founder, friend, host],

@@ -3,6 +3,7 @@
 import json
 import server/scenarios { Reply, TestClient, anonymous, as_user, day, move_clock, wait }
 import ./main
+import ./puzzle { Puzzle }
 
 pub fn with_server(scenario: fn()) { scenarios.run(main.main, scenario) }
 
@@ -31,4 +32,27 @@ pub fn found_team(player: TestClient, hunt: Str, name: Str) -> Reply {
 
 pub fn join_team(player: TestClient, hunt: Str, code: Str) -> Reply {
   player.post("{hunt}/join", json.object().put("code", code).finish())
+}
+
+// Returns Hal, who hosts a hunt, Ann, who has founded the Owls in it, and its path.
+pub fn start_game() -> (TestClient, TestClient, Text) {
+  (hal, ann) = (sign_up("hal"), sign_up("ann"))
+  hunt = host_hunt(hal)
+  expect found_team(ann, hunt, "Owls").status() == 201
+  (hal, ann, hunt)
+}
+
+// A right request for each challenge of that hunt, worked out from Hal's id and seed.
+pub fn answers() -> List<Text> {
+  hal = anonymous().post("/login", "name=hal&password=hal+password", :form).text_at("id")
+  puzzle = Puzzle(hal, 1)
+  language = puzzle.revealed_language(31) else panic("it's over by then")
+  List.filled_by(90, at => {
+    challenge = puzzle.challenge(at + 1, 31) else panic("there are 90 challenges")
+    challenge.answer.map(sentence => language.write(sentence)).join(". ")
+  })
+}
+
+pub fn send(player: TestClient, hunt: Str, number: Int, text: Str) -> Reply {
+  player.put("{hunt}/challenges/{number}/request", json.object().put("text", text).finish())
 }

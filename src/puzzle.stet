@@ -3,11 +3,11 @@
 import random
 import sha256
 import server/store
-import ./calendar { Day, Today, days_in_hunt }
+import ./calendar { Day, Today, days_in_hunt, phase_of }
 import ./challenges { Challenge, is_taught, set_challenges }
 import ./grammar { Sentence }
 import ./invention { invent_language }
-import ./keeper { Inscription }
+import ./keeper { Inscription, Outcome }
 import ./language { Language }
 import ./lessons { plan_tablets }
 
@@ -55,4 +55,15 @@ pub fn Puzzle.challenge(self, number: Int, today: Today) -> Challenge? {
   if not 1 <= number <= @challenges.size { return none }
   challenge = @challenges[number - 1]
   if challenge.day <= today { challenge } else { none }
+}
+
+pub fn Puzzle.carry_out(self, request: Str, challenge: Challenge) -> Outcome {
+  keeper.carry_out(@language, request, challenge.goal())
+}
+
+// Returns none until the hunt is over.
+pub fn Puzzle.revealed_language(self, today: Today) -> read Language? {
+  claim (result is not none) == (today > days_in_hunt)
+
+  if phase_of(today) is :over { @language } else { none }
 }

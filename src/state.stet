@@ -5,6 +5,7 @@ import unicode
 import server/private_rows { Private }
 import server/saved_state { Tx }
 import server/store
+import ./attempts { Attempt, Attempts }
 import ./calendar { Calendar, Today }
 import ./puzzle { Puzzle }
 
@@ -54,6 +55,8 @@ pub type State {
   pub teams: store.Table<(Text, Text), Team, store.InMemory, TeamIndexes> = store.Table(),
   // The id of each player's team, by member and hunt.
   pub players: store.Table<(Text, Text), Text, store.InMemory, PlayerIndexes> = store.Table(),
+  // By hunt, team and challenge number. The `Private` owner is the team's id.
+  pub attempts: store.Table<(Text, Text, Int), Private<Attempts>> = store.Table(),
 }
 
 pub State is store.Tables
@@ -74,7 +77,7 @@ pub fn State.pass_nights(edit self, edit tx: Tx, hunt_id: Str) {
 // are playing in them.
 pub fn State.remove_member(edit self, edit tx: Tx, _member_id: Str) {
   // A new table won't compile until it's listed here.
-  State { hunts: _, puzzles: _, teams: _, players: _ } = self
+  State { hunts: _, puzzles: _, teams: _, players: _, attempts: _ } = self
   _ = @players.remove_range(:under(tx.user_id))
 }
 
@@ -83,9 +86,10 @@ pub State is saved_state.Stored {
 
   fn rules(before: State, after: State, edit tx: Tx) {
     // A new table won't compile until it's listed here.
-    State { hunts: _, puzzles: _, teams: _, players: _ } = after
+    State { hunts: _, puzzles: _, teams: _, players: _, attempts: _ } = after
     guard_hunts(before, after, edit tx)
     guard_teams(before, after, edit tx)
+    guard_attempts(before, after, edit tx)
   }
 }
 
@@ -139,4 +143,25 @@ fn guard_teams(before: State, after: State, edit tx: Tx) {
     players.count_under(tx.user_id) <= 100,
     message: "You already play in 100 hunts.",
   )
+}
+
+fn guard_attempts(before: State, after: State, edit tx: Tx) {
+  own_team = after.attempts.all_changes(before.attempts, ((hunt, team, _), _, row) => {
+    after.players.get((tx.user_id, hunt)) == team and row?.owner == team
+  })
+
+  tx.guard_rule("only a team's members change its requests", own_team)
+
+  past_is_fixed = after.attempts.all_changes(before.attempts, ((hunt, _, _), old_row, new_row) => {
+    today = after.hunts.get(hunt)?.calendar.today else return false
+    reports_in(old_row, today) == reports_in(new_row, today)
+  })
+
+  tx.guard_rule("a past night never changes", past_is_fixed)
+}
+
+fn reports_in(row: Private<Attempts>?, today: Today) -> List<Attempt> {
+  stored = row else return []
+  sent = stored.read(private_rows.read_as(stored.owner)) else panic("its owner can read a row")
+  sent.reports(today)
 }

@@ -1,5 +1,7 @@
 // These tests break each rule in `State.rules` on purpose. The routes never do, so nothing else
 // would notice if a rule were weakened or removed.
+import ./challenges { Challenge }
+import ./scenes { Scene }
 
 // Returns whether the rules let `user_id` make this edit to `before`, as the second day begins.
 fn is_allowed(before: State, user_id: Str, make_edit: fn(edit State)) -> Bool {
@@ -82,4 +84,30 @@ test "teams, their members and a member's hunts have quotas" {
   var before = State {}
   for i in 0..49 + extra { before.players.put(("{i}", "h"), "owls") }
   expect fits == is_allowed(before, "bo", state => state.players.put(("bo", "h"), "owls"))
+}
+
+// Replaces what the Owls have sent for the first challenge with one request on this day.
+fn put_request(edit state: State, day: Today) {
+  var sent = Attempts()
+  expect sent.send(Challenge { day: 1, answer: [] }, day, "a", :other_scene(Scene { events: [] }))
+  state.attempts.put(("h", "owls", 1), Private("owls", sent))
+}
+
+test "only a team's members change its requests" {
+  expect is_allowed(with_ann_on_owls(), "ann", state => put_request(edit state, 1))
+  expect not is_allowed(
+    with_ann_on_owls(),
+    each("bo", "hal", ""),
+    state => put_request(edit state, 1),
+  )
+}
+
+test "a past night never changes" {
+  var before = with_ann_on_owls()
+  set_day(edit before, 2)
+  expect is_allowed(before, "ann", state => put_request(edit state, 2))
+  expect not is_allowed(before, "ann", state => put_request(edit state, 1))
+
+  put_request(edit before, 1)
+  expect not is_allowed(before, "ann", state => put_request(edit state, 2))
 }

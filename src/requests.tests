@@ -1,0 +1,90 @@
+import tasks
+import server/scenarios { move_clock, wait }
+import ./playing {
+  answers, found_team, join_team, pass_nights, send, sign_up, start_game, with_server,
+}
+
+test "the keeper acts overnight, and a team learns from what he did" with scenarios {
+  with_server(() => {
+    (_, ann, hunt) = start_game()
+    right = answers()
+    challenge = "{hunt}/challenges/1"
+    expect send(ann, hunt, 1, "Xyzzy").text_at("waiting") == "Xyzzy"
+    expect ann.get(challenge).int_at("reports.size") == 0
+
+    pass_nights(1)
+    expect ann.get(challenge).json_at("reports.0.confusion")
+      == `{"sentence":1,"unknown_word":"xyzzy"}`
+    expect send(ann, hunt, 1, right[1]).int_at("worth_tonight") == 2
+
+    pass_nights(1)
+    expect ann.get(challenge).text_at("reports.1.verdict") == "other_scene"
+    expect ann.get(challenge).json_at("reports.1.arranged")
+      == ann.get("{hunt}/challenges/2").json_at("scene")
+    expect send(ann, hunt, 1, right[0]).int_at("points") == 0
+
+    pass_nights(1)
+    expect ann.get(challenge).text_at("reports.2.verdict") == "as_requested"
+    expect ann.get(challenge).int_at("points") == 1
+    expect send(ann, hunt, 1, right[0]).text_at("error") == "solved"
+    expect send(ann, hunt, 2, right[1]).text_at("error") == "closed"
+  })
+}
+
+test "only a team can send a request, and only for a challenge that has come" with scenarios {
+  with_server(() => {
+    (hal, ann, hunt) = start_game()
+    expect hal.get("{hunt}/challenges").int_at("challenges.size") == 3
+    expect send(hal, hunt, 1, "a").status() == 403
+    expect ann.get("{hunt}/challenges/4").status() == 404
+      and send(ann, hunt, 4, "a").status() == 404
+    expect send(ann, hunt, 1, "").status() == 400
+    expect send(ann, hunt, 1, "a".repeat(1_001)).status() == 400
+  })
+}
+
+test "setting the clock back doesn't reopen a night" with scenarios {
+  with_server(() => {
+    (_, ann, hunt) = start_game()
+    _ = send(ann, hunt, 1, "guess")
+    pass_nights(1)
+    move_clock(-12h)
+    wait(3s)
+
+    reply = send(ann, hunt, 1, answers()[0])
+    expect reply.text_at("reports.0.text") == "guess" and reply.int_at("worth_tonight") == 2
+  })
+}
+
+test "teammates who send at once leave one request, which rivals don't see" with scenarios {
+  with_server(() => {
+    (hal, ann, hunt) = start_game()
+    (bo, cy) = (sign_up("bo"), sign_up("cy"))
+    _ = join_team(bo, hunt, ann.get("{hunt}/team").text_at("code"))
+    _ = found_team(cy, hunt, "Larks")
+    players = [ann, bo, cy]
+    replies =
+      simulate(only: [], () => tasks.map_index(3, i => send(players[i], hunt, 1, "try {i}")))
+    expect replies.all(reply => reply.status() == 200)
+
+    waiting = players.map(player => player.get("{hunt}/challenges/1").text_at("waiting"))
+    expect waiting[0] is "try 0" | "try 1"
+    expect waiting[1] == waiting[0] and waiting[2] == "try 2"
+    expect not hal.get("{hunt}/challenges").contains("try ")
+  })
+}
+
+test "whatever fails, a request that was acknowledged is carried out" with scenarios {
+  with_server(() => {
+    (_, ann, hunt) = start_game()
+    right = answers()
+    replies = simulate(() => tasks.map_index(2, i => send(ann, hunt, i + 1, right[i])))
+
+    pass_nights(1)
+    for i, reply in replies {
+      if reply.end is :status(200) {
+        expect ann.get("{hunt}/challenges/{i + 1}").int_at("points") == 3
+      }
+    }
+  })
+}
