@@ -60,10 +60,34 @@ pub fn check_may_enter(state: State, tx: Tx, hunt: Str) {
   }
 }
 
-// A hunt's tablets and challenges are for its teams and its host.
 pub fn puzzle_for(state: State, caller: SignedIn<Text>, hunt: Str) -> Puzzle {
-  if not is_host(state, caller.id, hunt) { _ = team_of(state, caller.id, hunt) }
+  check_takes_part(state, caller, hunt)
   state.puzzles.get(hunt) else panic("every hunt has a puzzle")
+}
+
+pub data Score { team: Text, points: Int = 0, solved: Int = 0 }
+
+// This opens every team's attempts, and lets out only their totals as of this morning.
+pub fn scores_for(state: State, caller: SignedIn<Text>, hunt: Str) -> List<Score> {
+  check_takes_part(state, caller, hunt)
+  today = state.today_in(hunt)
+  state.teams.all().under(hunt).to_list().map(((key, team)) => {
+    player = Player { hunt, reader: private_rows.read_as(key.1) }
+    var score = Score { team: team.name }
+    for row in state.attempts.all().under(key) {
+      sent = player.open(row.value())
+      winner = sent.winner(today) else continue
+      score.points += winner.worth
+      score.solved += 1
+    }
+
+    score
+  })
+}
+
+// A hunt's tablets, challenges and results are for its teams and its host.
+fn check_takes_part(state: State, caller: SignedIn<Text>, hunt: Str) {
+  if not is_host(state, caller.id, hunt) { _ = team_of(state, caller.id, hunt) }
 }
 
 fn is_host(state: State, member: Str, hunt: Str) -> Bool {

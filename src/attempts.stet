@@ -14,10 +14,6 @@ pub data Attempt { day: Day, text: RequestText, outcome: Outcome, worth: Int }
 
 fn Attempt.is_right(self) -> Bool { @outcome is :as_requested(_) }
 
-pub fn Attempt.points(self) -> Int {
-  if @is_right() { @worth } else { 0 }
-}
-
 pub type Attempts { sent: List<Attempt> }
   // There's one for each night at most, and none after one that's right.
   // allow(slow-guard): a challenge is open for only three nights

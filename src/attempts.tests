@@ -14,7 +14,7 @@ test "a right request earns less each night, and only once" {
   expect attempts.send(two_events, day, "yes", right)
   expect not attempts.send(two_events, day + 1, "again", right)
   expect attempts.winner(each(day + 1, 31))?.worth == points
-  expect attempts.reports(31).sum(attempt => attempt.points()) == points
+  expect attempts.reports(31).count(attempt => attempt.is_right()) == 1
 }
 
 test "nothing tells a right request from a wrong one until morning, and the last one counts" {

@@ -2,6 +2,7 @@
 import random { Rng }
 import ./calendar { Day, days_in_hunt }
 import ./grammar { Grammar, Morpheme, Sentence, scene_of }
+import ./language { Language }
 import ./lessons { draw_sentence }
 import ./scenes { Event, Scene }
 
@@ -14,6 +15,10 @@ pub const nights_open = 3
 pub data Challenge { day: Day, answer: List<Sentence> }
 
 pub fn Challenge.goal(self) -> Scene { scene_of(@answer) }
+
+pub fn Challenge.answer_in(self, language: Language) -> Text {
+  @answer.map(sentence => "{language.write(sentence)}.").join(" ")
+}
 
 pub fn Challenge.last_day(self) -> Day { min(@day + nights_open - 1, days_in_hunt) }
 

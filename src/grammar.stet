@@ -37,7 +37,13 @@ pub type Word = noun(Group, Role) | verb(Verb, Count)
 // A stem or an ending. People, animals and goods each have their own endings for number.
 pub type Morpheme = noun(Noun) | verb(Verb) | number(Kind, Count) | role(Role) | agreement(Count)
 
-pub fn Word.stem(self) -> Morpheme {
+pub fn all_endings() -> List<Morpheme> {
+  Role.all.map(role => Morpheme.role(role))
+    + Kind.all.flat_map(kind => Count.all.map(count => Morpheme.number(kind, count)))
+    + Count.all.map(count => Morpheme.agreement(count))
+}
+
+fn Word.stem(self) -> Morpheme {
   match self {
     :noun(group, _) => :noun(group.noun)
     :verb(verb, _) => :verb(verb)

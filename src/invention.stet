@@ -1,8 +1,8 @@
 // Makes up a language at random.
 import random { Rng }
-import ./grammar { EndingOrder, Grammar, Morpheme, PartnerPlace, Role, Verb, WordOrder }
+import ./grammar { EndingOrder, Grammar, Morpheme, PartnerPlace, Verb, WordOrder, all_endings }
 import ./language { Draft, Language }
-import ./scenes { Count, Kind, Noun }
+import ./scenes { Noun }
 
 const all_consonants: List<Text> = [
   "p", "t", "k", "b", "d", "g", "m", "n", "l", "r", "s", "z", "v", "sh", "th", "kh",
@@ -49,14 +49,8 @@ fn draw_stem(edit rng: Rng, syllables: [Text], consonants: [Text]) -> Text {
 }
 
 fn spoken_endings(marks_singular: Bool) -> List<Morpheme> {
-  var endings = Role.all.map(role => Morpheme.role(role))
-  for count in Count.all {
-    if count is :one and not marks_singular { continue }
-    endings.push(:agreement(count))
-    for kind in Kind.all { endings.push(:number(kind, count)) }
-  }
-
-  endings
+  all_endings()
+    .filter(ending => marks_singular or not (ending is :number(_, :one) | :agreement(:one)))
 }
 
 pub fn pick<T: Copy>(edit rng: Rng, choices: [T]) -> T {

@@ -10,6 +10,13 @@ fn set_up_customer(name: Str) -> Customer {
   hunt = host_hunt(host)
   _ = join_team(friend, hunt, found_team(founder, hunt, "{name}team").text_at("code"))
   _ = send(founder, hunt, 1, "{name}request")
+
+  // Only a hunt that's over has a solution to show.
+  rehearsal = host.post("/hunts", `{"title":"Rehearsal","seed":2,"day_seconds":1}`).text_at("id")
+  scenarios.move_clock(1m)
+  wait(3s)
+  _ = host.get("/hunts/{rehearsal}/solution")
+
   spare = log_in(name)
   Customer {
     people: [founder, friend, host],

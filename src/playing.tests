@@ -47,10 +47,7 @@ pub fn answers() -> List<Text> {
   hal = anonymous().post("/login", "name=hal&password=hal+password", :form).text_at("id")
   puzzle = Puzzle(hal, 1)
   language = puzzle.revealed_language(31) else panic("it's over by then")
-  List.filled_by(90, at => {
-    challenge = puzzle.challenge(at + 1, 31) else panic("there are 90 challenges")
-    challenge.answer.map(sentence => language.write(sentence)).join(". ")
-  })
+  puzzle.challenges_by_number(31).map((_, challenge) => challenge.answer_in(language))
 }
 
 pub fn send(player: TestClient, hunt: Str, number: Int, text: Str) -> Reply {

@@ -48,13 +48,16 @@ pub fn Puzzle.inscriptions(self, day: Day, today: Today) -> List<Inscription>? {
   @tablets[day - 1].map(sentence => keeper.inscribe(@language, sentence))
 }
 
-// Challenges are numbered from 1, in the order of their days.
-pub fn Puzzle.challenge(self, number: Int, today: Today) -> Challenge? {
-  claim if result is some(challenge) { challenge.day <= today and @challenges.has(challenge) }
+// The challenges that have been set so far, which are numbered from 1.
+pub fn Puzzle.challenges_by_number(self, today: Today) -> Map<Int, Challenge> {
+  claim every _, challenge in result { challenge.day <= today and @challenges.has(challenge) }
 
-  if not 1 <= number <= @challenges.size { return none }
-  challenge = @challenges[number - 1]
-  if challenge.day <= today { challenge } else { none }
+  var found = Map<Int, Challenge>()
+  for at, challenge in @challenges {
+    if challenge.day <= today { found[at + 1] = challenge }
+  }
+
+  found
 }
 
 pub fn Puzzle.carry_out(self, request: Str, challenge: Challenge) -> Outcome {

@@ -21,7 +21,7 @@ test "inscriptions parse back, and have the pieces of an answer that wins" (seed
       pieces = challenge.answer.flat_map(sentence => draft.grammar.morphemes_in(sentence))
       expect pieces.all(piece => corpus.contains(draft.sound(piece)))
 
-      request = challenge.answer.map(sentence => puzzle.language.write(sentence)).join(". ")
+      request = challenge.answer_in(puzzle.language)
       expect keeper.carry_out(puzzle.language, request, challenge.goal()) is :as_requested(_)
     }
   }
@@ -30,6 +30,7 @@ test "inscriptions parse back, and have the pieces of an answer that wins" (seed
 test "nothing is given out before its day" {
   puzzle = Puzzle("hal", 1)
   expect puzzle.inscriptions(1, 0) is none and puzzle.inscriptions(3, 2) is none
-  expect puzzle.challenge(6, 2)?.day == 2 and puzzle.challenge(7, 2) is none
-  for number in [Int.min_value(), 0, 91] { expect puzzle.challenge(number, 31) is none }
+  expect puzzle.challenges_by_number(0).is_empty()
+  expect puzzle.challenges_by_number(2).keys() == [1, 2, 3, 4, 5, 6]
+  expect puzzle.revealed_language(30) is none
 }

@@ -68,12 +68,9 @@ data ChallengeList is Json { challenges: List<ChallengeView> }
 fn list(caller: SignedIn<Text>, request: Request, hunt: Str) -> ChallengeList {
   database.read(request, state => {
     (puzzle, today) = (access.puzzle_for(state, caller, hunt), state.today_in(hunt))
-    var views = List<ChallengeView>()
-    loop {
-      number = views.size + 1
-      challenge = puzzle.challenge(number, today) else break
-      views.push(view(number, challenge, access.attempts_for(state, caller, hunt, number), today))
-    }
+    views = puzzle.challenges_by_number(today).map((number, challenge) => {
+      view(number, challenge, access.attempts_for(state, caller, hunt, number), today)
+    })
 
     ChallengeList { challenges: views }
   })
@@ -82,7 +79,7 @@ fn list(caller: SignedIn<Text>, request: Request, hunt: Str) -> ChallengeList {
 fn show(caller: SignedIn<Text>, request: Request, hunt: Str, number: Int) -> ChallengeView {
   database.read(request, state => {
     (puzzle, today) = (access.puzzle_for(state, caller, hunt), state.today_in(hunt))
-    challenge = error.found(puzzle.challenge(number, today))
+    challenge = error.found(puzzle.challenges_by_number(today).get(number))
     view(number, challenge, access.attempts_for(state, caller, hunt, number), today)
   })
 }
@@ -100,7 +97,7 @@ fn leave_request(
     player = access.player_in(state, tx, hunt)
     state.pass_nights(edit tx, hunt)  // The job that does this may be running late.
     (puzzle, today) = (access.puzzle_for(state, caller, hunt), state.today_in(hunt))
-    challenge = error.found(puzzle.challenge(number, today))
+    challenge = error.found(puzzle.challenges_by_number(today).get(number))
 
     var sent = player.attempts(state, number)
     if not sent.send(challenge, today, new.text, puzzle.carry_out(new.text, challenge)) {

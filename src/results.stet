@@ -1,0 +1,81 @@
+// The routes for a hunt's standings, and for its solution once it's over.
+import error
+import json { Json }
+import server/http { Request, SignedIn }
+import server/verbs { Verbs }
+import ./access
+import ./grammar { Grammar, Morpheme, Verb }
+import ./language { Draft }
+import ./scenes { Noun }
+import ./state { database }
+
+pub fn add_routes(edit router: http.Router<Text>) {
+  router.read("GET /hunts/:hunt/standings", show_standings)
+  router.read("GET /hunts/:hunt/solution", show_solution)
+}
+
+data Standing { rank: Int, team: Text, points: Int, solved: Int }
+data Standings is Json { standings: List<Standing> }
+
+fn show_standings(caller: SignedIn<Text>, request: Request, hunt: Str) -> Standings {
+  database.read(request, state => Standings {
+    standings: rank(access.scores_for(state, caller, hunt)),
+  })
+}
+
+// Teams with equal points share a rank.
+fn rank(scores: [access.Score]) -> List<Standing> {
+  standings = scores.map(score => Standing {
+    rank: 1 + scores.count(other => other.points > score.points),
+    team: score.team,
+    points: score.points,
+    solved: score.solved,
+  })
+
+  standings.sorted_by(standing => (standing.rank, standing.team[..]))
+}
+
+data Answer { number: Int, text: Text }
+
+data Solution is Json {
+  grammar: Grammar,
+  nouns: Map<Text, Text>,
+  verbs: Map<Text, Text>,
+  endings: Map<Text, Text>,
+  answers: List<Answer>,
+}
+
+fn show_solution(caller: SignedIn<Text>, request: Request, hunt: Str) -> Solution {
+  database.read(request, state => {
+    (puzzle, today) = (access.puzzle_for(state, caller, hunt), state.today_in(hunt))
+    language = puzzle.revealed_language(today)
+      else fail error.forbidden("The solution comes out when the hunt is over.", code: "not_over")
+
+    var answers = List<Answer>()
+    for number, challenge in puzzle.challenges_by_number(today) {
+      answers.push(Answer { number, text: challenge.answer_in(language) })
+    }
+
+    draft = language.draft
+    Solution {
+      grammar: draft.grammar,
+      nouns: Map.of(Noun.all, noun => entry(draft, :noun(noun))),
+      verbs: Map.of(Verb.all, verb => entry(draft, :verb(verb))),
+      endings: Map.of(grammar.all_endings(), ending => entry(draft, ending)),
+      answers,
+    }
+  })
+}
+
+// A morpheme's meaning, and its sound.
+fn entry(draft: Draft, morpheme: Morpheme) -> (Text, Text) {
+  meaning: Text = match morpheme {
+    :noun(noun) => noun.name
+    :verb(verb) => verb.name
+    :role(role) => role.name
+    :number(kind, count) => "{kind.name}, {count.name}"
+    :agreement(count) => "verb, {count.name}"
+  }
+
+  (meaning, draft.sound(morpheme))
+}
