@@ -2,7 +2,10 @@
 import server/access_test { Customer }
 import server/request_search
 import server/scenarios { day, wait }
-import ./playing { found_team, host_hunt, join_team, log_in, send, sign_up, with_server }
+import server/two_worlds
+import ./playing {
+  answers, start_game, found_team, host_hunt, join_team, log_in, send, sign_up, with_server,
+}
 
 // A customer here is a host and a team that plays in their hunt.
 fn set_up_customer(name: Str) -> Customer {
@@ -39,7 +42,25 @@ test "each route keeps customers apart" with scenarios {
 // This sends thousands of generated requests, and fails if one breaks a rule in state.stet, causes
 // a panic or gets a 500.
 test "no sequence of requests breaks a rule" (seed: request_search.Seed) with scenarios {
+  set_time_limit(5m)
   request_search.run(with_server, seed, set_up_customer)
+}
+
+// This runs in two worlds, and fails if any route sends the outsiders something different.
+test "until morning, nobody else can tell a team's right request from a wrong one" with scenarios {
+  set_time_limit(120s)
+  two_worlds.run(with_server, worlds => {
+    (hal, ann, hunt) = start_game()
+    (bo, right) = (sign_up("bo"), answers())
+    _ = found_team(bo, hunt, "Larks")
+    _ = worlds.secretly_either(
+      owner: ann,
+      outsiders: [bo, hal, scenarios.anonymous()],
+      () => send(ann, hunt, 1, right[0]),
+      () => send(ann, hunt, 1, right[1]),
+    )
+    for outsider in [bo, hal] { _ = join_team(outsider, hunt, "a guess") }
+  })
 }
 
 test "an old session needs the password to delete the account" with scenarios {
