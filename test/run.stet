@@ -1,0 +1,90 @@
+// Plays against the built server, with real sockets, files and time. The host rehearses a hunt in
+// 30 seconds to get its answers, and a team then sends them in a second hunt with the same seed.
+//
+// It runs in an empty folder, with the program's path in PROGRAM and its address in URL.
+import exec
+import json { Json }
+import settings
+import tasks
+import web
+
+data Joined is Json { token: Text }
+data Hunt is Json { id: Text, day: Int? }
+data Team is Json { code: Text }
+data Answer { number: Int, text: Text }
+data Solution is Json { answers: List<Answer> }
+data Sent is Json { worth_tonight: Int }
+data Standing { points: Int, solved: Int }
+data Standings is Json { standings: List<Standing> }
+
+const longest_name = 200
+const longest_request = 1_000
+
+// Starts the server, and waits until it says that it's ready.
+fn start() -> exec.Child {
+  program = settings.program("PROGRAM") else panic("PROGRAM isn't set")
+  options = exec.Start { output: :pipe, error: :inherit, overrides: exec.any_environment() }
+  :started(server) = exec.start(program, options) else panic("the server didn't start")
+  if Exec.stream(server, :output)?.next() is none { panic("the server didn't start") }
+  server
+}
+
+fn sign_up(name: Str) -> web.Client {
+  url = settings.url("URL") else panic("URL isn't set")
+  var client = web.Client { site: web.site(url) }
+  login = json.object().put("name", name).put("password", "a long password").finish()
+  client.auth = web.bearer_from_secret(client.post_json<Joined>("/join", login).token, url)
+  client
+}
+
+fn host_hunt(host: web.Client, day_seconds: Int) -> Text {
+  body = json.object()
+    .put("title", "t".repeat(longest_name))
+    .put("seed", Int.max_value())
+    .put("day_seconds", day_seconds)
+    .finish()
+  host.post_json<Hunt>("/hunts", body).id
+}
+
+fn day_of(client: web.Client, hunt: Str) -> Int? { client.get_json<Hunt>("/hunts/{hunt}").day }
+
+fn wait_until<E>(is_done: fn() -> Bool fails E) {
+  for _ in 0..240 {
+    if is_done() { return }
+    _ = tasks.sleep(250ms)
+  }
+
+  panic("the days didn't pass")
+}
+
+// Sends the answer as the longest request that's allowed, and returns what it's said to be worth.
+fn send(player: web.Client, hunt: Str, answer: Answer) -> Int {
+  text = answer.text.repeat(longest_request / answer.text.size).pad_end(longest_request)
+  call = web.Request { method: "PUT", body: :json(json.object().put("text", text).finish()) }
+  reply = player.request("/hunts/{hunt}/challenges/{answer.number}/request", call)
+  json.decode<Sent>(reply.body).worth_tonight
+}
+
+fn main() {
+  var server = start()
+  (hal, ann) = (sign_up("hal"), sign_up("ann"))
+  rehearsal = host_hunt(hal, day_seconds: 1)
+  wait_until(() => day_of(hal, rehearsal) is none)
+  answers = hal.get_json<Solution>("/hunts/{rehearsal}/solution").answers
+
+  hunt = host_hunt(hal, day_seconds: 5)
+  team = json.object().put("name", "n".repeat(longest_name)).finish()
+  _ = ann.post_json<Team>("/hunts/{hunt}/teams", team)
+  var points = 0
+  for answer in answers[..3] { points += send(ann, hunt, answer) }
+  sent_by = day_of(ann, hunt)
+
+  // The requests are really on the disk.
+  _ = exec.stop(server, :kill, 0s)
+  server = start()
+  wait_until(() => day_of(ann, hunt) != sent_by)
+  standings = ann.get_json<Standings>("/hunts/{hunt}/standings").standings
+  if standings != [Standing { points, solved: 3 }] { panic("the standings are {standings}") }
+
+  if exec.stop(server, :term, 10s) is not :exited(0) { panic("the server didn't stop cleanly") }
+}
