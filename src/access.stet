@@ -31,7 +31,7 @@ fn team_of(state: State, member: Str, hunt: Str) -> Text {
 
 pub fn Player.team_key(self) -> (Text, Text) { (@hunt, @reader.owner) }
 
-pub fn Player.open<T: Copy>(self, stored: Private<T>) -> T {
+pub fn Player.open<T>(self, stored: Private<T>) -> read T {
   stored.read(@reader) else panic("a row under a team's key belongs to that team")
 }
 
@@ -74,12 +74,12 @@ pub fn scores_for(state: State, caller: SignedIn<Text>, hunt: Str) -> List<Score
   state.teams.all().under(hunt).to_list().map(((key, team)) => {
     player = Player { hunt, reader: private_rows.read_as(key.1) }
     var score = Score { team: team.name }
-    for row in state.attempts.all().under(key) {
-      sent = player.open(row.value())
-      winner = sent.winner(today) else continue
-      score.points += winner.worth
-      score.solved += 1
-    }
+    state.attempts.with_prefix(key, (_, stored) => {
+      if player.open(stored).winner(today) is some(winner) {
+        score.points += winner.worth
+        score.solved += 1
+      }
+    })
 
     score
   })
