@@ -73,7 +73,11 @@ pub data SceneView { caption: Text, events: List<Event> }
 pub SceneView is Json
 
 pub fn Scene.view(self) -> SceneView {
-  SceneView { caption: @events.map(event => event.caption()).join("; "), events: @events }
+  claim Scene { events: result.events }.is_same_as(self)
+
+  var events = List<Event>()
+  for event in @events { events.push_unique(event) }
+  SceneView { caption: events.map(event => event.caption()).join("; "), events }
 }
 
 fn Event.caption(self) -> Text {

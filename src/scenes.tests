@@ -4,8 +4,8 @@ const thieves = Group { noun: :thief, count: :two }
 const chase = Event { agent: geese, action: :chase, object: farmer }
 const sale = Event { agent: farmer, action: :sell, object: geese, recipient: thieves }
 
-test "a caption tells each event in English" {
-  expect Scene { events: [chase, sale] }.view().caption
+test "a caption tells each event in English, once" {
+  expect Scene { events: [chase, sale, chase] }.view().caption
     == "many geese chase one farmer; one farmer sells many geese to two thieves"
 }
 
