@@ -29,7 +29,9 @@ pub Calendar is store.Row
 pub Calendar is Equal
 
 pub fn Calendar.new(starts_at: Moment, day_seconds: DaySeconds) -> Calendar {
-  Calendar { starts_at, day_seconds, today: 0 }
+  // A change's time is in whole milliseconds, so the job for a finer dawn could find it not yet
+  // due.
+  Calendar { starts_at: Moment.from_ms(starts_at.ms()), day_seconds, today: 0 }
 }
 
 // The calendar after every night that has passed by `now`.

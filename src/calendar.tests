@@ -19,3 +19,7 @@ test "the calendar catches up after a long gap, and ignores a clock that's set b
   expect calendar.advanced_to(each(start - 1h, start + 1h)).today == 5
   expect calendar.advanced_to(start + 100_000h).today == 31
 }
+
+test "a dawn falls on a whole millisecond" {
+  expect Calendar(start + 500us, 60).next_dawn() == start
+}
