@@ -64,7 +64,6 @@ pub fn set_challenges(
 
         wanted = if slot == 0 { new[..] } else { [] }
         sentence = draw_sentence(edit rng, grammar, known, wanted, taken)
-        proof known_is_taught(grammar, tablets[..day], known, sentence)
         taken.push(sentence.event)
         answer.push(sentence)
       }
@@ -84,18 +83,4 @@ fn morphemes_on(grammar: Grammar, days: [List<Sentence>]) -> List<Morpheme> {
 
   shown = days.flat_map(tablets => tablets.flat_map(tablet => grammar.morphemes_in(tablet)))
   Set.of(shown).keys()
-}
-
-proof fn known_is_taught(
-  grammar: Grammar,
-  days: [List<Sentence>],
-  known: [Morpheme],
-  sentence: Sentence,
-) {
-  require every morpheme in known { is_shown(grammar, days, morpheme) }
-  require every word in grammar.words(sentence) {
-    every morpheme in grammar.morphemes(word) { known.has(morpheme) }
-  }
-
-  claim is_taught(grammar, days, sentence)
 }

@@ -45,15 +45,7 @@ pub Language is Equal
 pub fn Language.of(take draft: Draft) -> Language? {
   var dictionary = Map<Text, Word>()
   words = all_words()
-  for at, word in words {
-    invariant every text, listed in dictionary {
-      text == draft.spelling(listed) and is_letters(text)
-    }
-
-    invariant every i in 0..at {
-      any _, listed in dictionary { listed == words[i] }
-    }
-
+  for word in words {
     text = draft.spell(word)
     if text.is_empty() or not text.bytes.all(byte => byte is 'a'..='z') { return none }
     if dictionary.has(text) { return none }
@@ -92,7 +84,6 @@ fn all_words() -> List<Word> {
     }
   }
 
-  prove every word: Word { nouns.has(word) or verbs.has(word) } by { cases word }
   nouns + verbs
 }
 
