@@ -41,3 +41,28 @@ test "an inscription is a sentence with its scene" {
   expect inscribe(plain_language(), Sentence { verb: :follow, event: leading })
     == Inscription { text: "goats followen childum.", scene: Scene { events: [leading] } }
 }
+
+test "each verb arranges what it means in English" {
+  meanings = [
+    ("child watch catum", "one child watches one cat"),
+    ("child lead catum", "one child leads one cat"),
+    ("child follow catum", "one cat leads one child"),
+    ("child chase catum", "one child chases one cat"),
+    ("child flee catum", "one cat chases one child"),
+    ("child carry catum", "one child carries one cat"),
+    ("child wash catum", "one child washes one cat"),
+    ("child hide catum", "one child hides one cat"),
+    ("child give catum queento", "one child gives one cat to one queen"),
+    ("child receive catum queenfro", "one queen gives one cat to one child"),
+    ("child sell catum queento", "one child sells one cat to one queen"),
+    ("child buy catum queenfro", "one queen sells one cat to one child"),
+    ("child lend catum queento", "one child lends one cat to one queen"),
+    ("child borrow catum queenfro", "one queen lends one cat to one child"),
+    ("child show catum queento", "one child shows one cat to one queen"),
+  ]
+  expect meanings.size == grammar.Verb.all.size
+  for (request, caption) in meanings {
+    :other_scene(scene) = ask(request) else panic("the keeper didn't arrange {request}")
+    expect scene.view().caption == caption
+  }
+}

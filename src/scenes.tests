@@ -17,3 +17,61 @@ test "scenes are the same if they have the same events, in any order" {
   expect not scene.is_same_as(Scene { events: [turned, sale] })
   expect not scene.is_same_as(Scene { events: [chase, sale, turned] })
 }
+
+// The captions are all that players have to go on, so the English is written out again here.
+test "every noun has its English singular and plural" {
+  captions = Noun.all.map(noun => Count.all.map(count => Group { noun, count }.caption()))
+  english = [
+    "farmer farmers", "scribe scribes", "priest priests", "weaver weavers", "potter potters",
+    "soldier soldiers", "merchant merchants", "queen queens", "child children", "thief thieves",
+    "goat goats", "ox oxen", "donkey donkeys", "dog dogs", "goose geese",
+    "lamb lambs", "pig pigs", "camel camels", "cat cats", "monkey monkeys",
+    "jar jars", "loaf loaves", "basket baskets", "ingot ingots", "cloak cloaks",
+    "fig figs", "lamp lamps", "rope ropes", "drum drums", "knife knives",
+  ]
+  expect captions.size == english.size
+  for at, forms in english {
+    [singular, plural] = forms.words().list() else panic("a noun has two forms")
+    expect captions[at] == ["one {singular}", "two {plural}", "many {plural}"]
+  }
+
+  // Endings go by kind, which players have to be able to tell from the English.
+  expect Noun.all.map(noun => noun.kind)
+    == List.filled(10, Kind.person) + List.filled(10, Kind.animal) + List.filled(10, Kind.good)
+}
+
+fn captions_of_actions_by(agent: Group) -> List<Text> {
+  Action.all.map(action => {
+    recipient: Group? = if action.has_recipient { thieves } else { none }
+    Event { agent, action, object: geese, recipient }.caption()
+  })
+}
+
+test "every action has its English verb, which agrees with the agent" {
+  expect captions_of_actions_by(farmer) == [
+    "one farmer watches many geese",
+    "one farmer leads many geese",
+    "one farmer chases many geese",
+    "one farmer carries many geese",
+    "one farmer washes many geese",
+    "one farmer hides many geese",
+    "one farmer gives many geese to two thieves",
+    "one farmer sells many geese to two thieves",
+    "one farmer lends many geese to two thieves",
+    "one farmer shows many geese to two thieves",
+  ]
+
+  (count, queens) = each((Count.two, "two queens"), (Count.many, "many queens"))
+  expect captions_of_actions_by(Group { noun: :queen, count }) == [
+    "{queens} watch many geese",
+    "{queens} lead many geese",
+    "{queens} chase many geese",
+    "{queens} carry many geese",
+    "{queens} wash many geese",
+    "{queens} hide many geese",
+    "{queens} give many geese to two thieves",
+    "{queens} sell many geese to two thieves",
+    "{queens} lend many geese to two thieves",
+    "{queens} show many geese to two thieves",
+  ]
+}
