@@ -4,7 +4,8 @@ import server/request_search
 import server/scenarios { day, wait }
 import server/two_worlds
 import ./playing {
-  answers, start_game, found_team, host_hunt, join_team, log_in, send, sign_up, with_server,
+  answers, start_game, found_team, host_hunt, join_team, log_in, rehearse, send, sign_up,
+  with_server,
 }
 
 // A customer here is a host and a team that plays in their hunt.
@@ -15,10 +16,7 @@ fn set_up_customer(name: Str) -> Customer {
   _ = send(founder, hunt, 1, "{name}request")
 
   // Only a hunt that's over has a solution to show.
-  rehearsal = host.post("/hunts", `{"title":"Rehearsal","seed":2,"day_seconds":1}`).text_at("id")
-  scenarios.move_clock(1m)
-  wait(3s)
-  _ = host.get("/hunts/{rehearsal}/solution")
+  _ = host.get("{rehearse(host, 2)}/solution")
 
   spare = log_in(name)
   Customer {

@@ -21,6 +21,15 @@ pub fn host_hunt(host: TestClient, seed: Int = 1) -> Text {
   "/hunts/{host.post("/hunts", body).text_at("id")}"
 }
 
+// Runs a hunt to its end in a minute, and returns its path.
+pub fn rehearse(host: TestClient, seed: Int = 1) -> Text {
+  body = json.object().put("title", "Rehearsal").put("seed", seed).put("day_seconds", 1).finish()
+  id = host.post("/hunts", body).text_at("id")
+  move_clock(1m)
+  wait(3s)
+  "/hunts/{id}"
+}
+
 pub fn pass_nights(count: Int) {
   move_clock(day * count)
   wait(3s)  // A job takes up to two seconds to notice that the clock has jumped.

@@ -1,0 +1,83 @@
+// A player who writes the language from the published solution alone. It shares no code or types
+// with the server, so a mistake there isn't repeated here.
+import json { Json }
+
+pub data Group { noun: Text, count: Text }
+pub data Event { agent: Group, action: Text, object: Group, recipient: Group? }
+pub data Scene is Json { events: List<Event> }
+
+pub data Rules { word_order: Text, partner: Text, endings: Text }
+
+pub data Student is Json {
+  grammar: Rules,
+  nouns: Map<Text, Text>,
+  verbs: Map<Text, Text>,
+  endings: Map<Text, Text>,
+}
+
+// Each sentence that tells the event, without its full stop.
+pub fn Student.ways_to_say(self, event: Event) -> List<Text> {
+  Event { agent, action, object, recipient } = event
+  plain = @sentence(agent, action, object, recipient, "to")
+  mirror = mirror_of(action) else return [plain]
+  mirrored = match recipient {
+    some(group) => @sentence(group, mirror, object, agent, "from")
+    none => @sentence(object, mirror, agent, none, "from")
+  }
+
+  [plain, mirrored]
+}
+
+fn mirror_of(action: Str) -> Text? {
+  match action {
+    "lead" => "follow"
+    "chase" => "flee"
+    "give" => "receive"
+    "sell" => "buy"
+    "lend" => "borrow"
+    else => none
+  }
+}
+
+fn Student.sentence(
+  self,
+  subject: Group,
+  verb: Str,
+  object: Group,
+  partner: Group?,
+  partner_role: Str,
+) -> Text {
+  var objects: List<Text> = [@noun(object, "object")]
+  if partner is some(group) {
+    objects.insert(
+      if @grammar.partner == "before_object" { 0 } else { 1 },
+      @noun(group, partner_role),
+    )
+  }
+
+  parts = @grammar.word_order.bytes.map(letter => match letter {
+    's' => @noun(subject, "subject")
+    'v' => @verbs[verb] + @endings["verb, {subject.count}"]
+    else => objects.join(" ")
+  })
+
+  parts.join(" ")
+}
+
+fn Student.noun(self, group: Group, role: Str) -> Text {
+  number = @endings["{kind_of(group.noun)}, {group.count}"]
+  if @grammar.endings == "number_then_role" {
+    @nouns[group.noun] + number + @endings[role]
+  } else {
+    @nouns[group.noun] + @endings[role] + number
+  }
+}
+
+fn kind_of(noun: Str) -> Str {
+  if "farmer scribe priest weaver potter soldier merchant queen child thief".words().has(noun) {
+    return "person"
+  }
+
+  is_animal = "goat ox donkey dog goose lamb pig camel cat monkey".words().has(noun)
+  if is_animal { "animal" } else { "good" }
+}
