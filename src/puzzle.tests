@@ -34,3 +34,12 @@ test "nothing is given out before its day" {
   expect puzzle.challenges_by_number(2).keys() == [1, 2, 3, 4, 5, 6]
   expect puzzle.revealed_language(30) is none
 }
+
+// A host may rehearse a seed, and play it after the server has been upgraded. The last challenge
+// depends on every draw before it.
+test "a seed gives the puzzle that it gave in earlier releases" {
+  puzzle = Puzzle("hal", 42)
+  expect puzzle.inscriptions(1, 1)?.first()?.text == "tagukhpapi taththa makhegmegu."
+  expect puzzle.challenges[89].answer_in(puzzle.language)
+    == "gamtepi thuguslusi khugeli bathikhtigu. misulkhupi bukhili bupakhugu. malpapi situvli sekhitigu."
+}
