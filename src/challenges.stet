@@ -44,8 +44,10 @@ pub fn set_challenges(
   tablets: [List<Sentence>],
 ) -> List<Challenge> {
   require tablets.size == days_in_hunt
-  claim every challenge in result {
-    every sentence in challenge.answer { is_taught(grammar, tablets[..challenge.day], sentence) }
+  claim if succeeds {
+    every challenge in result {
+      every sentence in challenge.answer { is_taught(grammar, tablets[..challenge.day], sentence) }
+    }
   }
 
   var challenges = List<Challenge>()

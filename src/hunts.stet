@@ -52,7 +52,10 @@ data NewHunt is Json {
 
 fn create(caller: SignedIn<Text>, request: Request, new: NewHunt) -> Response {
   // This comes before the change, so that other writers don't wait for it.
-  puzzle = Puzzle(caller.id, new.seed)
+  puzzle = Puzzle(caller.id, new.seed) catch _ {
+    fail error.bad_request("That seed makes no hunt, so pick another.", code: "bad_seed")
+  }
+
   database.write(request, caller, (state, tx) => {
     starts_at = new.starts_at else tx.now
     error.check(

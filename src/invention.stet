@@ -10,6 +10,11 @@ const all_consonants: List<Text> = [
 
 const all_vowels: List<Text> = ["a", "e", "i", "o", "u"]
 
+// A search by chance gives up after this many draws. Changing it changes no puzzle that's found.
+pub const max_draws = 10_000
+
+pub data NothingFits {}
+
 // No stem begins with another, and every ending is a different syllable, so a word can only be
 // taken apart in one way.
 pub fn invent_language(edit rng: Rng) -> Language {
@@ -27,16 +32,21 @@ pub fn invent_language(edit rng: Rng) -> Language {
   var sounds = Map<Morpheme, Text>()
   stems = Noun.all.map(noun => Morpheme.noun(noun)) + Verb.all.map(verb => Morpheme.verb(verb))
   for stem in stems {
-    while not sounds.has(stem) {
-      sound = draw_stem(edit rng, syllables, consonants)
-      clashes = sounds.any((_, other) => other.starts_with(sound) or sound.starts_with(other))
-      if not clashes { sounds[stem] = sound }
-    }
+    sounds[stem] = draw_new_stem(edit rng, syllables, consonants, sounds.values())
   }
 
   endings = spoken_endings(marks_singular: rng.below(2) == 0)
   for at, sound in rng.sample(syllables, endings.size) { sounds[endings[at]] = sound }
   Language.of(Draft { grammar, sounds }) else panic("an invented language isn't ambiguous")
+}
+
+fn draw_new_stem(edit rng: Rng, syllables: [Text], consonants: [Text], taken: [Text]) -> Text {
+  for _ in 0..max_draws {
+    sound = draw_stem(edit rng, syllables, consonants)
+    if not taken.any(other => other.starts_with(sound) or sound.starts_with(other)) { return sound }
+  }
+
+  fail NothingFits {}
 }
 
 fn draw_stem(edit rng: Rng, syllables: [Text], consonants: [Text]) -> Text {

@@ -25,3 +25,9 @@ test "the seed decides the vocabulary, the word order and the endings" {
   expect Set.of(drafts.map(draft => "{draft.sound(:role(:object))}")).size > 50
   expect 50 < drafts.count(draft => draft.sound(:number(:person, :one)) == "") < 150
 }
+
+test "the last stem that's free is found, and the search ends if there's none" {
+  var rng = random.new(1)
+  expect draw_new_stem(edit rng, ["pa", "ta"], ["k"], ["pa", "tap", "tat"]) == "tak"
+  expect draw_new_stem(edit rng, ["pa", "ta"], ["k"], ["pa", "ta"]) fails NothingFits {}
+}

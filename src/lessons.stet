@@ -1,8 +1,10 @@
 // Chooses the sentences on each day's tablets, so that the language comes out a little at a time.
+part proofs/lessons
+
 import random { Rng }
 import ./calendar { days_in_hunt }
 import ./grammar { Grammar, Morpheme, Sentence, Verb }
-import ./invention { pick }
+import ./invention { max_draws, NothingFits, pick }
 import ./scenes { Action, Count, Event, Group, Kind, Noun }
 
 const min_tablets_a_day = 6
@@ -12,7 +14,7 @@ const examples_of_each = 3
 
 // Returns the sentences of each day, from the first. No event is told twice.
 pub fn plan_tablets(edit rng: Rng, grammar: Grammar) -> List<List<Sentence>> {
-  claim result.size == days_in_hunt
+  claim if succeeds { result.size == days_in_hunt }
 
   nouns = order_nouns(edit rng)
   var days = List<List<Sentence>>(), taught = List<Morpheme>(), told = List<Event>()
@@ -20,23 +22,57 @@ pub fn plan_tablets(edit rng: Rng, grammar: Grammar) -> List<List<Sentence>> {
     lesson = new_nouns(nouns, index + 1).map(noun => Morpheme.noun(noun)) + new_grammar(index + 1)
     taught.extend(lesson)
 
-    var tablets = List<Sentence>()
-    loop {
-      wanted = lesson.filter(morpheme => {
-        tablets.count(tablet => grammar.morphemes_in(tablet).has(morpheme)) < examples_of_each
-      })
-
-      if wanted.is_empty() and tablets.size >= min_tablets_a_day { break }
-      sentence = draw_sentence(edit rng, grammar, taught, wanted, told)
-      told.push(sentence.event)
-      tablets.push(sentence)
-    }
-
+    var tablets = draw_tablets(edit rng, grammar, taught, lesson, edit told)
     rng.shuffle(edit tablets)
     days.push(tablets)
   }
 
   days
+}
+
+// Draws one day's sentences, and adds their events to `told`.
+fn draw_tablets(
+  edit rng: Rng,
+  grammar: Grammar,
+  taught: [Morpheme],
+  lesson: [Morpheme],
+  edit told: List<Event>,
+) -> List<Sentence> {
+  claim terminates
+  claim if succeeds {
+    result.size >= min_tablets_a_day
+      and every morpheme in lesson { examples_in(grammar, result, morpheme) >= examples_of_each }
+  }
+
+  var tablets = List<Sentence>()
+  loop {
+    // Each tablet is an example that was wanted, or else fills up the day.
+    decreases examples_missing(grammar, lesson, tablets) + max(min_tablets_a_day - tablets.size, 0)
+
+    wanted = lesson.filter(morpheme => {
+      tablets.count(tablet => grammar.morphemes_in(tablet).has(morpheme)) < examples_of_each
+    })
+
+    if wanted.is_empty() and tablets.size >= min_tablets_a_day { return tablets }
+    sentence = draw_sentence(edit rng, grammar, taught, wanted, told)
+    proof an_example_is_progress(grammar, lesson, tablets, sentence)
+    told.push(sentence.event)
+    spec before = tablets
+    tablets.push(sentence)
+    prove tablets == before + [sentence]
+    prove every morpheme in wanted {
+      lesson.has(morpheme) and examples_in(grammar, before, morpheme) < examples_of_each
+    }
+
+    prove examples_missing(grammar, lesson, tablets) <= examples_missing(grammar, lesson, before)
+    prove if not wanted.is_empty() {
+      examples_missing(grammar, lesson, tablets) < examples_missing(grammar, lesson, before)
+    }
+  }
+}
+
+spec fn examples_in(grammar: Grammar, tablets: [Sentence], morpheme: Morpheme) -> Int {
+  tablets.count(tablet => grammar.morphemes_in(tablet).has(morpheme))
 }
 
 // The verbs and endings that each day brings. A converse comes well after the verb that it mirrors.
@@ -95,9 +131,9 @@ fn new_nouns(ordered: [Noun], day: Int) -> [Noun] {
 }
 
 // Draws a sentence that has only `known` morphemes, and one of `wanted` unless that's empty, and
-// whose event isn't among `taken`. It tries until it finds one, so there has to be one. The
-// tightest day is the first: it has 32 events, and tablets and challenges can't take more than 24
-// of them.
+// whose event isn't among `taken`. It fails if it finds none. No seed is known to do that. The
+// tightest days are the first, which has 32 events, and the one that brings "follow", which may
+// have only 48 events of leading, some of them told already.
 pub fn draw_sentence(
   edit rng: Rng,
   grammar: Grammar,
@@ -105,8 +141,14 @@ pub fn draw_sentence(
   wanted: [Morpheme],
   taken: [Event],
 ) -> Sentence {
-  claim every word in grammar.words(result) {
-    every morpheme in grammar.morphemes(word) { known.has(morpheme) }
+  claim if succeeds {
+    every word in grammar.words(result) {
+      every morpheme in grammar.morphemes(word) { known.has(morpheme) }
+    }
+  }
+
+  claim if succeeds and not wanted.is_empty() {
+    any morpheme in wanted { grammar.morphemes_in(result).has(morpheme) }
   }
 
   verbs = Verb.all.filter(verb => known.has(:verb(verb)))
@@ -116,7 +158,7 @@ pub fn draw_sentence(
       .map(count => Group { noun, count })
   })
 
-  loop {
+  for _ in 0..max_draws {
     verb = pick(edit rng, verbs)
     sentence = Sentence { verb, event: draw_event(edit rng, verb.action, groups) }
     morphemes = grammar.morphemes_in(sentence)
@@ -124,6 +166,8 @@ pub fn draw_sentence(
     is_known = morphemes.all(morpheme => known.has(morpheme))
     if is_wanted and is_known and not taken.has(sentence.event) { return sentence }
   }
+
+  fail NothingFits {}
 }
 
 // Draws an event that makes sense, and has no noun twice.

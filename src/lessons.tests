@@ -29,3 +29,19 @@ test "no event is told twice, and goods never act" (seed: Int, grammar: Grammar)
     expect event.agent.noun.kind != :good
   }
 }
+
+test "the first day's last free event is found, and the search ends if there's none" (
+  seed: Int,
+  grammar: Grammar,
+) {
+  var rng = random.new(seed), told = List<Event>()
+  nouns = order_nouns(edit rng)
+  known = new_nouns(nouns, 1).map(noun => Morpheme.noun(noun)) + new_grammar(1)
+
+  // Five can each watch the other four, and the three people can lead them.
+  for _ in 0..32 {
+    told.push(draw_sentence(edit rng, grammar, known, [], told).event)
+  }
+
+  expect draw_sentence(edit rng, grammar, known, [], told) fails NothingFits {}
+}

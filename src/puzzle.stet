@@ -22,9 +22,12 @@ pub Puzzle is Equal
 // The host's id goes into the seed, or a player could guess a seed such as 42, host a quick hunt
 // with it, and read the answers.
 pub fn Puzzle.new(host: Str, seed: Int) -> Puzzle {
-  claim every challenge in result.challenges {
-    every sentence in challenge.answer {
-      is_taught(result.language.draft.grammar, result.tablets[..challenge.day], sentence)
+  claim terminates
+  claim if succeeds {
+    every challenge in result.challenges {
+      every sentence in challenge.answer {
+        is_taught(result.language.draft.grammar, result.tablets[..challenge.day], sentence)
+      }
     }
   }
 
