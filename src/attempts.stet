@@ -29,12 +29,24 @@ pub fn Attempts.new() -> Attempts { Attempts { sent: [] } }
 // The attempts whose nights have passed.
 pub fn Attempts.reports(self, today: Today) -> List<Attempt> {
   claim every attempt in result { attempt.day < today }
+  claim result == @sent.first_items(result.size)
+  claim every at, attempt in @sent { (at < result.size) == (attempt.day < today) }
 
   @sent.filter(attempt => attempt.day < today)
 }
 
 // The request that the keeper will read tonight.
 pub fn Attempts.waiting(self, today: Today) -> Text? {
+  claim if result is some(text) {
+    any attempt in @sent { attempt.day == today and attempt.text == text }
+  }
+
+  claim if @is_no_later_than(today) {
+    every attempt in @sent {
+      if attempt.day == today { result == attempt.text }
+    }
+  }
+
   last = try @sent.last()
   if last.day == today { last.text } else { none }
 }
@@ -42,7 +54,9 @@ pub fn Attempts.waiting(self, today: Today) -> Text? {
 // The attempt that solved the challenge, once its night has passed.
 pub fn Attempts.winner(self, today: Today) -> read Attempt? {
   claim (result is not none) == any attempt in @sent { attempt.day < today and attempt.is_right() }
-  claim if result is some(attempt) { @sent.has(attempt) and attempt.is_right() }
+  claim if result is some(attempt) {
+    @sent.has(attempt) and attempt.is_right() and attempt.day < today
+  }
 
   last = try @sent.last()
   if last.day < today and last.is_right() { last } else { none }
@@ -51,6 +65,11 @@ pub fn Attempts.winner(self, today: Today) -> read Attempt? {
 pub type Status = open | solved | closed
 
 pub fn Attempts.status(self, challenge: Challenge, today: Today) -> Status {
+  claim (result is :solved) == any attempt in @sent { attempt.day < today and attempt.is_right() }
+  claim if result is not :solved {
+    (result is :open) == (0 <= today - challenge.day < 3 and today <= 30)
+  }
+
   if @winner(today) is not none { return :solved }
   if challenge.day <= today <= challenge.last_day() { :open } else { :closed }
 }
@@ -58,7 +77,7 @@ pub fn Attempts.status(self, challenge: Challenge, today: Today) -> Status {
 // What a right request earns if it's sent today: 3, 2 or 1 for each event, by the night.
 pub fn worth(challenge: Challenge, today: Today) -> Int {
   require challenge.day <= today <= challenge.last_day()
-  claim challenge.answer.size <= result <= 3 * challenge.answer.size
+  claim result == challenge.answer.size * [3, 2, 1][today - challenge.day]
 
   challenge.answer.size * (nights_open - (today - challenge.day))
 }
@@ -79,6 +98,8 @@ pub fn Attempts.send(
       and last.day == today
       and last.text == old text
       and last.outcome == old outcome
+      and last.worth == worth(challenge, today)
+      and @sent == (old self).reports(today) + [last]
   } else {
     self == old self
   }

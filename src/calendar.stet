@@ -37,6 +37,12 @@ pub fn Calendar.new(starts_at: Moment, day_seconds: DaySeconds) -> Calendar {
 // The calendar after every night that has passed by `now`.
 pub fn Calendar.advanced_to(self, now: Moment) -> Calendar {
   claim result.today >= @today
+  claim result.starts_at == @starts_at and result.day_seconds == @day_seconds
+
+  // A day that hadn't come yet comes just when its dawn has. The last dawn ends the hunt.
+  claim every day in @today + 1..=31 {
+    (day <= result.today) == ((now - @starts_at).micros() >= (day - 1) * @day_seconds * 1_000_000)
+  }
 
   if now < @starts_at { return self }
   by_clock = min((now - @starts_at).seconds() / @day_seconds + 1, days_in_hunt + 1)

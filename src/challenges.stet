@@ -37,13 +37,21 @@ spec fn is_shown(grammar: Grammar, days: [List<Sentence>], morpheme: Morpheme) -
   }
 }
 
-// `tablets` has the sentences of each day. The challenges come out in order of their days.
+// Whether the challenges come three a day from the first, and each asks for one to three events.
+pub spec fn has_three_a_day(challenges: [Challenge]) -> Bool {
+  every at, challenge in challenges {
+    challenge.day == at / 3 + 1 and 1 <= challenge.answer.size <= 3
+  }
+}
+
+// `tablets` has the sentences of each day.
 pub fn set_challenges(
   edit rng: Rng,
   grammar: Grammar,
   tablets: [List<Sentence>],
 ) -> List<Challenge> {
   require tablets.size == days_in_hunt
+  claim if succeeds { result.size == 90 and has_three_a_day(result) }
   claim if succeeds {
     every challenge in result {
       every sentence in challenge.answer { is_taught(grammar, tablets[..challenge.day], sentence) }
@@ -52,6 +60,8 @@ pub fn set_challenges(
 
   var challenges = List<Challenge>()
   for day in 1..=days_in_hunt {
+    invariant challenges.size == 3 * (day - 1) and has_three_a_day(challenges)
+
     known = morphemes_on(grammar, tablets[..day])
     known_before = morphemes_on(grammar, tablets[..day - 1])
     new = known.filter(morpheme => not known_before.has(morpheme))
@@ -60,8 +70,11 @@ pub fn set_challenges(
     told = tablets.first_items(day + nights_open - 1).flat_map(found => found.map(it => it.event))
     var taken = told + challenges.flat_map(earlier => earlier.answer.map(it => it.event))
     for slot in 0..challenges_a_day {
+      invariant challenges.size == 3 * (day - 1) + slot and has_three_a_day(challenges)
+
       var answer = List<Sentence>()
-      for _ in 0..event_count(day, slot) {
+      for drawn in 0..event_count(day, slot) {
+        invariant answer.size == drawn
         invariant every sentence in answer { is_taught(grammar, tablets[..day], sentence) }
 
         wanted = if slot == 0 { new[..] } else { [] }

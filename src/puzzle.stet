@@ -4,8 +4,8 @@ import random
 import sha256
 import server/store
 import ./calendar { Day, Today, days_in_hunt, phase_of }
-import ./challenges { Challenge, is_taught, set_challenges }
-import ./grammar { Sentence }
+import ./challenges { Challenge, has_three_a_day, is_taught, set_challenges }
+import ./grammar { Sentence, scene_of }
 import ./invention { invent_language }
 import ./keeper { Inscription, Outcome }
 import ./language { Language }
@@ -23,6 +23,10 @@ pub Puzzle is Equal
 // with it, and read the answers.
 pub fn Puzzle.new(host: Str, seed: Int) -> Puzzle {
   claim terminates
+  claim if succeeds {
+    result.challenges.size == 90 and has_three_a_day(result.challenges)
+  }
+
   claim if succeeds {
     every challenge in result.challenges {
       every sentence in challenge.answer {
@@ -53,7 +57,13 @@ pub fn Puzzle.inscriptions(self, day: Day, today: Today) -> List<Inscription>? {
 
 // The challenges that have been set so far, which are numbered from 1.
 pub fn Puzzle.challenges_by_number(self, today: Today) -> Map<Int, Challenge> {
-  claim every _, challenge in result { challenge.day <= today and @challenges.has(challenge) }
+  claim every number, challenge in result {
+    challenge.day <= today and @challenges.get(number - 1) == challenge
+  }
+
+  claim every at, challenge in @challenges {
+    if challenge.day <= today { result.get(at + 1) == challenge }
+  }
 
   var found = Map<Int, Challenge>()
   for at, challenge in @challenges {
@@ -64,12 +74,15 @@ pub fn Puzzle.challenges_by_number(self, today: Today) -> Map<Int, Challenge> {
 }
 
 pub fn Puzzle.carry_out(self, request: Str, challenge: Challenge) -> Outcome {
+  claim result == keeper.carry_out(@language, request, scene_of(challenge.answer))
+
   keeper.carry_out(@language, request, challenge.goal())
 }
 
 // Returns none until the hunt is over.
 pub fn Puzzle.revealed_language(self, today: Today) -> read Language? {
   claim (result is not none) == (today > days_in_hunt)
+  claim if result is some(language) { identical(language, @language) }
 
   if phase_of(today) is :over { @language } else { none }
 }
