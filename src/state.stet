@@ -87,40 +87,64 @@ pub State is saved_state.Stored {
   fn rules(before: State, after: State, edit tx: Tx) {
     // A new table won't compile until it's listed here.
     State { hunts: _, puzzles: _, teams: _, players: _, attempts: _ } = after
-    guard_hunts(before, after, edit tx)
-    guard_teams(before, after, edit tx)
-    guard_attempts(before, after, edit tx)
+    guard_quotas(before, after, edit tx)
+
+    // These are proved for every route and job, as well as checked.
+    own_hunts = after.hunts.all_new_values(before.hunts, hunt => hunt.host, id => id == tx.user_id)
+    kept_own_hunts = tx.keeps_rule("a hunt's host is the member who made it", own_hunts)
+    proved require kept_own_hunts
+
+    only_time_passes = after.hunts.all_changes(before.hunts, (_, old_hunt, new_hunt) => {
+      hunt = old_hunt else return true
+      new_hunt == Hunt { ..hunt, calendar: hunt.calendar.advanced_to(tx.now) }
+    })
+
+    kept_only_time_passes = tx.keeps_rule("a hunt only changes as its days pass", only_time_passes)
+    proved require kept_only_time_passes
+
+    same_puzzles = after.puzzles.all_old_rows(before.puzzles, _ => false)
+    kept_same_puzzles = tx.keeps_rule("a puzzle never changes", same_puzzles)
+    proved require kept_same_puzzles
+
+    same_teams = after.teams.all_old_rows(before.teams, _ => false)
+    kept_same_teams = tx.keeps_rule("a team never changes", same_teams)
+    proved require kept_same_teams
+
+    own_place = after.players.all_changes(before.players, ((member, _), old_team, new_team) => {
+      member == tx.user_id and (old_team is none or new_team is none)
+    })
+
+    kept_own_place = tx.keeps_rule("a member picks their own team, and never switches", own_place)
+    proved require kept_own_place
+
+    own_team = after.attempts.all_changes(before.attempts, ((hunt, team, _), _, row) => {
+      after.players.get((tx.user_id, hunt)) == team and row?.owner == team
+    })
+
+    kept_own_team = tx.keeps_rule("only a team's members change its requests", own_team)
+    proved require kept_own_team
+
+    past_is_fixed = after.attempts.all_changes(
+      before.attempts,
+      ((hunt, _, _), old_row, new_row) => {
+        today = after.hunts.get(hunt)?.calendar.today else return false
+        reports_in(old_row, today) == reports_in(new_row, today)
+      },
+    )
+
+    kept_past_is_fixed = tx.keeps_rule("a past night never changes", past_is_fixed)
+    proved require kept_past_is_fixed
   }
 }
 
-fn guard_hunts(before: State, after: State, edit tx: Tx) {
-  own_hunts = after.hunts.all_new_values(before.hunts, hunt => hunt.host, id => id == tx.user_id)
-  tx.guard_rule("a hunt's host is the member who made it", own_hunts)
-
-  only_time_passes = after.hunts.all_changes(before.hunts, (_, old_hunt, new_hunt) => {
-    hunt = old_hunt else return true
-    new_hunt == Hunt { ..hunt, calendar: hunt.calendar.advanced_to(tx.now) }
-  })
-
-  tx.guard_rule("a hunt only changes as its days pass", only_time_passes)
-  tx.guard_rule("a puzzle never changes", after.puzzles.all_old_rows(before.puzzles, _ => false))
-
+// Routes leave these to the store, so they're checked and not proved.
+fn guard_quotas(before: State, after: State, edit tx: Tx) {
+  State { hunts, teams, players, .. } = after
   tx.guard_rule(
     "a member hosts at most 100 hunts",
-    after.hunts.count_by(it => it.host, tx.user_id) <= 100,
+    hunts.count_by(it => it.host, tx.user_id) <= 100,
     message: "You already host 100 hunts.",
   )
-}
-
-fn guard_teams(before: State, after: State, edit tx: Tx) {
-  State { teams, players, .. } = after
-  tx.guard_rule("a team never changes", teams.all_old_rows(before.teams, _ => false))
-
-  own_place = players.all_changes(before.players, ((member, _), old_team, new_team) => {
-    member == tx.user_id and (old_team is none or new_team is none)
-  })
-
-  tx.guard_rule("a member picks their own team, and never switches", own_place)
 
   tx.guard_rule(
     "a hunt has at most 500 teams",
@@ -143,21 +167,6 @@ fn guard_teams(before: State, after: State, edit tx: Tx) {
     players.count_under(tx.user_id) <= 100,
     message: "You already play in 100 hunts.",
   )
-}
-
-fn guard_attempts(before: State, after: State, edit tx: Tx) {
-  own_team = after.attempts.all_changes(before.attempts, ((hunt, team, _), _, row) => {
-    after.players.get((tx.user_id, hunt)) == team and row?.owner == team
-  })
-
-  tx.guard_rule("only a team's members change its requests", own_team)
-
-  past_is_fixed = after.attempts.all_changes(before.attempts, ((hunt, _, _), old_row, new_row) => {
-    today = after.hunts.get(hunt)?.calendar.today else return false
-    reports_in(old_row, today) == reports_in(new_row, today)
-  })
-
-  tx.guard_rule("a past night never changes", past_is_fixed)
 }
 
 fn reports_in(row: Private<Attempts>?, today: Today) -> List<Attempt> {
