@@ -20,7 +20,11 @@ pub fn Challenge.answer_in(self, language: Language) -> Text {
   @answer.map(sentence => "{language.write(sentence)}.").join(" ")
 }
 
-pub fn Challenge.last_day(self) -> Day { min(@day + nights_open - 1, days_in_hunt) }
+pub fn Challenge.last_day(self) -> Day {
+  claim result == min(@day + 2, 30)
+
+  min(@day + nights_open - 1, days_in_hunt)
+}
 
 // Whether each of the sentence's stems and endings is on a tablet of one of these days.
 pub spec fn is_taught(grammar: Grammar, days: [List<Sentence>], sentence: Sentence) -> Bool {

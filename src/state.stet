@@ -5,8 +5,9 @@ import unicode
 import server/private_rows { Private }
 import server/saved_state { Tx }
 import server/store
-import ./attempts { Attempt, Attempts }
-import ./calendar { Calendar, Today }
+import ./attempts { Attempt, Attempts, worth }
+import ./calendar { Calendar, Today, days_in_hunt }
+import ./challenges { Challenge }
 import ./puzzle { Puzzle }
 
 pub type Name = Text
@@ -134,6 +135,22 @@ pub State is saved_state.Stored {
 
     kept_past_is_fixed = tx.keeps_rule("a past night never changes", past_is_fixed)
     proved require kept_past_is_fixed
+
+    // A past night was once tonight, so with the last rule this covers every saved request.
+    judged_fairly = after.attempts.all_changes(before.attempts, ((hunt, _, number), _, row) => {
+      today = after.hunts.get(hunt)?.calendar.today else return false
+      puzzle = after.puzzles.get(hunt) else return false
+      challenge = puzzle.challenges_by_number(today).get(number) else return false
+      reports_in(row, today: days_in_hunt + 1).all(attempt => {
+        attempt.day < today or is_judged_fairly(attempt, puzzle, challenge, today)
+      })
+    })
+
+    kept_judged_fairly = tx.keeps_rule(
+      "a request is for an open challenge, and has the keeper's verdict",
+      judged_fairly,
+    )
+    proved require kept_judged_fairly
   }
 }
 
@@ -167,6 +184,13 @@ fn guard_quotas(before: State, after: State, edit tx: Tx) {
     players.count_under(tx.user_id) <= 100,
     message: "You already play in 100 hunts.",
   )
+}
+
+fn is_judged_fairly(attempt: Attempt, puzzle: Puzzle, challenge: Challenge, today: Today) -> Bool {
+  attempt.day == today
+    and challenge.day <= today <= challenge.last_day()
+    and attempt.outcome == puzzle.carry_out(attempt.text, challenge)
+    and attempt.worth == worth(challenge, today)
 }
 
 fn reports_in(row: Private<Attempts>?, today: Today) -> List<Attempt> {

@@ -1,7 +1,6 @@
 // These tests break each rule in `State.rules` on purpose. The routes never do, so nothing else
 // would notice if a rule were weakened or removed.
-import ./challenges { Challenge }
-import ./scenes { Scene }
+import ./keeper { Outcome }
 
 // Returns whether the rules let `user_id` make this edit to `before`, as the second day begins.
 fn is_allowed(before: State, user_id: Str, make_edit: fn(edit State)) -> Bool {
@@ -54,6 +53,7 @@ fn add_team(edit state: State, id: Str) {
 fn with_ann_on_owls() -> State {
   var state = State {}
   add_hunt(edit state, "h")
+  state.puzzles.put("h", Puzzle("hal", 1))
   add_team(edit state, "owls")
   state.players.put(("ann", "h"), "owls")
   state
@@ -86,11 +86,24 @@ test "teams, their members and a member's hunts have quotas" {
   expect fits == is_allowed(before, "bo", state => state.players.put(("bo", "h"), "owls"))
 }
 
-// Replaces what the Owls have sent for the first challenge with one request on this day.
-fn put_request(edit state: State, day: Today) {
+fn challenge_number(number: Int) -> Challenge {
+  copy Puzzle("hal", 1).challenges_by_number(31)[number]
+}
+
+const misunderstood = Outcome.not_understood(keeper.Confusion { sentence: 1, unknown_word: "a" })
+
+// Replaces what the Owls have sent for a challenge with the request "a" on this day. It's judged
+// as if it were for `judged_as`, if that's given.
+fn put_request(
+  edit state: State,
+  day: Today,
+  number: Int = 1,
+  judged_as: Challenge? = none,
+  outcome: Outcome = misunderstood,
+) {
   var sent = Attempts()
-  expect sent.send(Challenge { day: 1, answer: [] }, day, "a", :other_scene(Scene { events: [] }))
-  state.attempts.put(("h", "owls", 1), Private("owls", sent))
+  expect sent.send(judged_as else challenge_number(number), day, "a", outcome)
+  state.attempts.put(("h", "owls", number), Private("owls", sent))
 }
 
 test "only a team's members change its requests" {
@@ -110,4 +123,31 @@ test "a past night never changes" {
 
   put_request(edit before, 1)
   expect not is_allowed(before, "ann", state => put_request(edit state, 2))
+}
+
+test "a request has the keeper's verdict, and is worth what its challenge is" {
+  (before, first) = (with_ann_on_owls(), challenge_number(1))
+  expect is_allowed(before, "ann", state => put_request(edit state, 1))
+
+  outcome = each(Outcome.as_requested(first.goal()), Outcome.other_scene(first.goal()))
+  expect not is_allowed(before, "ann", state => put_request(edit state, 1, outcome: outcome))
+
+  doubled = Challenge { ..first, answer: first.answer + first.answer }
+  expect not is_allowed(before, "ann", state => put_request(edit state, 1, judged_as: doubled))
+}
+
+test "a request is for tonight, and for a challenge that's open" {
+  var before = State {}
+  before.hunts.put("h", Hunt { host: "hal", title: "Clay", calendar: on_day(4) })
+  before.puzzles.put("h", Puzzle("hal", 1))
+  before.players.put(("ann", "h"), "owls")
+
+  // Challenges 4 to 12 are those of days 2 to 4.
+  number = each(0, 3, 4, 12, 13, 91)
+  challenge = challenge_number(number.clamp(4, 12))
+  expect (4 <= number <= 12)
+    == is_allowed(before, "ann", state => put_request(edit state, 4, number, challenge))
+
+  last = challenge_number(12)
+  expect not is_allowed(before, "ann", state => put_request(edit state, 5, 12, last))
 }
