@@ -4,8 +4,10 @@ import server/http { SignedIn }
 import server/private_rows { Private, Reader }
 import server/saved_state { Tx }
 import ./attempts { Attempts }
+import ./calendar { Today }
+import ./challenges { challenges_in_hunt }
 import ./puzzle { Puzzle }
-import ./state { State }
+import ./state { State, Team }
 
 // A member, as part of their team in one hunt.
 pub check Player { hunt: Text, reader: Reader }
@@ -69,20 +71,66 @@ pub data Score { team: Text, points: Int = 0, solved: Int = 0 }
 
 // This opens every team's attempts, and lets out only their totals as of this morning.
 pub fn scores_for(state: State, caller: SignedIn<Text>, hunt: Str) -> List<Score> {
+  claim succeeds == takes_part(state, caller.id, hunt)
+  claim if succeeds and state.hunts.row(hunt) is some(found) {
+    teams = teams_in(state, hunt)
+    result.size == teams.size and every at, (key, team) in teams {
+      wins = wins_of(state, hunt, key.1, found.calendar.today)
+      result[at].team == team.name
+        and result[at].points == wins.sum(won => won else 0)
+        and result[at].solved == wins.count(won => won is not none)
+    }
+  }
+
   check_takes_part(state, caller, hunt)
   today = state.today_in(hunt)
-  state.teams.all().under(hunt).to_list().map(((key, team)) => {
-    player = Player { hunt, reader: private_rows.read_as(key.1) }
-    var score = Score { team: team.name }
-    state.attempts.with_prefix(key, (_, stored) => {
-      if player.open(stored).winner(today) is some(winner) {
-        score.points += winner.worth
-        score.solved += 1
-      }
-    })
-
-    score
+  teams_in(state, hunt).map(((key, team)) => {
+    wins = Player { hunt, reader: private_rows.read_as(key.1) }.wins(state, today)
+    Score {
+      team: team.name,
+      points: wins.sum(won => won else 0),
+      solved: wins.count(won => won is not none),
+    }
   })
+}
+
+fn teams_in(state: State, hunt: Str) -> List<((Text, Text), Team)> {
+  state.teams.all().under(hunt).to_list()
+}
+
+// The points that a team has won for each challenge in order, or none for one that isn't solved.
+pub spec fn wins_of(state: State, hunt: Str, team: Str, today: Today) -> [Int?] {
+  range_list(0, challenges_in_hunt)
+    .map(at => win_in(state.attempts.row((hunt, team, at + 1)), today))
+}
+
+pub spec fn win_in(row: Private<Attempts>?, today: Today) -> Int? {
+  stored = try row
+  sent = try stored.read(private_rows.read_as(stored.owner))
+  sent.winner(today)?.worth
+}
+
+fn Player.wins(self, state: State, today: Today) -> List<Int?> {
+  claim result == wins_of(state, @hunt, @reader.owner, today)
+
+  var wins = List<Int?>.filled(challenges_in_hunt, none)
+  for row in state.attempts.all().under(@team_key()) {
+    invariant wins.size == challenges_in_hunt
+    invariant every at in 0..challenges_in_hunt {
+      key = (@hunt, @reader.owner, at + 1)
+      wins[at]
+        == if _rest.rows_left().has(key) { none } else { win_in(state.attempts.row(key), today) }
+    }
+
+    wins[row.key().2 - 1] = row.read(stored => @open(stored).winner(today)?.worth)
+  }
+
+  wins
+}
+
+pub spec fn takes_part(state: State, member: Str, hunt: Str) -> Bool {
+  state.hunts.row(hunt) is some(found)
+    and (found.host == member or state.players.row((member, hunt)) is not none)
 }
 
 // A hunt's tablets, challenges and results are for its teams and its host.

@@ -7,6 +7,7 @@ import ./lessons { draw_sentence }
 import ./scenes { Event, Scene }
 
 const challenges_a_day = 3
+pub const challenges_in_hunt = challenges_a_day * days_in_hunt
 
 // How many nights the keeper takes requests for a challenge, unless the hunt ends first.
 pub const nights_open = 3

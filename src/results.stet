@@ -25,6 +25,13 @@ fn show_standings(caller: SignedIn<Text>, request: Request, hunt: Str) -> Standi
 
 // Teams with equal points share a rank.
 fn rank(scores: [access.Score]) -> List<Standing> {
+  claim is_permutation(result.map(standing => standing.score()), scores)
+  claim every standing in result {
+    standing.rank == 1 + scores.count(other => other.points > standing.points)
+  }
+
+  claim every at in 1..result.size { result[at - 1].rank <= result[at].rank }
+
   standings = scores.map(score => Standing {
     rank: 1 + scores.count(other => other.points > score.points),
     team: score.team,
@@ -33,6 +40,10 @@ fn rank(scores: [access.Score]) -> List<Standing> {
   })
 
   standings.sorted_by(standing => (standing.rank, standing.team[..]))
+}
+
+spec fn Standing.score(self) -> access.Score {
+  access.Score { team: @team, points: @points, solved: @solved }
 }
 
 data Answer { number: Int, text: Text }
