@@ -4,8 +4,8 @@ import server/request_search
 import server/scenarios { day, wait }
 import server/two_worlds
 import ./playing {
-  answers, start_game, found_team, host_hunt, join_team, log_in, rehearse, send, sign_up,
-  with_server,
+  answers, start_game, found_team, host_hunt, join_team, log_in, pass_nights, rehearse, send,
+  sign_up, with_server,
 }
 
 // A customer here is a host and a team that plays in their hunt.
@@ -57,6 +57,34 @@ test "until morning, nobody else can tell a team's right request from a wrong on
       () => send(ann, hunt, 1, right[0]),
       () => send(ann, hunt, 1, right[1]),
     )
+    for outsider in [bo, hal] { _ = join_team(outsider, hunt, "a guess") }
+  })
+}
+
+// Each world earns 3 points for one challenge, but they differ in which one, in its words, and in
+// what else was tried.
+test "after the morning, others learn nothing of a team's requests but its totals" with scenarios {
+  set_time_limit(10m)
+  nights = each(1, 30)
+  two_worlds.run(with_server, worlds => {
+    (hal, ann, hunt) = start_game()
+    (bo, right) = (sign_up("bo"), answers())
+    _ = found_team(bo, hunt, "Larks")
+    _ = send(bo, hunt, 1, right[0])
+    _ = worlds.secretly_either(
+      owner: ann,
+      outsiders: [bo, hal, scenarios.anonymous()],
+      () => send(ann, hunt, 1, right[0]),
+      () => {
+        _ = send(ann, hunt, 1, right[2])
+        _ = send(ann, hunt, 3, "xyzzy")
+        send(ann, hunt, 2, right[1].upper_ascii().repeat(2))
+      },
+    )
+
+    pass_nights(nights)
+    expect bo.get("{hunt}/standings").int_at("standings.1.points") == 3
+    worlds.also_get(["{hunt}/challenges/1", "{hunt}/challenges/2", "{hunt}/challenges/3"])
     for outsider in [bo, hal] { _ = join_team(outsider, hunt, "a guess") }
   })
 }
