@@ -1,5 +1,7 @@
 import server/scenarios { anonymous, day, kill, move_clock, start, wait }
-import ./playing { sign_up, with_server }
+import ./playing {
+  found_team, host_hunt, id_of, join_team, pass_nights, send, sign_up, with_server,
+}
 
 test "a member can host a hunt, which is listed only for them" with scenarios {
   with_server(() => {
@@ -51,5 +53,33 @@ test "days pass while the server is down, and never go back" with scenarios {
     wait(3s)
     expect hal.get(hunt).int_at("day") == 4
     expect hal.get(hunt).text_at("next_dawn") == "2027-03-06T00:00:00.000Z"
+  })
+}
+
+// With these two and this program, a player could work out the whole puzzle.
+test "no route shows a player the seed or the host's id" with scenarios {
+  with_server(() => {
+    (hal, ann) = (sign_up("hal"), sign_up("ann"))
+    (seed, host) = (918_273_645, id_of("hal"))
+    hunt = host_hunt(hal, seed)
+    var replies: List<scenarios.Reply> = [found_team(ann, hunt, "Owls"), send(ann, hunt, 1, "a")]
+
+    // They also meet as teammates, in someone else's hunt.
+    other = host_hunt(sign_up("bo"))
+    _ = join_team(hal, other, found_team(ann, other, "Owls").text_at("code"))
+
+    for nights in [1, 29] {
+      pass_nights(nights)
+      for (method, pattern) in scenarios.served_routes() {
+        if method != "GET" { continue }
+        for each_hunt in [hunt, other] {
+          paths = scenarios.fill_in_path(pattern.replace("/hunts/:hunt", each_hunt), ["1"])
+          for path in paths { replies.push(ann.get(path)) }
+        }
+      }
+    }
+
+    expect replies.any(reply => reply.contains("word_order"))
+    expect not replies.any(reply => reply.contains("{seed}") or reply.contains(host))
   })
 }

@@ -11,8 +11,12 @@ pub fn sign_up(name: Str) -> TestClient { enter("/join", name) }
 
 pub fn log_in(name: Str) -> TestClient { enter("/login", name) }
 
-fn enter(path: Str, name: Str) -> TestClient {
-  as_user(name).with_login(anonymous().post(path, "name={name}&password={name}+password", :form))
+pub fn id_of(name: Str) -> Text { post_password("/login", name).text_at("id") }
+
+fn enter(path: Str, name: Str) -> TestClient { as_user(name).with_login(post_password(path, name)) }
+
+fn post_password(path: Str, name: Str) -> Reply {
+  anonymous().post(path, "name={name}&password={name}+password", :form)
 }
 
 // Starts a hunt now, and returns its path.
@@ -53,8 +57,7 @@ pub fn start_game() -> (TestClient, TestClient, Text) {
 
 // A right request for each challenge of that hunt, worked out from Hal's id and seed.
 pub fn answers() -> List<Text> {
-  hal = anonymous().post("/login", "name=hal&password=hal+password", :form).text_at("id")
-  puzzle = Puzzle(hal, 1)
+  puzzle = Puzzle(id_of("hal"), 1)
   language = puzzle.revealed_language(31) else panic("it's over by then")
   puzzle.challenges_by_number(31).map((_, challenge) => challenge.answer_in(language))
 }

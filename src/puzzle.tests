@@ -1,3 +1,13 @@
+import server/rules
+import server/saved_state
+import server/scenarios
+import server/two_worlds
+import ./calendar { Calendar }
+import ./grammar { Morpheme, Verb }
+import ./main
+import ./playing { found_team, id_of, join_team, send, sign_up }
+import ./state { database, Hunt }
+
 test "a host's seed always gives the same puzzle, and another host's doesn't" {
   puzzle = Puzzle("hal", 42)
   expect puzzle == Puzzle("hal", 42)
@@ -42,4 +52,102 @@ test "a seed gives the puzzle that it gave in earlier releases" {
   expect puzzle.inscriptions(1, 1)?.first()?.text == "tagukhpapi taththa makhegmegu."
   expect puzzle.challenges[89].answer_in(puzzle.language)
     == "gamtepi thuguslusi khugeli bathikhtigu. misulkhupi bukhili bupakhugu. malpapi situvli sekhitigu."
+}
+
+// Returns a puzzle that has the same first day, and differs in all that's still secret then.
+fn Puzzle.with_other_future(self) -> Puzzle {
+  var draft = @language.draft, other = self
+  shown = @tablets[0].flat_map(tablet => draft.grammar.morphemes_in(tablet))
+  for morpheme, sound in @language.draft.sounds {
+    if not shown.has(morpheme) { draft.sounds[morpheme] = "x{sound}" }
+  }
+
+  draft.grammar.partner = if draft.grammar.partner is :after_object {
+    :before_object
+  } else {
+    :after_object
+  }
+
+  other.language = Language.of(draft) else panic("no other word has an x")
+  other.tablets = @tablets[..1] + @tablets[1..].map(found => copy found[1..]).reversed()
+
+  first = @challenges[..3].map(it => Challenge { ..it, answer: it.answer.map(put_backward) })
+  later = @challenges[4..].map(it => Challenge { ..it, answer: @challenges[0].answer })
+  other.challenges = first + later
+  other
+}
+
+fn put_backward(sentence: Sentence) -> Sentence {
+  if sentence.verb is :lead { Sentence { ..sentence, verb: :follow } } else { sentence }
+}
+
+// No two seeds share a first day, so this program puts hunts straight into the store. Its arguments
+// are which future to use, the host of a hunt that starts now, and the host of one that's over.
+fn plant_hunts() {
+  [future, host, rehearser] = Env.args().map(arg => "{arg}") else panic("it takes three arguments")
+  puzzle = if future == "own" { Puzzle("hal", 1) } else { Puzzle("hal", 1).with_other_future() }
+  opened = database.open()
+  operator = opened.operator()
+  with saved_state.Store = take opened {
+    for (id, member, age) in [("clay", host, 0s), ("rehearsal", rehearser, 24h * 31)] {
+      database.change(rules.no_caller(), (state, tx) => {
+        tx.act_for(operator, member)
+        calendar = Calendar(tx.now - age, 86_400).advanced_to(tx.now)
+        state.hunts.insert(id, Hunt { host: member, title: "Clay", calendar })
+        state.puzzles.insert(id, puzzle)
+      })
+    }
+  }
+}
+
+fn run_planter(_program: Str) -> u8 {
+  plant_hunts() catch _ { return 1 }
+  0
+}
+
+fn with_planter(scene: fn()) { scenarios.run(main.main, other_programs: run_planter, scene) }
+
+// Cy has rehearsed the puzzle, and so knows which world it is.
+test "not even a team's own members can tell its verdict, or anything that's still to come"
+    with scenarios {
+  set_time_limit(10m)
+
+  // "Follow" hasn't been shown, so this request is right in one world and nonsense in the other.
+  puzzle = Puzzle("hal", 1)
+  at = puzzle.challenges[..3].find_where(it => it.answer[0].verb is :lead) else panic("one leads")
+  challenge = puzzle.challenges[at]
+  request = puzzle.language.write(put_backward(challenge.answer[0]))
+  expect puzzle.carry_out(request, challenge) is :as_requested(_)
+  expect puzzle.with_other_future().carry_out(request, challenge) is :not_understood(_)
+
+  two_worlds.run(with_planter, worlds => {
+    (hal, ann, bo, cy) = (sign_up("hal"), sign_up("ann"), sign_up("bo"), sign_up("cy"))
+    hosts = "{id_of("hal")} {id_of("cy")}"
+    _ = worlds.secretly_either(
+      owner: cy,
+      outsiders: [ann, bo, hal],
+      () => plant("own {hosts}", cy),
+      () => plant("other {hosts}", cy),
+    )
+
+    hunt = "/hunts/clay"
+    _ = join_team(bo, hunt, found_team(ann, hunt, "Owls").text_at("code"))
+    for member in [ann, bo] { expect send(member, hunt, at + 1, request).status() == 200 }
+    for number in [4, 90] { expect send(ann, hunt, number, request).status() == 404 }
+    worlds.also_get([
+      "/hunts/rehearsal/solution",
+      "{hunt}/tablets/1",
+      "{hunt}/tablets/2",
+      "{hunt}/challenges/{at + 1}",
+      "{hunt}/challenges/4",
+      "{hunt}/challenges/90",
+    ])
+  })
+}
+
+fn plant(arguments: Str, rehearser: scenarios.TestClient) -> scenarios.Reply {
+  scenarios.kill()
+  expect scenarios.run_command(arguments, program: "plant").exit_code == 0
+  scenarios.start([])
+  rehearser.get("/hunts")
 }
