@@ -47,8 +47,24 @@ pub fn Player.save_attempts(self, edit state: State, challenge: Int, take sent: 
 
 // What the caller's team has sent for a challenge. The host has no team, and so has sent nothing.
 pub fn attempts_for(state: State, caller: SignedIn<Text>, hunt: Str, challenge: Int) -> Attempts {
+  claim succeeds == takes_part(state, caller.id, hunt)
+  claim if succeeds {
+    result == visible_attempts(state, caller.id, hunt, challenge)
+  }
+
   if is_host(state, caller.id, hunt) { return Attempts() }
   player_for(state, caller, hunt).attempts(state, challenge)
+}
+
+pub spec fn visible_attempts(state: State, member: Str, hunt: Str, challenge: Int) -> Attempts {
+  is_hosting = state.hunts.row(hunt)?.host == member
+  if is_hosting { Attempts() } else { own_attempts(state, member, hunt, challenge) }
+}
+
+pub spec fn own_attempts(state: State, member: Str, hunt: Str, challenge: Int) -> Attempts {
+  team = state.players.row((member, hunt)) else return Attempts()
+  stored = state.attempts.row((hunt, team, challenge)) else return Attempts()
+  stored.read(private_rows.read_as(team)) else Attempts()
 }
 
 // Fails unless the change's member may found or join a team in this hunt.

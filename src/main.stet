@@ -12,7 +12,10 @@ import server/private_rows
 import server/saved_state
 import ./access
 import ./accounts
+import ./attempts { Attempts }
 import ./hunts
+import ./privacy
+import ./puzzle { Puzzle }
 import ./requests
 import ./results
 import ./state { database }
@@ -26,6 +29,40 @@ claim never uses private_rows.read_as except [
   access.player_in,
   access.scores_for,
   state.State.rules,
+]
+
+// Only the functions that privacy.stet covers, and the store's rules, look into a puzzle or a
+// team's requests. Give a function a proof there before you list it here.
+claim never uses Puzzle.inscriptions except [tablets.all_days, tablets.one_day]
+claim never uses Puzzle.revealed_language except [results.solution_of]
+claim never uses Puzzle.carry_out except [requests.save_request, state.State.rules]
+
+claim never uses Puzzle.challenges_by_number except [
+  requests.all_challenges,
+  requests.one_challenge,
+  requests.save_request,
+  results.solution_of,
+  state.State.rules,
+]
+
+claim never uses Attempts.reports except [
+  requests.all_challenges,
+  requests.one_challenge,
+  requests.save_request,
+  state.State.rules,
+]
+
+claim never uses Attempts.waiting except [
+  requests.all_challenges,
+  requests.one_challenge,
+  requests.save_request,
+]
+
+claim never uses Attempts.winner except [
+  requests.all_challenges,
+  requests.one_challenge,
+  requests.save_request,
+  results.standings_of,
 ]
 
 fn add_routes(edit router: http.Router<Text>) {

@@ -57,6 +57,7 @@ pub fn Puzzle.inscriptions(self, day: Day, today: Today) -> List<Inscription>? {
 
 // The challenges that have been set so far, which are numbered from 1.
 pub fn Puzzle.challenges_by_number(self, today: Today) -> Map<Int, Challenge> {
+  claim result.keys().is_sorted()
   claim every number, challenge in result {
     challenge.day <= today and @challenges.get(number - 1) == challenge
   }

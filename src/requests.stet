@@ -2,6 +2,7 @@
 import error
 import json { Json }
 import server/http { Request, Response, SignedIn }
+import server/saved_state { Tx }
 import server/verbs { Verbs }
 import ./access
 import ./attempts { Attempt, Attempts, RequestText, Status, worth }
@@ -9,7 +10,7 @@ import ./calendar { Today }
 import ./challenges { Challenge }
 import ./keeper { Confusion }
 import ./scenes { SceneView }
-import ./state { database }
+import ./state { database, State }
 
 pub fn add_routes(edit router: http.Router<Text>) {
   router.read("GET /hunts/:hunt/challenges", list)
@@ -17,9 +18,9 @@ pub fn add_routes(edit router: http.Router<Text>) {
   router.write("PUT /hunts/:hunt/challenges/:number/request", leave_request)
 }
 
-type Verdict = as_requested | other_scene | not_understood
+pub type Verdict = as_requested | other_scene | not_understood
 
-data Report {
+pub data Report {
   day: Int,
   text: Text,
   verdict: Verdict,
@@ -36,7 +37,7 @@ fn report(attempt: Attempt) -> Report {
   }
 }
 
-data ChallengeView is Json {
+pub data ChallengeView is Json {
   number: Int,
   day: Int,
   last_day: Int,
@@ -48,7 +49,28 @@ data ChallengeView is Json {
   reports: List<Report>,
 }
 
+pub spec fn ChallengeView.shows(
+  self,
+  number: Int,
+  challenge: Challenge,
+  sent: Attempts,
+  today: Today,
+) -> Bool {
+  @number == number
+    and @day == challenge.day
+    and @last_day == min(@day + 2, 30)
+    and @scene == challenge.goal().view()
+    and @status == sent.status(challenge, today)
+    and (@worth_tonight is not none) == (@status is :open)
+    and (if @worth_tonight is some(points) { points == challenge.answer.size * (3 + @day - today) })
+    and @points == (sent.winner(today)?.worth else 0)
+    and @waiting == sent.waiting(today)
+    and @reports == sent.reports(today).map(report)
+}
+
 fn view(number: Int, challenge: Challenge, sent: Attempts, today: Today) -> ChallengeView {
+  claim result.shows(number, challenge, sent, today)
+
   status = sent.status(challenge, today)
   ChallengeView {
     number,
@@ -63,25 +85,56 @@ fn view(number: Int, challenge: Challenge, sent: Attempts, today: Today) -> Chal
   }
 }
 
-data ChallengeList is Json { challenges: List<ChallengeView> }
+pub data ChallengeList is Json { challenges: List<ChallengeView> }
 
 fn list(caller: SignedIn<Text>, request: Request, hunt: Str) -> ChallengeList {
-  database.read(request, state => {
-    (puzzle, today) = (access.puzzle_for(state, caller, hunt), state.today_in(hunt))
-    views = puzzle.challenges_by_number(today).map((number, challenge) => {
-      view(number, challenge, access.attempts_for(state, caller, hunt, number), today)
-    })
+  database.read(request, state => all_challenges(state, caller, hunt))
+}
 
-    ChallengeList { challenges: views }
+pub fn all_challenges(state: State, caller: SignedIn<Text>, hunt: Str) -> ChallengeList {
+  claim succeeds == access.takes_part(state, caller.id, hunt)
+  claim if succeeds and state.puzzles.row(hunt) is some(puzzle) {
+    today = state.day_of(hunt)
+    result.shows(state, caller.id, hunt, puzzle.challenges_by_number(today), today)
+  }
+
+  (puzzle, today) = (access.puzzle_for(state, caller, hunt), state.today_in(hunt))
+  found = puzzle.challenges_by_number(today)
+  views = found.keys().map(number => {
+    view(number, found[number], access.attempts_for(state, caller, hunt, number), today)
   })
+
+  ChallengeList { challenges: views }
+}
+
+// Whether the list has just these challenges, in order, each with the member's own requests.
+pub spec fn ChallengeList.shows(
+  self,
+  state: State,
+  member: Str,
+  hunt: Str,
+  challenges: Map<Int, Challenge>,
+  today: Today,
+) -> Bool {
+  @challenges.size == challenges.size and every at, number in challenges.keys() {
+    sent = access.visible_attempts(state, member, hunt, number)
+    @challenges[at].shows(number, challenges[number], sent, today)
+  }
 }
 
 fn show(caller: SignedIn<Text>, request: Request, hunt: Str, number: Int) -> ChallengeView {
-  database.read(request, state => {
-    (puzzle, today) = (access.puzzle_for(state, caller, hunt), state.today_in(hunt))
-    challenge = error.found(puzzle.challenges_by_number(today).get(number))
-    view(number, challenge, access.attempts_for(state, caller, hunt, number), today)
-  })
+  database.read(request, state => one_challenge(state, caller, hunt, number))
+}
+
+pub fn one_challenge(
+  state: State,
+  caller: SignedIn<Text>,
+  hunt: Str,
+  number: Int,
+) -> ChallengeView {
+  (puzzle, today) = (access.puzzle_for(state, caller, hunt), state.today_in(hunt))
+  challenge = error.found(puzzle.challenges_by_number(today).get(number))
+  view(number, challenge, access.attempts_for(state, caller, hunt, number), today)
 }
 
 data NewRequest is Json { text: RequestText }
@@ -94,18 +147,29 @@ fn leave_request(
   new: NewRequest,
 ) -> Response {
   database.write(request, caller, (state, tx) => {
-    player = access.player_in(state, tx, hunt)
     state.pass_nights(edit tx, hunt)  // The job that does this may be running late.
-    (puzzle, today) = (access.puzzle_for(state, caller, hunt), state.today_in(hunt))
-    challenge = error.found(puzzle.challenges_by_number(today).get(number))
-
-    var sent = player.attempts(state, number)
-    if not sent.send(challenge, today, new.text, puzzle.carry_out(new.text, challenge)) {
-      status = sent.status(challenge, today)
-      fail error.conflict("This challenge is already {status}.", code: "{status}")
-    }
-
-    player.save_attempts(edit state, number, sent)
-    http.json_of(200, view(number, challenge, sent, today))
+    http.json_of(200, save_request(edit state, tx, caller, hunt, number, new.text))
   })
+}
+
+pub fn save_request(
+  edit state: State,
+  tx: Tx,
+  caller: SignedIn<Text>,
+  hunt: Str,
+  number: Int,
+  text: RequestText,
+) -> ChallengeView {
+  player = access.player_in(state, tx, hunt)
+  (puzzle, today) = (access.puzzle_for(state, caller, hunt), state.today_in(hunt))
+  challenge = error.found(puzzle.challenges_by_number(today).get(number))
+
+  var sent = player.attempts(state, number)
+  if not sent.send(challenge, today, text, puzzle.carry_out(text, challenge)) {
+    status = sent.status(challenge, today)
+    fail error.conflict("This challenge is already {status}.", code: "{status}")
+  }
+
+  player.save_attempts(edit state, number, sent)
+  view(number, challenge, sent, today)
 }

@@ -4,23 +4,26 @@ import json { Json }
 import server/http { Request, SignedIn }
 import server/verbs { Verbs }
 import ./access
+import ./challenges { Challenge }
 import ./grammar { Grammar, Morpheme, Verb }
-import ./language { Draft }
+import ./language { Draft, Language }
 import ./scenes { Noun }
-import ./state { database }
+import ./state { database, State }
 
 pub fn add_routes(edit router: http.Router<Text>) {
   router.read("GET /hunts/:hunt/standings", show_standings)
   router.read("GET /hunts/:hunt/solution", show_solution)
 }
 
-data Standing { rank: Int, team: Text, points: Int, solved: Int }
-data Standings is Json { standings: List<Standing> }
+pub data Standing { rank: Int, team: Text, points: Int, solved: Int }
+pub data Standings is Json { standings: List<Standing> }
 
 fn show_standings(caller: SignedIn<Text>, request: Request, hunt: Str) -> Standings {
-  database.read(request, state => Standings {
-    standings: rank(access.scores_for(state, caller, hunt)),
-  })
+  database.read(request, state => standings_of(state, caller, hunt))
+}
+
+pub fn standings_of(state: State, caller: SignedIn<Text>, hunt: Str) -> Standings {
+  Standings { standings: rank(access.scores_for(state, caller, hunt)) }
 }
 
 // Teams with equal points share a rank.
@@ -46,9 +49,9 @@ spec fn Standing.score(self) -> access.Score {
   access.Score { team: @team, points: @points, solved: @solved }
 }
 
-data Answer { number: Int, text: Text }
+pub data Answer { number: Int, text: Text }
 
-data Solution is Json {
+pub data Solution is Json {
   grammar: Grammar,
   nouns: Map<Text, Text>,
   verbs: Map<Text, Text>,
@@ -57,25 +60,31 @@ data Solution is Json {
 }
 
 fn show_solution(caller: SignedIn<Text>, request: Request, hunt: Str) -> Solution {
-  database.read(request, state => {
-    (puzzle, today) = (access.puzzle_for(state, caller, hunt), state.today_in(hunt))
-    language = puzzle.revealed_language(today)
-      else fail error.forbidden("The solution comes out when the hunt is over.", code: "not_over")
+  database.read(request, state => solution_of(state, caller, hunt))
+}
 
-    var answers = List<Answer>()
-    for number, challenge in puzzle.challenges_by_number(today) {
-      answers.push(Answer { number, text: challenge.answer_in(language) })
-    }
+pub fn solution_of(state: State, caller: SignedIn<Text>, hunt: Str) -> Solution {
+  (puzzle, today) = (access.puzzle_for(state, caller, hunt), state.today_in(hunt))
+  language = puzzle.revealed_language(today)
+    else fail error.forbidden("The solution comes out when the hunt is over.", code: "not_over")
 
-    draft = language.draft
-    Solution {
-      grammar: draft.grammar,
-      nouns: Map.of(Noun.all, noun => entry(draft, :noun(noun))),
-      verbs: Map.of(Verb.all, verb => entry(draft, :verb(verb))),
-      endings: Map.of(grammar.all_endings(), ending => entry(draft, ending)),
-      answers,
-    }
-  })
+  write_solution(language, puzzle.challenges_by_number(today))
+}
+
+fn write_solution(language: Language, challenges: Map<Int, Challenge>) -> Solution {
+  var answers = List<Answer>()
+  for number, challenge in challenges {
+    answers.push(Answer { number, text: challenge.answer_in(language) })
+  }
+
+  draft = language.draft
+  Solution {
+    grammar: draft.grammar,
+    nouns: Map.of(Noun.all, noun => entry(draft, :noun(noun))),
+    verbs: Map.of(Verb.all, verb => entry(draft, :verb(verb))),
+    endings: Map.of(grammar.all_endings(), ending => entry(draft, ending)),
+    answers,
+  }
 }
 
 // A morpheme's meaning, and its sound.

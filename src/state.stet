@@ -64,6 +64,8 @@ pub State is store.Tables
 
 pub const database = saved_state.Database<State>.new()
 
+pub spec fn State.day_of(self, hunt_id: Str) -> Today { @hunts.row(hunt_id)?.calendar.today else 0 }
+
 // Fails with 404 if there's no such hunt.
 pub fn State.today_in(self, hunt_id: Str) -> Today {
   error.found(@hunts.get(hunt_id)).calendar.today

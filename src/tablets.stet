@@ -4,19 +4,20 @@ import json { Json }
 import server/http { Request, SignedIn }
 import server/verbs { Verbs }
 import ./access
-import ./calendar { Day, days_in_hunt }
+import ./calendar { Day, Today, days_in_hunt }
 import ./keeper { Inscription }
+import ./puzzle { Puzzle }
 import ./scenes { SceneView }
-import ./state { database }
+import ./state { database, State }
 
 pub fn add_routes(edit router: http.Router<Text>) {
   router.read("GET /hunts/:hunt/tablets", list_tablets)
   router.read("GET /hunts/:hunt/tablets/:day", show_tablets)
 }
 
-data InscriptionView { text: Text, scene: SceneView }
-data DayView is Json { day: Int, inscriptions: List<InscriptionView> }
-data DayList is Json { days: List<DayView> }
+pub data InscriptionView { text: Text, scene: SceneView }
+pub data DayView is Json { day: Int, inscriptions: List<InscriptionView> }
+pub data DayList is Json { days: List<DayView> }
 
 fn view_day(day: Day, inscriptions: [Inscription]) -> DayView {
   views = inscriptions.map(it => InscriptionView { text: it.text, scene: it.scene.view() })
@@ -24,20 +25,32 @@ fn view_day(day: Day, inscriptions: [Inscription]) -> DayView {
 }
 
 fn list_tablets(caller: SignedIn<Text>, request: Request, hunt: Str) -> DayList {
-  database.read(request, state => {
-    (puzzle, today) = (access.puzzle_for(state, caller, hunt), state.today_in(hunt))
-    var days = List<DayView>()
-    for day in 1..=days_in_hunt {
-      days.push(view_day(day, puzzle.inscriptions(day, today) else break))
-    }
+  database.read(request, state => all_days(state, caller, hunt))
+}
 
-    DayList { days }
-  })
+pub fn all_days(state: State, caller: SignedIn<Text>, hunt: Str) -> DayList {
+  view_days(access.puzzle_for(state, caller, hunt), state.today_in(hunt))
+}
+
+fn view_days(puzzle: Puzzle, today: Today) -> DayList {
+  claim result.days.size == min(today, 30)
+  claim every at, shown in result.days {
+    puzzle.inscriptions(at + 1, today) is some(found) and shown == view_day(at + 1, found)
+  }
+
+  var days = List<DayView>()
+  for day in 1..=days_in_hunt {
+    days.push(view_day(day, puzzle.inscriptions(day, today) else break))
+  }
+
+  DayList { days }
 }
 
 fn show_tablets(caller: SignedIn<Text>, request: Request, hunt: Str, day: Day) -> DayView {
-  database.read(request, state => {
-    puzzle = access.puzzle_for(state, caller, hunt)
-    view_day(day, error.found(puzzle.inscriptions(day, state.today_in(hunt))))
-  })
+  database.read(request, state => one_day(state, caller, hunt, day))
+}
+
+pub fn one_day(state: State, caller: SignedIn<Text>, hunt: Str, day: Day) -> DayView {
+  puzzle = access.puzzle_for(state, caller, hunt)
+  view_day(day, error.found(puzzle.inscriptions(day, state.today_in(hunt))))
 }

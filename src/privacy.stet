@@ -1,0 +1,189 @@
+// Proves that no reply depends on what its caller may not know yet, or at all. Nothing calls this
+// code. Each function makes one route's reply from two States, and compares the two.
+part proofs/privacy
+
+import error
+import server/http { SignedIn }
+import server/saved_state { Tx }
+import ./access
+import ./attempts { Attempts, RequestText }
+import ./calendar { Day, Today }
+import ./challenges { Challenge }
+import ./puzzle { Puzzle }
+import ./requests
+import ./results
+import ./state { State }
+import ./tablets
+
+// Whether two States differ only in what this member mustn't learn of this hunt.
+spec fn look_alike(a: State, b: State, member: Str, hunt: Str) -> Bool {
+  today = a.day_of(hunt)
+  identical(a.hunts, b.hunts)
+    and identical(a.teams, b.teams)
+    and identical(a.players, b.players)
+    and a.puzzles.row(hunt) is some(first)
+    and b.puzzles.row(hunt) is some(second)
+    and have_shown_the_same(first, second, today)
+    and have_the_same_totals(a, b, hunt, today)
+    and every number: Int {
+      have_the_same_reports(
+        access.own_attempts(a, member, hunt, number),
+        access.own_attempts(b, member, hunt, number),
+        today,
+      )
+    }
+}
+
+// Until the end, the languages, the answers, and the later tablets and challenges may all differ.
+spec fn have_shown_the_same(a: Puzzle, b: Puzzle, today: Today) -> Bool {
+  (first, second) = (a.challenges_by_number(today), b.challenges_by_number(today))
+  (today <= 30 or identical(a, b))
+    and first.keys() == second.keys()
+    and (every number: Int { ask_the_same(first.get(number), second.get(number)) })
+    and every day in 1..=min(today, 30) { a.inscriptions(day, today) == b.inscriptions(day, today) }
+}
+
+spec fn ask_the_same(a: Challenge?, b: Challenge?) -> Bool {
+  a?.day == b?.day and a?.goal() == b?.goal()
+}
+
+// Other teams' requests may differ in any other way.
+spec fn have_the_same_totals(a: State, b: State, hunt: Str, today: Today) -> Bool {
+  every team: Text {
+    (first, second) = (access.wins_of(a, hunt, team, today), access.wins_of(b, hunt, team, today))
+    first.sum(won => won else 0) == second.sum(won => won else 0)
+      and first.count(won => won is not none) == second.count(won => won is not none)
+  }
+}
+
+// What the keeper will do with tonight's request may differ.
+spec fn have_the_same_reports(a: Attempts, b: Attempts, today: Today) -> Bool {
+  a.reports(today) == b.reports(today) and a.waiting(today) == b.waiting(today)
+}
+
+// A refusal could give a secret away too, so it's compared as a reply is.
+type Response<T> = replied(T) | refused(error.Error)
+
+fn response<T>(reply: fn() -> T fails error.Error) -> Response<T> {
+  :replied(reply() catch refusal { return :refused(refusal) })
+}
+
+pub fn all_days_keeps_secrets(
+  a: State,
+  b: State,
+  caller: SignedIn<Text>,
+  hunt: Str,
+) -> ProofOnly<Bool> fails nothing {
+  proved require look_alike(a, b, caller.id, hunt)
+  claim result
+
+  first = response(() => tablets.all_days(a, caller, hunt))
+  second = response(() => tablets.all_days(b, caller, hunt))
+  proof_only(identical(first, second))
+}
+
+pub fn one_day_keeps_secrets(
+  a: State,
+  b: State,
+  caller: SignedIn<Text>,
+  hunt: Str,
+  day: Day,
+) -> ProofOnly<Bool> fails nothing {
+  proved require look_alike(a, b, caller.id, hunt)
+  claim result
+
+  first = response(() => tablets.one_day(a, caller, hunt, day))
+  second = response(() => tablets.one_day(b, caller, hunt, day))
+  proof_only(identical(first, second))
+}
+
+pub fn all_challenges_keeps_secrets(
+  a: State,
+  b: State,
+  caller: SignedIn<Text>,
+  hunt: Str,
+) -> ProofOnly<Bool> fails nothing {
+  proved require look_alike(a, b, caller.id, hunt)
+  claim result
+
+  first = response(() => requests.all_challenges(a, caller, hunt))
+  second = response(() => requests.all_challenges(b, caller, hunt))
+  if first is :replied(x) and second is :replied(y) {
+    spec today = a.day_of(hunt)
+    proof if a.puzzles.row(hunt) is some(p) and b.puzzles.row(hunt) is some(q) {
+      lists_agree(
+        x,
+        y,
+        a,
+        b,
+        caller.id,
+        hunt,
+        p.challenges_by_number(today),
+        q.challenges_by_number(today),
+        today,
+      )
+    }
+  }
+
+  proof_only(identical(first, second))
+}
+
+pub fn one_challenge_keeps_secrets(
+  a: State,
+  b: State,
+  caller: SignedIn<Text>,
+  hunt: Str,
+  number: Int,
+) -> ProofOnly<Bool> fails nothing {
+  proved require look_alike(a, b, caller.id, hunt)
+  claim result
+
+  first = response(() => requests.one_challenge(a, caller, hunt, number))
+  second = response(() => requests.one_challenge(b, caller, hunt, number))
+  proof_only(identical(first, second))
+}
+
+pub fn standings_keep_secrets(
+  a: State,
+  b: State,
+  caller: SignedIn<Text>,
+  hunt: Str,
+) -> ProofOnly<Bool> fails nothing {
+  proved require look_alike(a, b, caller.id, hunt)
+  claim result
+
+  first = response(() => results.standings_of(a, caller, hunt))
+  second = response(() => results.standings_of(b, caller, hunt))
+  proof_only(identical(first, second))
+}
+
+pub fn solution_keeps_secrets(
+  a: State,
+  b: State,
+  caller: SignedIn<Text>,
+  hunt: Str,
+) -> ProofOnly<Bool> fails nothing {
+  proved require look_alike(a, b, caller.id, hunt)
+  claim result
+
+  first = response(() => results.solution_of(a, caller, hunt))
+  second = response(() => results.solution_of(b, caller, hunt))
+  proof_only(identical(first, second))
+}
+
+pub fn save_request_keeps_secrets(
+  edit a: State,
+  edit b: State,
+  tx: Tx,
+  caller: SignedIn<Text>,
+  hunt: Str,
+  number: Int,
+  text: RequestText,
+) -> ProofOnly<Bool> fails nothing {
+  proved require tx.user_id == caller.id and look_alike(a, b, caller.id, hunt)
+  claim result
+
+  first = response(() => requests.save_request(edit a, tx, caller, hunt, number, text))
+  second = response(() => requests.save_request(edit b, tx, caller, hunt, number, text))
+  proof_only(identical(first, second))
+}
