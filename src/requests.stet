@@ -152,6 +152,7 @@ fn leave_request(
   })
 }
 
+// `State.rules` sees that what's saved is fair. These claims see that a fair request is saved.
 pub fn save_request(
   edit state: State,
   tx: Tx,
@@ -160,6 +161,20 @@ pub fn save_request(
   number: Int,
   text: RequestText,
 ) -> ChallengeView {
+  claim if tx.user_id == caller.id { succeeds == may_send(old state, caller.id, hunt, number) }
+  claim if succeeds and tx.user_id == caller.id {
+    today = state.day_of(hunt)
+    sent = access.own_attempts(state, caller.id, hunt, number)
+    sent.waiting(today) == text and result.waiting == text
+  }
+
+  claim every other: Int {
+    if other != number {
+      access.own_attempts(state, caller.id, hunt, other)
+        == access.own_attempts(old state, caller.id, hunt, other)
+    }
+  }
+
   player = access.player_in(state, tx, hunt)
   (puzzle, today) = (access.puzzle_for(state, caller, hunt), state.today_in(hunt))
   challenge = error.found(puzzle.challenges_by_number(today).get(number))
@@ -172,4 +187,16 @@ pub fn save_request(
 
   player.save_attempts(edit state, number, sent)
   view(number, challenge, sent, today)
+}
+
+// Whether the member is on a team, and this is one of the challenge's three nights, and the team
+// hasn't solved it on an earlier one.
+pub spec fn may_send(state: State, member: Str, hunt: Str, number: Int) -> Bool {
+  today = state.day_of(hunt)
+  state.hunts.row(hunt) is not none
+    and state.players.row((member, hunt)) is not none
+    and state.puzzles.row(hunt) is some(puzzle)
+    and puzzle.challenges_by_number(today).get(number) is some(challenge)
+    and today <= min(challenge.day + 2, 30)
+    and access.own_attempts(state, member, hunt, number).winner(today) is none
 }
