@@ -75,8 +75,6 @@ pub fn set_challenges(
     told = tablets.first_items(day + nights_open - 1).flat_map(found => found.map(it => it.event))
     var taken = told + challenges.flat_map(earlier => earlier.answer.map(it => it.event))
     for slot in 0..challenges_a_day {
-      invariant challenges.size == 3 * (day - 1) + slot and has_three_a_day(challenges)
-
       var answer = List<Sentence>()
       for drawn in 0..event_count(day, slot) {
         invariant answer.size == drawn

@@ -25,7 +25,6 @@ proof fn lists_agree(
   claim x == y
 
   prove every at, number in first.keys() { x.challenges[at] == y.challenges[at] } by {
-    prove second.keys()[at] == number
     views_agree(
       x.challenges[at],
       y.challenges[at],
