@@ -14,10 +14,11 @@
 
 ## Other rules
 - The host is trusted: they can learn the answers by running a quick hunt with the same seed, so they can't join a team in their own hunt. A host who reuses a seed gives its earlier players the answers.
+- A seed that makes no hunt is refused with `bad_seed`. No such seed is known.
 - Hunts aren't listed. Any member who has a hunt's id can found a team in it, until it's over.
 - A member has one team in a hunt, and can't leave it or switch. Nothing stops a person from having two accounts.
 - Team names in a hunt differ by more than case or the spaces around them.
-- Teams with equal points share a rank.
+- The standings show everyone in a hunt each team's points, and how many challenges it has solved. Teams with equal points share a rank.
 - Days are counted from the hunt's start, which is now or within ten years. A day lasts from 1 second to 24 hours, and days pass while the server is down.
 - A request may use words that no tablet has shown yet.
 - Deleting an account takes the member off their teams. Their hunts, teams and requests stay.

@@ -63,13 +63,31 @@ An error is JSON, with a code in `error` and a sentence in `message`. NOTES.md h
 
 ## What's proved and what's tested
 
-The numbers are those of the rules in NOTES.md.
+The numbers are those of the rules in NOTES.md. The proofs trust sign-in and the store, are about calls that don't panic, and stop before a reply is turned into JSON.
 
-1. **Fair challenges.** Proved: each stem and ending in a challenge's answer is on a tablet of that day or an earlier one. Sentences are drawn until one fits, and it's only tested that one is always found, and that no answer can be copied from a tablet.
-2. **True inscriptions.** Proved: the keeper reads the text of any inscription as exactly its scene. That rests on no two words being spelled alike, which is checked each time a language is invented or loaded. The English captions are only tested.
-3. **Any right request.** Proved: the keeper accepts a request just when it spells grammatical sentences whose events are the challenge's. That the grammar has the word order that it names, and that "buy" mirrors "sell", are only tested.
-4. **Nothing early.** Proved: given the hunt's day, no later tablet or challenge is given out, no report before its night has passed, and no language before the end. It's only tested that the routes pass the right day, that days turn on time, and that the answers wait for the end.
-5. **Scoring once.** Proved: a team has at most one right request for a challenge, sending one changes no earlier report, and no setting of the clock turns the day back. The store also checks on every change that past nights stay as they were. The exact points and the standings are only tested.
-6. **Private requests.** Proved: apart from the standings and the store's rules, a team's requests are only opened for its members. That trusts sign-in and the store. The store checks on every change that only they change them. That the standings give nothing else away is only tested.
+1. **Fair challenges.**
+   - Proved: a new hunt has three challenges a day, of one to three events, and each stem and ending in a challenge's answer is on a tablet of that day or an earlier one.
+   - Proved: making a hunt ends. It could end by refusing the seed, and it's only tested that seeds give a hunt.
+   - Only tested: no answer can be copied from a tablet, and a seed gives the hunt that it gave in earlier releases.
+2. **True inscriptions.**
+   - Proved: the keeper reads the text of any inscription as exactly its scene. That rests on no two words being spelled alike, which is checked each time a language is invented or loaded.
+   - Only tested: the English captions, for every noun and verb, and that the routes show each text beside its own scene.
+3. **Any right request.**
+   - Proved: the keeper accepts a request just when it spells grammatical sentences whose events are the challenge's.
+   - Proved: a player's request is taken just when the challenge is open and their team hasn't solved it, and its text is saved as tonight's. No route or job saves a request on another night, or with any verdict but the keeper's for that text and challenge. That rule came after the first release, and doesn't look back at the nights before it.
+   - Only tested: the grammar has the word order that it names, each verb means what it does in English ("flee" mirrors "chase", and so on), and a report words the verdict rightly. So is the solution: a test writes every tablet and wins every challenge from it alone.
+4. **Nothing early.**
+   - Proved, in src/privacy.stet: no reply or refusal about tablets, challenges, requests, standings or the solution depends on a later tablet or challenge, on what the keeper will do tonight, or, until the end, on the answers or on any more of the language than the tablets and reports have shown. That holds for a team's own members, and for the host. The compiler checks that no other route calls the methods that give out a puzzle's contents or a team's requests.
+   - Proved: the list of challenges has every one that has been set, with all of the team's past reports, and a day comes just at its dawn, by the time that the calendar is given.
+   - Only tested: each handler adds nothing to the reply that's proved, the job that turns the days runs on time, and no route shows the seed or the host's id. Nothing checks how long a reply takes.
+5. **Scoring once.**
+   - Proved: a team has at most one right request for a challenge, and it earns 3, 2 or 1 points for each event, by the night. No route or job changes a past night or a puzzle, or turns the day back.
+   - Proved: a team's standing adds up its wins as of this morning, and its rank is one more than the number of teams with more points. That every team is listed is only tested.
+6. **Private requests.**
+   - Proved: apart from the standings and the store's rules, a team's requests are only opened for its members. No route or job lets anyone else change them.
+   - Proved: the replies of rule 4 depend on a rival's requests only through its points and the number of challenges that it has solved.
+   - Only tested: the same of the other routes, and that joining a team takes its code.
+
+The store also checks its proved rules on every change. The quotas on hunts, teams and members are only checked there, at run time.
 
 Tests also play a whole month, send requests at the same time, and simulate crashes, power cuts and full disks. test/run.stet plays against the built server.
