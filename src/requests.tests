@@ -31,6 +31,17 @@ test "the keeper acts overnight, and a team learns from what he did" with scenar
   })
 }
 
+test "a right request that was pasted with no-break spaces scores" with scenarios {
+  with_server(() => {
+    (_, ann, hunt) = start_game()
+    pasted = answers()[0].replace(" ", "\u{a0}")
+    expect send(ann, hunt, 1, pasted).text_at("waiting") == pasted
+
+    pass_nights(1)
+    expect ann.get("{hunt}/challenges/1").int_at("points") == 3
+  })
+}
+
 test "only a team can send a request, and only for a challenge that has come" with scenarios {
   with_server(() => {
     (hal, ann, hunt) = start_game()
