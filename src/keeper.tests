@@ -23,6 +23,25 @@ test "any way of putting the scene is accepted" {
   expect ask(request) is :as_requested(_)
 }
 
+// Unicode's White_Space characters.
+const spaces = "\t\n\u{b}\u{c}\r \u{85}\u{a0}\u{1680}\u{2028}\u{2029}\u{202f}\u{205f}\u{3000}"
+  + "\u{2000}\u{2001}\u{2002}\u{2003}\u{2004}\u{2005}\u{2006}\u{2007}\u{2008}\u{2009}\u{200a}"
+
+test "no spacing changes what the keeper does" (picks: List<u8>) {
+  request = each(
+    " child lead goatsum . . queendu giveed goatsum childto . ",
+    " child follow goatsum ",
+    " child lead goatsum . lead child goatsum ",
+    " child lead pléase ",
+  )
+
+  kinds = spaces.char_list()
+  run = picks.map(pick => "{kinds[Int(pick) % kinds.size]}").join("")
+  for space in kinds {
+    expect ask(request.replace(" ", "{space}{run}")) == ask(request)
+  }
+}
+
 test "too little, too much or the wrong way round makes another scene" {
   expect ask("child lead goatsum.") == :other_scene(Scene { events: [leading] })
   expect ask(".") == :other_scene(Scene { events: [] })
