@@ -22,7 +22,7 @@ pub fn carry_out(language: Language, request: Str, goal: Scene) -> Outcome {
   claim result is :not_understood(_)
     or any sentences: List<Sentence> { says(language, request, sentences) }
 
-  lowered = request.lower_ascii()
+  lowered = with_plain_spaces(request).lower_ascii()
   texts = lowered.split('.').filter(text => text.words().count() > 0)
   prove texts == sentence_texts(request)
   var sentences = List<Sentence>()
@@ -46,14 +46,30 @@ pub fn carry_out(language: Language, request: Str, goal: Scene) -> Outcome {
   if scene.is_same_as(goal) { :as_requested(scene) } else { :other_scene(scene) }
 }
 
-// Whether the request is these sentences, with full stops between them, in any mix of capitals.
+// Whether the request is these sentences, with full stops between them, in any mix of capitals
+// and with any spacing.
 pub spec fn says(language: Language, request: Str, sentences: [Sentence]) -> Bool {
   texts = sentence_texts(request)
   texts.size == sentences.size and every i, text in texts { language.spells(text, sentences[i]) }
 }
 
 spec fn sentence_texts(request: Str) -> [[u8]] {
-  request.lower_ascii().parts('.').filter(text => text.word_list().size > 0)
+  with_plain_spaces(request).lower_ascii().parts('.').filter(text => text.word_list().size > 0)
+}
+
+// Pasted text may have spaces that `words` doesn't split at, such as no-break ones.
+fn with_plain_spaces(text: Str) -> Text {
+  claim result.char_list() == text.char_list().map(c => if c.is_space() { ' ' } else { c })
+  claim if text.bytes.all(byte => byte is ' '..='~') { result == text }
+
+  var plain = ""
+  for c in text.chars {
+    invariant plain.size + _rest.size <= text.size
+
+    plain.push_char(if c.is_space() { ' ' } else { c })
+  }
+
+  plain
 }
 
 pub data Inscription { text: Text, scene: Scene }
