@@ -1,5 +1,5 @@
 import tasks
-import server/scenarios { wait }
+import server/scenarios { day, move_clock, wait }
 import ./playing { found_team, host_hunt, join_team, pass_nights, sign_up, with_server }
 
 test "a team's code lets a friend join it, until they delete their account" with scenarios {
@@ -36,6 +36,17 @@ test "nobody plays in their own hunt, on two teams, or after the end" with scena
 
     pass_nights(30)
     expect join_team(sign_up("cy"), hunt, code).text_at("error") == "hunt_over"
+  })
+}
+
+test "nobody enters after the last dawn, even before the job has ended the hunt" with scenarios {
+  is_founder = each(true, false)
+  with_server(() => {
+    (hunt, bo) = (host_hunt(sign_up("hal")), sign_up("bo"))
+    code = found_team(sign_up("ann"), hunt, "Owls").text_at("code")
+    move_clock(day * 30)
+    reply = if is_founder { found_team(bo, hunt, "Larks") } else { join_team(bo, hunt, code) }
+    expect reply.status() == 409 and reply.text_at("error") == "hunt_over"
   })
 }
 
