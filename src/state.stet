@@ -6,7 +6,7 @@ import server/private_rows { Private }
 import server/saved_state { Tx }
 import server/store
 import ./attempts { Attempt, Attempts, worth }
-import ./calendar { Calendar, Today, days_in_hunt }
+import ./calendar { Calendar, Today, days_in_hunt, phase_of }
 import ./challenges { Challenge }
 import ./puzzle { Puzzle }
 
@@ -120,12 +120,30 @@ pub State is saved_state.Stored {
     kept_own_place = tx.keeps_rule("a member picks their own team, and never switches", own_place)
     proved require kept_own_place
 
+    may_enter = after.players.all_changes(before.players, ((member, id), _, team) => {
+      if team is none { return true }
+      hunt = after.hunts.get(id) else return false
+      member != hunt.host and phase_of(hunt.calendar.advanced_to(tx.now).today) is not :over
+    })
+
+    kept_may_enter = tx.keeps_rule("nobody enters their own hunt, or one that's over", may_enter)
+    proved require kept_may_enter
+
     own_team = after.attempts.all_changes(before.attempts, ((hunt, team, _), _, row) => {
       after.players.get((tx.user_id, hunt)) == team and row?.owner == team
     })
 
     kept_own_team = tx.keeps_rule("only a team's members change its requests", own_team)
     proved require kept_own_team
+
+    // The rules below go by the saved day, and the job that turns it may be running late.
+    on_time = after.attempts.all_changes(before.attempts, ((id, _, _), _, _) => {
+      hunt = after.hunts.get(id) else return false
+      hunt.calendar.advanced_to(tx.now).today == hunt.calendar.today
+    })
+
+    kept_on_time = tx.keeps_rule("no request is for a night whose dawn has come", on_time)
+    proved require kept_on_time
 
     past_is_fixed = after.attempts.all_changes(
       before.attempts,

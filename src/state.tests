@@ -2,9 +2,13 @@
 // would notice if a rule were weakened or removed.
 import ./keeper { Outcome }
 
-// Returns whether the rules let `user_id` make this edit to `before`, as the second day begins.
+// Returns whether the rules let `user_id` make this edit to `before`, as the first day begins.
 fn is_allowed(before: State, user_id: Str, make_edit: fn(edit State)) -> Bool {
-  var after = copy before, tx = saved_state.fake_tx(user_id, dawn_of(2))
+  is_allowed_at(dawn_of(1), before, user_id, make_edit)
+}
+
+fn is_allowed_at(now: Moment, before: State, user_id: Str, make_edit: fn(edit State)) -> Bool {
+  var after = copy before, tx = saved_state.fake_tx(user_id, now)
   make_edit(edit after)
   saved_state.run_rules(before, after, edit tx)
   tx.broken_rule is none
@@ -35,8 +39,8 @@ fn set_day(edit state: State, day: Int) {
 test "a hunt only changes as its days pass" {
   var before = State {}
   add_hunt(edit before, "h")
-  expect is_allowed(before, "", state => set_day(edit state, 2))
-  expect not is_allowed(before, "hal", state => set_day(edit state, each(0, 3)))
+  expect is_allowed_at(dawn_of(2), before, "", state => set_day(edit state, 2))
+  expect not is_allowed_at(dawn_of(2), before, "hal", state => set_day(edit state, each(0, 3)))
   expect not is_allowed(before, "hal", state => state.hunts.remove("h"))
 }
 
@@ -70,6 +74,18 @@ test "a member picks their own team, and never switches" {
   expect not is_allowed(before, "ann", state => state.players.put(("ann", "h"), "larks"))
 }
 
+test "nobody enters their own hunt, or one that's over" {
+  (member, now, may_enter) = each(
+    ("bo", dawn_of(0), true),
+    ("bo", dawn_of(31) - 1ms, true),
+    ("bo", dawn_of(31), false),
+    ("hal", dawn_of(1), false),
+  )
+  expect may_enter == is_allowed_at(now, with_ann_on_owls(), member, state => {
+    state.players.put((member, "h"), "owls")
+  })
+}
+
 test "teams, their members and a member's hunts have quotas" {
   extra = each(0, 1)
   fits = extra == 0
@@ -77,11 +93,13 @@ test "teams, their members and a member's hunts have quotas" {
     for i in 0..500 + extra { add_team(edit state, "{i}") }
   })
 
-  expect fits == is_allowed(State {}, "bo", state => {
+  var before = State {}
+  for i in 0..100 + extra { add_hunt(edit before, "{i}") }
+  expect fits == is_allowed(before, "bo", state => {
     for i in 0..100 + extra { state.players.put(("bo", "{i}"), "owls") }
   })
 
-  var before = State {}
+  add_hunt(edit before, "h")
   for i in 0..49 + extra { before.players.put(("{i}", "h"), "owls") }
   expect fits == is_allowed(before, "bo", state => state.players.put(("bo", "h"), "owls"))
 }
@@ -113,6 +131,12 @@ test "only a team's members change its requests" {
     each("bo", "hal", ""),
     state => put_request(edit state, 1),
   )
+}
+
+test "no request is for a night whose dawn has come" {
+  before = with_ann_on_owls()
+  expect is_allowed_at(dawn_of(2) - 1ms, before, "ann", state => put_request(edit state, 1))
+  expect not is_allowed_at(dawn_of(2), before, "ann", state => put_request(edit state, 1))
 }
 
 test "a past night never changes" {
