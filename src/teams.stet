@@ -37,7 +37,7 @@ data NewTeam is Json { name: Name }
 
 fn found(caller: SignedIn<Text>, request: Request, hunt: Str, new: NewTeam) -> Response {
   database.write(request, caller, (state, tx) => {
-    check_can_enter(state, tx, hunt)
+    check_can_enter(edit state, edit tx, hunt)
     id = tx.new_id()
     code = codec.hex(Random.bytes(16))
     team = Team { name: new.name, code: Private(id, code) }
@@ -54,13 +54,14 @@ data Invitation is Json { code: Text }
 
 fn join(caller: SignedIn<Text>, request: Request, hunt: Str, invitation: Invitation) -> Response {
   database.write(request, caller, (state, tx) => {
-    check_can_enter(state, tx, hunt)
+    check_can_enter(edit state, edit tx, hunt)
     ((_, id), _) = error.found(state.teams.find(it => it.code, (hunt, code_hash(invitation.code))))
     http.json_of(200, enter(edit state, edit tx, hunt, id))
   })
 }
 
-fn check_can_enter(state: State, tx: Tx, hunt: Str) {
+fn check_can_enter(edit state: State, edit tx: Tx, hunt: Str) {
+  state.pass_nights(edit tx, hunt)  // The job that does this may be running late.
   access.check_may_enter(state, tx, hunt)
   if phase_of(state.today_in(hunt)) is :over {
     fail error.conflict("The hunt is over.", code: "hunt_over")
