@@ -1,10 +1,12 @@
-// Gives the built server more hunts than its memory could hold. Every call has to succeed.
+// Gives the built server more than its memory could hold of each thing that's large and piles up:
+// puzzles, requests, and the replies that are kept for retries. Every call has to succeed.
 //
 // It runs in an empty folder, with the program's path in PROGRAM and its address in URL.
 import exec
 import json { Json }
 import settings
 import tasks
+import uuid
 import web
 
 data Joined is Json { token: Text }
@@ -38,10 +40,27 @@ fn host_100_hunts(host: web.Client) -> List<Hunt> {
   })
 }
 
+// The keeper's report repeats a word that he doesn't know, so this text takes the most room.
+fn play_first_day(player: web.Client, team: Str, hunt: Hunt) {
+  _ = player.post("/hunts/{hunt.id}/teams", :json(json.object().put("name", team).finish()))
+  body = json.object().put("text", "\"".repeat(1_000)).finish()
+  for number in 1..=3 {
+    key = "{uuid.v4(Random.bytes(16))}"
+    call = web.Request { method: "PUT", headers: [("idempotency-key", key)], body: :json(body) }
+    _ = player.request("/hunts/{hunt.id}/challenges/{number}/request", call)
+  }
+}
+
 fn main() {
   server = start()
   hosts = List.filled_by(16, i => sign_up("host{i}"))
-  _ = tasks.map_index(hosts.size, i => host_100_hunts(hosts[i]))
+  hunts = tasks.map_index(hosts.size, i => host_100_hunts(hosts[i]))
+
+  players = List.filled_by(100, i => sign_up("player{i}"))
+  _ = tasks.map_index(players.size, max_tasks: 16, i => {
+    for hunt in hunts[i % hunts.size] { play_first_day(players[i], "team {i}", hunt) }
+  })
+
   _ = sign_up("latecomer")
 
   if exec.stop(server, :term, 30s) is not :exited(0) { panic("the server didn't stop cleanly") }
