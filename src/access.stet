@@ -27,8 +27,16 @@ pub fn player_in(state: State, tx: Tx, hunt: Str) -> Player {
 
 fn team_of(state: State, member: Str, hunt: Str) -> Text {
   if not state.hunts.has(hunt) { fail error.not_found() }
-  state.players.get((member, hunt))
-    else fail error.forbidden("You aren't on a team in this hunt.", code: "no_team")
+  state.players.get((member, hunt)) else fail no_team()
+}
+
+fn no_team() -> error.Error {
+  error.forbidden("You aren't on a team in this hunt.", code: "no_team")
+}
+
+// What someone is told if they have no part in a hunt.
+pub spec fn outsider_refusal(state: State, hunt: Str) -> error.Error {
+  if state.hunts.row(hunt) is none { error.not_found() } else { no_team() }
 }
 
 pub fn Player.team_key(self) -> (Text, Text) { (@hunt, @reader.owner) }
@@ -38,6 +46,8 @@ pub fn Player.open<T>(self, stored: Private<T>) -> read T {
 }
 
 pub fn Player.attempts(self, state: State, challenge: Int) -> Attempts {
+  claim identical(result, team_attempts(state, @hunt, @reader.owner, challenge))
+
   @open(state.attempts.get((@hunt, @reader.owner, challenge)) else return Attempts())
 }
 
@@ -63,6 +73,10 @@ pub spec fn visible_attempts(state: State, member: Str, hunt: Str, challenge: In
 
 pub spec fn own_attempts(state: State, member: Str, hunt: Str, challenge: Int) -> Attempts {
   team = state.players.row((member, hunt)) else return Attempts()
+  team_attempts(state, hunt, team, challenge)
+}
+
+spec fn team_attempts(state: State, hunt: Str, team: Str, challenge: Int) -> Attempts {
   stored = state.attempts.row((hunt, team, challenge)) else return Attempts()
   stored.read(private_rows.read_as(team)) else Attempts()
 }
@@ -79,6 +93,12 @@ pub fn check_may_enter(state: State, tx: Tx, hunt: Str) {
 }
 
 pub fn puzzle_for(state: State, caller: SignedIn<Text>, hunt: Str) -> Puzzle {
+  claim if fails error.Error(refusal) { identical(refusal, outsider_refusal(state, hunt)) }
+  claim succeeds == takes_part(state, caller.id, hunt)
+  claim if succeeds {
+    state.puzzles.row(hunt) is some(puzzle) and identical(result, puzzle)
+  }
+
   check_takes_part(state, caller, hunt)
   state.puzzles.get(hunt) else panic("every hunt has a puzzle")
 }
@@ -87,15 +107,10 @@ pub data Score { team: Text, points: Int = 0, solved: Int = 0 }
 
 // This opens every team's attempts, and lets out only their totals as of this morning.
 pub fn scores_for(state: State, caller: SignedIn<Text>, hunt: Str) -> List<Score> {
+  claim if fails error.Error(refusal) { identical(refusal, outsider_refusal(state, hunt)) }
   claim succeeds == takes_part(state, caller.id, hunt)
   claim if succeeds and state.hunts.row(hunt) is some(found) {
-    teams = teams_in(state, hunt)
-    result.size == teams.size and every at, (key, team) in teams {
-      wins = wins_of(state, hunt, key.1, found.calendar.today)
-      result[at].team == team.name
-        and result[at].points == wins.sum(won => won else 0)
-        and result[at].solved == wins.count(won => won is not none)
-    }
+    are_totals(result, state, hunt, found.calendar.today)
   }
 
   check_takes_part(state, caller, hunt)
@@ -108,6 +123,17 @@ pub fn scores_for(state: State, caller: SignedIn<Text>, hunt: Str) -> List<Score
       solved: wins.count(won => won is not none),
     }
   })
+}
+
+// Whether there's a score for each team in order, which adds up its wins as of this morning.
+pub spec fn are_totals(scores: [Score], state: State, hunt: Str, today: Today) -> Bool {
+  teams = teams_in(state, hunt)
+  scores.size == teams.size and every at, (key, team) in teams {
+    wins = wins_of(state, hunt, key.1, today)
+    scores[at].team == team.name
+      and scores[at].points == wins.sum(won => won else 0)
+      and scores[at].solved == wins.count(won => won is not none)
+  }
 }
 
 fn teams_in(state: State, hunt: Str) -> List<((Text, Text), Team)> {

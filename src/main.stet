@@ -10,6 +10,7 @@ import server/http
 import server/members
 import server/private_rows
 import server/saved_state
+import server/saved_state_disk
 import ./access
 import ./accounts
 import ./attempts { Attempts }
@@ -92,7 +93,8 @@ pub fn main() {
 
   // Check the settings first, since opening the data may upgrade it, and that can't be undone.
   http_config.validate(host)
-  with saved_state.Store = database.open(saved_state.Options { members: sessions }) {
+  with saved_state.Store =
+      saved_state_disk.open(database, saved_state.Options { members: sessions }) {
     cores.each(config.core_count(port), _ => {
       http.serve(
         host,

@@ -140,6 +140,24 @@ pub fn one_challenge_keeps_secrets(
 
   first = response(() => requests.one_challenge(a, caller, hunt, number))
   second = response(() => requests.one_challenge(b, caller, hunt, number))
+  prove (first is :replied(_)) == (second is :replied(_))
+  prove if first is :refused(_) { identical(first, second) }
+  proof if first is :replied(x)
+      and second is :replied(y)
+      and requests.challenge_in(a, hunt, number) is some(c)
+      and requests.challenge_in(b, hunt, number) is some(d) {
+    views_agree(
+      x,
+      y,
+      number,
+      c,
+      d,
+      access.visible_attempts(a, caller.id, hunt, number),
+      access.visible_attempts(b, caller.id, hunt, number),
+      a.day_of(hunt),
+    )
+  }
+
   proof_only(identical(first, second))
 }
 
@@ -154,6 +172,8 @@ pub fn standings_keep_secrets(
 
   first = response(() => results.standings_of(a, caller, hunt))
   second = response(() => results.standings_of(b, caller, hunt))
+  prove (first is :replied(_)) == (second is :replied(_))
+  prove if first is :refused(_) { identical(first, second) }
   proof_only(identical(first, second))
 }
 
@@ -168,6 +188,8 @@ pub fn solution_keeps_secrets(
 
   first = response(() => results.solution_of(a, caller, hunt))
   second = response(() => results.solution_of(b, caller, hunt))
+  prove (first is :replied(_)) == (second is :replied(_))
+  prove if first is :refused(_) { identical(first, second) }
   proof_only(identical(first, second))
 }
 
@@ -185,5 +207,23 @@ pub fn save_request_keeps_secrets(
 
   first = response(() => requests.save_request(edit a, tx, caller, hunt, number, text))
   second = response(() => requests.save_request(edit b, tx, caller, hunt, number, text))
+  prove (first is :replied(_)) == (second is :replied(_))
+  prove if first is :refused(_) { identical(first, second) }
+  proof if first is :replied(x)
+      and second is :replied(y)
+      and requests.challenge_in(a, hunt, number) is some(c)
+      and requests.challenge_in(b, hunt, number) is some(d) {
+    views_agree(
+      x,
+      y,
+      number,
+      c,
+      d,
+      access.own_attempts(a, caller.id, hunt, number),
+      access.own_attempts(b, caller.id, hunt, number),
+      a.day_of(hunt),
+    )
+  }
+
   proof_only(identical(first, second))
 }

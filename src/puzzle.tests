@@ -1,5 +1,6 @@
 import server/rules
 import server/saved_state
+import server/saved_state_disk
 import server/scenarios
 import server/two_worlds
 import ./calendar { Calendar }
@@ -86,7 +87,7 @@ fn put_backward(sentence: Sentence) -> Sentence {
 fn plant_hunts() {
   [future, host, rehearser] = Env.args().map(arg => "{arg}") else panic("it takes three arguments")
   puzzle = if future == "own" { Puzzle("hal", 1) } else { Puzzle("hal", 1).with_other_future() }
-  opened = database.open()
+  opened = saved_state_disk.open(database)
   operator = opened.operator()
   with saved_state.Store = take opened {
     for (id, member, age) in [("clay", host, 0s), ("rehearsal", rehearser, 24h * 31)] {

@@ -100,9 +100,16 @@ pub fn all_challenges(state: State, caller: SignedIn<Text>, hunt: Str) -> Challe
 
   (puzzle, today) = (access.puzzle_for(state, caller, hunt), state.today_in(hunt))
   found = puzzle.challenges_by_number(today)
-  views = found.keys().map(number => {
-    view(number, found[number], access.attempts_for(state, caller, hunt, number), today)
-  })
+  numbers = found.keys()
+  var views = List<ChallengeView>()
+  for at, number in numbers {
+    invariant views.size == at and every i in 0..at {
+      sent = access.visible_attempts(state, caller.id, hunt, numbers[i])
+      views[i].shows(numbers[i], found[numbers[i]], sent, today)
+    }
+
+    views.push(view(number, found[number], access.attempts_for(state, caller, hunt, number), today))
+  }
 
   ChallengeList { challenges: views }
 }
@@ -132,9 +139,34 @@ pub fn one_challenge(
   hunt: Str,
   number: Int,
 ) -> ChallengeView {
+  claim if fails error.Error(refusal) {
+    identical(
+      refusal,
+      if access.takes_part(state, caller.id, hunt) {
+        error.not_found()
+      } else {
+        access.outsider_refusal(state, hunt)
+      },
+    )
+  }
+
+  claim if access.takes_part(state, caller.id, hunt)
+      and challenge_in(state, hunt, number) is some(challenge) {
+    sent = access.visible_attempts(state, caller.id, hunt, number)
+    succeeds and result.shows(number, challenge, sent, state.day_of(hunt))
+  } else {
+    fails
+  }
+
   (puzzle, today) = (access.puzzle_for(state, caller, hunt), state.today_in(hunt))
   challenge = error.found(puzzle.challenges_by_number(today).get(number))
   view(number, challenge, access.attempts_for(state, caller, hunt, number), today)
+}
+
+// The hunt's challenge of that number, if it has been set.
+pub spec fn challenge_in(state: State, hunt: Str, number: Int) -> Challenge? {
+  puzzle = try state.puzzles.row(hunt)
+  puzzle.challenges_by_number(state.day_of(hunt)).get(number)
 }
 
 data NewRequest is Json { text: RequestText }
@@ -168,6 +200,18 @@ pub fn save_request(
     sent.waiting(today) == text and result.waiting == text
   }
 
+  claim if succeeds and tx.user_id == caller.id {
+    today = state.day_of(hunt)
+    sent = access.own_attempts(state, caller.id, hunt, number)
+    sent.reports(today) == access.own_attempts(old state, caller.id, hunt, number).reports(today)
+      and challenge_in(state, hunt, number) is some(challenge)
+      and result.shows(number, challenge, sent, today)
+  }
+
+  claim if tx.user_id == caller.id and fails error.Error(refusal) {
+    identical(refusal, why_not_sent(old state, caller.id, hunt, number))
+  }
+
   claim every other: Int {
     if other != number {
       access.own_attempts(state, caller.id, hunt, other)
@@ -181,12 +225,26 @@ pub fn save_request(
 
   var sent = player.attempts(state, number)
   if not sent.send(challenge, today, text, puzzle.carry_out(text, challenge)) {
-    status = sent.status(challenge, today)
-    fail error.conflict("This challenge is already {status}.", code: "{status}")
+    fail too_late(sent.status(challenge, today))
   }
 
+  prove sent.waiting(today) == text
   player.save_attempts(edit state, number, sent)
   view(number, challenge, sent, today)
+}
+
+fn too_late(status: Status) -> error.Error {
+  error.conflict("This challenge is already {status}.", code: "{status}")
+}
+
+spec fn why_not_sent(state: State, member: Str, hunt: Str, number: Int) -> error.Error {
+  if state.hunts.row(hunt) is none or state.players.row((member, hunt)) is none {
+    return access.outsider_refusal(state, hunt)
+  }
+
+  today = state.day_of(hunt)
+  challenge = challenge_in(state, hunt, number) else return error.not_found()
+  too_late(access.own_attempts(state, member, hunt, number).status(challenge, today))
 }
 
 // Whether the member is on a team, and this is one of the challenge's three nights, and the team
@@ -195,8 +253,7 @@ pub spec fn may_send(state: State, member: Str, hunt: Str, number: Int) -> Bool 
   today = state.day_of(hunt)
   state.hunts.row(hunt) is not none
     and state.players.row((member, hunt)) is not none
-    and state.puzzles.row(hunt) is some(puzzle)
-    and puzzle.challenges_by_number(today).get(number) is some(challenge)
+    and challenge_in(state, hunt, number) is some(challenge)
     and today <= min(challenge.day + 2, 30)
     and access.own_attempts(state, member, hunt, number).winner(today) is none
 }

@@ -23,6 +23,15 @@ fn show_standings(caller: SignedIn<Text>, request: Request, hunt: Str) -> Standi
 }
 
 pub fn standings_of(state: State, caller: SignedIn<Text>, hunt: Str) -> Standings {
+  claim succeeds == access.takes_part(state, caller.id, hunt)
+  claim if fails error.Error(refusal) { identical(refusal, access.outsider_refusal(state, hunt)) }
+  claim if succeeds {
+    any scores: List<access.Score> {
+      access.are_totals(scores, state, hunt, state.day_of(hunt))
+        and result.standings == rank(scores)
+    }
+  }
+
   Standings { standings: rank(access.scores_for(state, caller, hunt)) }
 }
 
@@ -64,6 +73,13 @@ fn show_solution(caller: SignedIn<Text>, request: Request, hunt: Str) -> Solutio
 }
 
 pub fn solution_of(state: State, caller: SignedIn<Text>, hunt: Str) -> Solution {
+  claim succeeds == (access.takes_part(state, caller.id, hunt) and state.day_of(hunt) == 31)
+  claim if succeeds {
+    state.puzzles.row(hunt) is some(puzzle)
+      and puzzle.revealed_language(31) is some(language)
+      and identical(result, write_solution(language, puzzle.challenges_by_number(31)))
+  }
+
   (puzzle, today) = (access.puzzle_for(state, caller, hunt), state.today_in(hunt))
   language = puzzle.revealed_language(today)
     else fail error.forbidden("The solution comes out when the hunt is over.", code: "not_over")

@@ -48,16 +48,17 @@ pub PlayerIndexes is store.Indexes<(Text, Text), Text> {
   fn add_keys(edit self, key: (Text, Text), team: Text) { @team.add((key.1, team)) }
 }
 
+// Nothing is removed when a hunt ends, so the tables with large rows are on disk.
 pub type State {
   pub hunts: store.Table<Text, Hunt, store.InMemory, HuntIndexes> = store.Table(),
   // By hunt.
-  pub puzzles: store.Table<Text, Puzzle> = store.Table(),
+  pub puzzles: store.Table<Text, Puzzle, store.OnDisk> = store.Table(),
   // By hunt and team.
   pub teams: store.Table<(Text, Text), Team, store.InMemory, TeamIndexes> = store.Table(),
   // The id of each player's team, by member and hunt.
   pub players: store.Table<(Text, Text), Text, store.InMemory, PlayerIndexes> = store.Table(),
   // By hunt, team and challenge number. The `Private` owner is the team's id.
-  pub attempts: store.Table<(Text, Text, Int), Private<Attempts>> = store.Table(),
+  pub attempts: store.Table<(Text, Text, Int), Private<Attempts>, store.OnDisk> = store.Table(),
 }
 
 pub State is store.Tables

@@ -1,5 +1,6 @@
 import tasks
 import server/scenarios { day, move_clock, wait }
+import server/scenarios_disk
 import ./playing { found_team, host_hunt, join_team, pass_nights, sign_up, with_server }
 
 test "a team's code lets a friend join it, until they delete their account" with scenarios {
@@ -18,7 +19,7 @@ test "a team's code lets a friend join it, until they delete their account" with
     expect ann.delete("/me").status() == 204 and hal.delete("/me").status() == 204
     wait(10s)
     expect bo.get("{hunt}/team").json_at("members") == `["bo"]`
-    expect scenarios.stored_rows("players").size == 1
+    expect scenarios_disk.disk_store_rows("players").size == 1
   })
 }
 
