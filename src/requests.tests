@@ -54,6 +54,23 @@ test "only a team can send a request, and only for a challenge that has come" wi
   })
 }
 
+test "a member can send all that they could use in a day, but can't send without end"
+    with scenarios {
+  set_time_limit(120s)
+  with_server(() => {
+    (_, ann, hunt) = start_game()
+    bo = sign_up("bo")
+    _ = join_team(bo, hunt, ann.get("{hunt}/team").text_at("code"))
+    statuses = List.filled_by(1_010, _ => send(ann, hunt, 1, "guess").status())
+    expect statuses.count(it => it == 200) == 1_000 and statuses.last() == 429
+    expect send(bo, hunt, 1, "guess").status() == 200
+
+    // The busiest player has nine open challenges in each of 100 hunts.
+    wait(24h)
+    for _ in 0..900 { expect send(ann, hunt, 1, "guess").status() == 200 }
+  })
+}
+
 test "setting the clock back doesn't reopen a night" with scenarios {
   with_server(() => {
     (_, ann, hunt) = start_game()
