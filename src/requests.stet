@@ -2,6 +2,7 @@
 import error
 import json { Json }
 import server/http { Request, Response, SignedIn }
+import server/rate
 import server/saved_state { Tx }
 import server/verbs { Verbs }
 import ./access
@@ -171,6 +172,10 @@ pub spec fn challenge_in(state: State, hunt: Str, number: Int) -> Challenge? {
 
 data NewRequest is Json { text: RequestText }
 
+// No quota counts a request that replaces another, but its reply may be kept for a day, for
+// retries.
+const sends = rate.Rate { name: "requests to the keeper", n: 100, per: 1h, burst: 1_000 }
+
 fn leave_request(
   caller: SignedIn<Text>,
   request: Request,
@@ -178,6 +183,7 @@ fn leave_request(
   number: Int,
   new: NewRequest,
 ) -> Response {
+  rate.enforce(sends, caller.id)
   database.write(request, caller, (state, tx) => {
     state.pass_nights(edit tx, hunt)  // The job that does this may be running late.
     http.json_of(200, save_request(edit state, tx, caller, hunt, number, new.text))
