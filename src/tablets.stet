@@ -29,6 +29,9 @@ fn list_tablets(caller: SignedIn<Text>, request: Request, hunt: Str) -> DayList 
 }
 
 pub fn all_days(state: State, caller: SignedIn<Text>, hunt: Str) -> DayList {
+  claim succeeds == access.takes_part(state, caller.id, hunt)
+  claim if succeeds { result.days.size == min(state.day_of(hunt), 30) }
+
   view_days(access.puzzle_for(state, caller, hunt), state.today_in(hunt))
 }
 
@@ -51,6 +54,8 @@ fn show_tablets(caller: SignedIn<Text>, request: Request, hunt: Str, day: Day) -
 }
 
 pub fn one_day(state: State, caller: SignedIn<Text>, hunt: Str, day: Day) -> DayView {
+  claim succeeds == (access.takes_part(state, caller.id, hunt) and day <= state.day_of(hunt))
+
   puzzle = access.puzzle_for(state, caller, hunt)
   view_day(day, error.found(puzzle.inscriptions(day, state.today_in(hunt))))
 }
