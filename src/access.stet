@@ -115,25 +115,36 @@ pub fn scores_for(state: State, caller: SignedIn<Text>, hunt: Str) -> List<Score
 
   check_takes_part(state, caller, hunt)
   today = state.today_in(hunt)
-  teams_in(state, hunt).map(((key, team)) => {
+  teams = teams_in(state, hunt)
+  var scores = List<Score>()
+  for at, (key, team) in teams {
+    invariant scores.size == at and every i in 0..at {
+      scores[i].adds_up(teams[i].1, wins_of(state, hunt, teams[i].0.1, today))
+    }
+
     wins = Player { hunt, reader: private_rows.read_as(key.1) }.wins(state, today)
-    Score {
+    scores.push(Score {
       team: team.name,
       points: wins.sum(won => won else 0),
       solved: wins.count(won => won is not none),
-    }
-  })
+    })
+  }
+
+  scores
 }
 
 // Whether there's a score for each team in order, which adds up its wins as of this morning.
 pub spec fn are_totals(scores: [Score], state: State, hunt: Str, today: Today) -> Bool {
   teams = teams_in(state, hunt)
   scores.size == teams.size and every at, (key, team) in teams {
-    wins = wins_of(state, hunt, key.1, today)
-    scores[at].team == team.name
-      and scores[at].points == wins.sum(won => won else 0)
-      and scores[at].solved == wins.count(won => won is not none)
+    scores[at].adds_up(team, wins_of(state, hunt, key.1, today))
   }
+}
+
+spec fn Score.adds_up(self, team: Team, wins: [Int?]) -> Bool {
+  @team == team.name
+    and @points == wins.sum(won => won else 0)
+    and @solved == wins.count(won => won is not none)
 }
 
 fn teams_in(state: State, hunt: Str) -> List<((Text, Text), Team)> {

@@ -11,7 +11,7 @@ import ./calendar { Today }
 import ./challenges { Challenge }
 import ./keeper { Confusion }
 import ./scenes { SceneView }
-import ./state { database, State }
+import ./state { database, is_judged_fairly, State }
 
 pub fn add_routes(edit router: http.Router<Text>) {
   router.read("GET /hunts/:hunt/challenges", list)
@@ -218,6 +218,15 @@ pub fn save_request(
     identical(refusal, why_not_sent(old state, caller.id, hunt, number))
   }
 
+  claim if succeeds {
+    today = state.day_of(hunt)
+    state.puzzles.row(hunt) is some(puzzle)
+      and challenge_in(state, hunt, number) is some(challenge)
+      and every attempt in access.own_attempts(state, tx.user_id, hunt, number).reports(31) {
+        attempt.day < today or is_judged_fairly(attempt, puzzle, challenge, today)
+      }
+  }
+
   claim every other: Int {
     if other != number {
       access.own_attempts(state, caller.id, hunt, other)
@@ -236,6 +245,7 @@ pub fn save_request(
 
   prove sent.waiting(today) == text
   player.save_attempts(edit state, number, sent)
+  prove identical(access.own_attempts(state, tx.user_id, hunt, number), sent)
   view(number, challenge, sent, today)
 }
 

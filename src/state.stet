@@ -207,7 +207,12 @@ fn guard_quotas(before: State, after: State, edit tx: Tx) {
   )
 }
 
-fn is_judged_fairly(attempt: Attempt, puzzle: Puzzle, challenge: Challenge, today: Today) -> Bool {
+pub fn is_judged_fairly(
+  attempt: Attempt,
+  puzzle: Puzzle,
+  challenge: Challenge,
+  today: Today,
+) -> Bool {
   attempt.day == today
     and challenge.day <= today <= challenge.last_day()
     and attempt.outcome == puzzle.carry_out(attempt.text, challenge)
