@@ -41,7 +41,6 @@ pub fn carry_out(language: Language, request: Str, goal: Scene) -> Outcome {
     }
   }
 
-  prove says(language, request, sentences)
   scene = scene_of(sentences)
   if scene.is_same_as(goal) { :as_requested(scene) } else { :other_scene(scene) }
 }

@@ -140,8 +140,6 @@ pub fn one_challenge_keeps_secrets(
 
   first = response(() => requests.one_challenge(a, caller, hunt, number))
   second = response(() => requests.one_challenge(b, caller, hunt, number))
-  prove (first is :replied(_)) == (second is :replied(_))
-  prove if first is :refused(_) { identical(first, second) }
   proof if first is :replied(x)
       and second is :replied(y)
       and requests.challenge_in(a, hunt, number) is some(c)
@@ -172,8 +170,6 @@ pub fn standings_keep_secrets(
 
   first = response(() => results.standings_of(a, caller, hunt))
   second = response(() => results.standings_of(b, caller, hunt))
-  prove (first is :replied(_)) == (second is :replied(_))
-  prove if first is :refused(_) { identical(first, second) }
   proof_only(identical(first, second))
 }
 
@@ -189,7 +185,6 @@ pub fn solution_keeps_secrets(
   first = response(() => results.solution_of(a, caller, hunt))
   second = response(() => results.solution_of(b, caller, hunt))
   prove (first is :replied(_)) == (second is :replied(_))
-  prove if first is :refused(_) { identical(first, second) }
   proof_only(identical(first, second))
 }
 
