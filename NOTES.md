@@ -1,6 +1,12 @@
 # Notes
 
 ## Open questions
+- Must rule 4 hold against a player who times the replies? Today it doesn't. The keeper reads a request as it's sent, and takes 10 to 30 µs longer over a long one that he understands. On the server's own machine, a few hundred sends show before the night whether a sentence is grammatical. They didn't show whether it's right. The cure is to have him read at dawn, which makes each night a job of up to 4,500 requests.
+- May anyone sign up, and host? Here they may, 600 an hour from one address, and the quotas are for each account. So one person can slowly fill the disk, or take all 500 places in a hunt whose id they have. The alternative is accounts by invitation, and a way for a host to remove a team.
+- Should a finished hunt ever be removed? Here none is, and each counts for good toward its host's 100 and its players' 100, even a rehearsal.
+- Should a team be able to change its code, or remove a member? Here it can't, so whoever once had the code can join and read its requests.
+- Should offensive words be kept out of a language? Here they aren't, and about one language in 50 has a stem such as "shit" or "nazi". A list of banned words would change the hunts that those seeds give.
+- Should a name be refused if it has control or invisible characters? Here it isn't, so two teams' names can look alike.
 - Does each team get inscriptions of its own? The spec says "the team's inscriptions". Here every team in a hunt gets the same ones, so that scores compare fairly, and a team that joins late gets all the earlier days.
 - Should a seed give the same language to every host? Here it doesn't: a player could then host a hunt with a guessed seed, such as 42, and read the answers. The same host always gets the same hunt from the same seed.
 
@@ -20,6 +26,9 @@
 - Team names in a hunt differ by more than case or the spaces around them.
 - The standings show everyone in a hunt each team's points, and how many challenges it has solved. Teams with equal points share a rank.
 - Days are counted from the hunt's start, which is now or within ten years. A day lasts from 1 second to 24 hours, and days pass while the server is down.
+- Any Unicode white space in a request counts as a space. A zero-width character doesn't.
+- A member can send the keeper 1,000 requests at once, and gets 100 back each hour. More get 429.
+- While the disk is full, days don't turn and requests are refused. Those nights aren't given back.
 - A request may use words that no tablet has shown yet.
 - Deleting an account takes the member off their teams. Their hunts, teams and requests stay.
 - A session lasts 90 days.

@@ -13,7 +13,7 @@ Each day also brings three challenges, such as "one camel watches one soldier". 
     stet build
     tmp/main
 
-It listens on `HOST` and `PORT` (127.0.0.1 and 8080), and keeps its data in the folder `DATA` (data). With curl and jq:
+It listens on `HOST` and `PORT` (127.0.0.1 and 8080), and keeps its data in the folder `DATA` (data). Puzzles and requests are in the store's disk tables, which hold up to 350 MB in reserve. With curl and jq:
 
 ```sh
 api() { token=$1 path=$2; shift 2; curl -s "127.0.0.1:8080$path" --oauth2-bearer "$token" "$@"; }
@@ -73,13 +73,15 @@ The numbers are those of the rules in NOTES.md. The proofs trust sign-in and the
    - Proved: the keeper reads the text of any inscription as exactly its scene. That rests on no two words being spelled alike, which is checked each time a language is invented or loaded.
    - Only tested: the English captions, for every noun and verb, and that the routes show each text beside its own scene.
 3. **Any right request.**
-   - Proved: the keeper accepts a request just when it spells grammatical sentences whose events are the challenge's.
-   - Proved: a player's request is taken just when the challenge is open and their team hasn't solved it, and its text is saved as tonight's. No route or job saves a request on another night, or with any verdict but the keeper's for that text and challenge. That rule came after the first release, and doesn't look back at the nights before it.
-   - Only tested: the grammar has the word order that it names, each verb means what it does in English ("flee" mirrors "chase", and so on), and a report words the verdict rightly. So is the solution: a test writes every tablet and wins every challenge from it alone.
+   - Proved: the keeper accepts a request just when it spells grammatical sentences whose events are the challenge's, with any white space between the words.
+   - Proved: a player's request that's within their rate limit is taken just when the challenge is open and their team hasn't solved it, and its text is saved as tonight's. No route or job saves a request on another night, or on one whose dawn has come, or with any verdict but the keeper's for that text and challenge. That rule came after the first release, and doesn't look back at the nights before it.
+   - Only tested: the rate limit lets a busy player through, the grammar has the word order that it names, each verb means what it does in English ("flee" mirrors "chase", and so on), and a report words the verdict rightly. So is the solution: a test writes every tablet and wins every challenge from it alone.
 4. **Nothing early.**
    - Proved, in src/privacy.stet: no reply or refusal about tablets, challenges, requests, standings or the solution depends on a later tablet or challenge, on what the keeper will do tonight, or, until the end, on the answers or on any more of the language than the tablets and reports have shown. That holds for a team's own members, and for the host. The compiler checks that no other route calls the methods that give out a puzzle's contents or a team's requests.
+   - Proved: tablets, challenges, standings and the solution go just to a hunt's players and its host. No route or job lets anyone join a team in their own hunt, or after the last dawn.
    - Proved: the list of challenges has every one that has been set, with all of the team's past reports, and a day comes just at its dawn, by the time that the calendar is given.
-   - Only tested: each handler adds nothing to the reply that's proved, the job that turns the days runs on time, and no route shows the seed or the host's id. Nothing checks how long a reply takes.
+   - Only tested: each handler adds nothing to the reply that's proved, the job that turns the days runs on time, and no route shows the seed or the host's id.
+   - Not kept: the time that a reply takes can show whether a request is grammatical (see NOTES.md). And a refusal just after dawn can say that a challenge is solved before the new day is saved, so a clock that's set back at that moment reopens the night.
 5. **Scoring once.**
    - Proved: a team has at most one right request for a challenge, and it earns 3, 2 or 1 points for each event, by the night. No route or job changes a past night or a puzzle, or turns the day back.
    - Proved: a team's standing adds up its wins as of this morning, and its rank is one more than the number of teams with more points. That every team is listed is only tested.
@@ -91,3 +93,8 @@ The numbers are those of the rules in NOTES.md. The proofs trust sign-in and the
 The store also checks its proved rules on every change. The quotas on hunts, teams and members are only checked there, at run time.
 
 Tests also play a whole month, send requests at the same time, and simulate crashes, power cuts and full disks. test/run.stet plays against the built server.
+
+slow/memory.stet gives the server more data than its memory could hold. `stet test` leaves it out, so run it after a change to what's stored:
+
+    stet build
+    (top=$PWD; cd "$(mktemp -d)" && PROGRAM=$top/tmp/main PORT=8099 URL=http://127.0.0.1:8099 stet run "$top/slow/memory.stet")

@@ -190,7 +190,8 @@ fn leave_request(
   })
 }
 
-// `State.rules` sees that what's saved is fair. These claims see that a fair request is saved.
+// `State.rules` sees that what's saved is fair. These claims see that a fair request is saved, and
+// say what the sender is told.
 pub fn save_request(
   edit state: State,
   tx: Tx,
@@ -218,6 +219,7 @@ pub fn save_request(
     identical(refusal, why_not_sent(old state, caller.id, hunt, number))
   }
 
+  // The proof of the store's rule on verdicts rests on this.
   claim if succeeds {
     today = state.day_of(hunt)
     state.puzzles.row(hunt) is some(puzzle)
