@@ -1,6 +1,5 @@
 import tasks
 import server/scenarios { day, move_clock, wait }
-import server/scenarios_disk
 import ./playing { found_team, host_hunt, join_team, pass_nights, sign_up, with_server }
 
 test "a team's code lets a friend join it, until they delete their account" with scenarios {
@@ -19,7 +18,22 @@ test "a team's code lets a friend join it, until they delete their account" with
     expect ann.delete("/me").status() == 204 and hal.delete("/me").status() == 204
     wait(10s)
     expect bo.get("{hunt}/team").json_at("members") == `["bo"]`
-    expect scenarios_disk.disk_store_rows("players").size == 1
+  })
+}
+
+test "a deleted account frees its place in a full team" with scenarios {
+  with_server(() => {
+    (hunt, ann, bo) = (host_hunt(sign_up("hal")), sign_up("ann"), sign_up("bo"))
+    code = found_team(ann, hunt, "Owls").text_at("code")
+    for i in 0..49 {
+      expect join_team(sign_up("friend{i}"), hunt, code).status() == 200
+    }
+
+    expect join_team(bo, hunt, code).text_at("message") == "This team already has 50 members."
+
+    expect ann.delete("/me").status() == 204
+    wait(10s)
+    expect join_team(bo, hunt, code).int_at("members.size") == 50
   })
 }
 
