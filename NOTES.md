@@ -27,7 +27,7 @@
 - The standings show everyone in a hunt each team's points, and how many challenges it has solved. Teams with equal points share a rank.
 - Days are counted from the hunt's start, which is now or within ten years. A day lasts from 1 second to 24 hours, and days pass while the server is down.
 - Any Unicode white space in a request counts as a space. A zero-width character doesn't.
-- A member can send the keeper 1,000 requests at once, and gets 100 back each hour. More get 429.
+- A member can send the keeper 1,000 requests at once, unless `SEND_BURST` says otherwise, and gets 100 back each hour. More get 429.
 - While the disk is full, days don't turn and requests are refused. Those nights aren't given back.
 - A request may use words that no tablet has shown yet.
 - Deleting an account takes the member off their teams. Their hunts, teams and requests stay.

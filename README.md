@@ -13,7 +13,7 @@ Each day also brings three challenges, such as "one camel watches one soldier". 
     stet build
     tmp/main
 
-It listens on `HOST` and `PORT` (127.0.0.1 and 8080), and keeps its data in the folder `DATA` (data). Puzzles and requests are in the store's disk tables, which hold up to 350 MB in reserve. With curl and jq:
+It listens on `HOST` and `PORT` (127.0.0.1 and 8080), and keeps its data in the folder `DATA` (data). Puzzles and requests are in the store's disk tables, which hold up to 350 MB in reserve. `SEND_BURST` (1000) is how many requests a member can send the keeper at once. With curl and jq:
 
 ```sh
 api() { token=$1 path=$2; shift 2; curl -s "127.0.0.1:8080$path" --oauth2-bearer "$token" "$@"; }

@@ -88,13 +88,15 @@ pub fn main() {
   system.private_file_modes()  // so that this machine's other users can't read what it saves
   host = settings.host("HOST") else "127.0.0.1"
   port = settings.port("PORT") else 8080
+  send_limit = requests.SendLimit { burst: settings.int("SEND_BURST", 1, 1_000_000) else 1_000 }
 
   http_config = http.Config { max_body: 65_536 }
 
   // Check the settings first, since opening the data may upgrade it, and that can't be undone.
   http_config.validate(host)
   with saved_state.Store =
-      saved_state_disk.open(database, saved_state.Options { members: sessions }) {
+        saved_state_disk.open(database, saved_state.Options { members: sessions }),
+      settings.Given = settings.give(send_limit) {
     cores.each(config.core_count(port), _ => {
       http.serve(
         host,

@@ -5,7 +5,7 @@ import server/scenarios { day, wait }
 import server/two_worlds
 import ./playing {
   answers, start_game, found_team, host_hunt, join_team, log_in, pass_nights, rehearse, send,
-  sign_up, with_server,
+  sign_up, with_many_sends, with_server,
 }
 
 // A customer here is a host and a team that plays in their hunt.
@@ -47,7 +47,7 @@ test "no sequence of requests breaks a rule" (seed: request_search.Seed) with sc
 // This runs in two worlds, and fails if any route sends the outsiders something different.
 test "until morning, nobody else can tell a team's right request from a wrong one" with scenarios {
   set_time_limit(120s)
-  two_worlds.run(with_server, worlds => {
+  two_worlds.run(with_many_sends, worlds => {
     (hal, ann, hunt) = start_game()
     (bo, right) = (sign_up("bo"), answers())
     _ = found_team(bo, hunt, "Larks")
@@ -66,7 +66,7 @@ test "until morning, nobody else can tell a team's right request from a wrong on
 test "after the morning, others learn nothing of a team's requests but its totals" with scenarios {
   set_time_limit(10m)
   nights = each(1, 30)
-  two_worlds.run(with_server, worlds => {
+  two_worlds.run(with_many_sends, worlds => {
     (hal, ann, hunt) = start_game()
     (bo, right) = (sign_up("bo"), answers())
     _ = found_team(bo, hunt, "Larks")

@@ -7,6 +7,14 @@ import ./puzzle { Puzzle }
 
 pub fn with_server(scenario: fn()) { scenarios.run(main.main, scenario) }
 
+// A test of two worlds sends thousands of requests and waits out each 429, so under the usual limit
+// days would pass, and its secrets would come out.
+pub const many_sends = "SEND_BURST=1000000"
+
+pub fn with_many_sends(scenario: fn()) {
+  scenarios.run(main.main, settings: [many_sends], scenario)
+}
+
 pub fn sign_up(name: Str) -> TestClient { enter("/join", name) }
 
 pub fn log_in(name: Str) -> TestClient { enter("/login", name) }

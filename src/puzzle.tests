@@ -6,7 +6,7 @@ import server/two_worlds
 import ./calendar { Calendar }
 import ./grammar { Morpheme, Verb }
 import ./main
-import ./playing { found_team, id_of, join_team, send, sign_up }
+import ./playing { found_team, id_of, join_team, many_sends, send, sign_up }
 import ./state { database, Hunt }
 
 test "a host's seed always gives the same puzzle, and another host's doesn't" {
@@ -106,7 +106,9 @@ fn run_planter(_program: Str) -> u8 {
   0
 }
 
-fn with_planter(scene: fn()) { scenarios.run(main.main, other_programs: run_planter, scene) }
+fn with_planter(scene: fn()) {
+  scenarios.run(main.main, settings: [many_sends], other_programs: run_planter, scene)
+}
 
 // Cy has rehearsed the puzzle, and so knows which world it is.
 test "not even a team's own members can tell its verdict, or anything that's still to come"

@@ -1,6 +1,7 @@
 // The routes for reading the challenges, sending the keeper requests, and seeing what he did.
 import error
 import json { Json }
+import settings
 import server/http { Request, Response, SignedIn }
 import server/rate
 import server/saved_state { Tx }
@@ -174,7 +175,11 @@ data NewRequest is Json { text: RequestText }
 
 // No quota counts a request that replaces another, but its reply may be kept for a day, for
 // retries.
-const sends = rate.Rate { name: "requests to the keeper", n: 100, per: 1h, burst: 1_000 }
+pub data SendLimit { burst: Int }
+
+fn SendLimit.rate(self) -> rate.Rate {
+  rate.Rate { name: "requests to the keeper", n: 100, per: 1h, burst: @burst }
+}
 
 fn leave_request(
   caller: SignedIn<Text>,
@@ -183,7 +188,7 @@ fn leave_request(
   number: Int,
   new: NewRequest,
 ) -> Response {
-  rate.enforce(sends, caller.id)
+  rate.enforce(settings.Given<SendLimit>.get().rate(), caller.id)
   database.write(request, caller, (state, tx) => {
     state.pass_nights(edit tx, hunt)  // The job that does this may be running late.
     http.json_of(200, save_request(edit state, tx, caller, hunt, number, new.text))
