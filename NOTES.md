@@ -1,24 +1,23 @@
 # Notes
 
 ## Open questions
-- Must rule 4 hold against a player who times the replies? Today it doesn't. The keeper reads a request as it's sent, and takes 10 to 30 µs longer over a long one that he understands. On the server's own machine, a few hundred sends show before the night whether a sentence is grammatical. They didn't show whether it's right. The cure is to have him read at dawn, which makes each night a job of up to 4,500 requests.
-- May anyone sign up, and host? Here they may, 600 an hour from one address, and the quotas are for each account. So one person can slowly fill the disk, or take all 500 places in a hunt whose id they have. The alternative is accounts by invitation, and a way for a host to remove a team.
-- Should a finished hunt ever be removed? Here none is, and each counts for good toward its host's 100 and its players' 100, even a rehearsal.
 - Should a team be able to change its code, or remove a member? Here it can't, so whoever once had the code can join and read its requests.
 - Should offensive words be kept out of a language? Here they aren't, and about one language in 50 has a stem such as "shit" or "nazi". A list of banned words would change the hunts that those seeds give.
 - Should a name be refused if it has control or invisible characters? Here it isn't, so two teams' names can look alike.
-- Does each team get inscriptions of its own? The spec says "the team's inscriptions". Here every team in a hunt gets the same ones, so that scores compare fairly, and a team that joins late gets all the earlier days.
-- Should a seed give the same language to every host? Here it doesn't: a player could then host a hunt with a guessed seed, such as 42, and read the answers. The same host always gets the same hunt from the same seed.
 
 ## Rules that must always hold
 1. I can answer every challenge with words and endings that my inscriptions have already shown.
 2. Every inscription says exactly the scene that comes with it.
 3. The keeper accepts any grammatical request that arranges the scene, however I put it, and no other.
-4. Nobody learns anything early: not tomorrow's tablets, what the keeper will do tonight, or the key to the language.
+4. Nobody learns anything early: not tomorrow's tablets, what the keeper will do tonight, or the key to the language. That's about what a reply says, and not how long it takes.
 5. A challenge scores once for my team, and what the keeper did on a past night never changes.
 6. Only my team can read or change my team's requests.
 
 ## Other rules
+- Anyone may sign up, 600 an hour from one address, and host. The quotas are for each account.
+- The host's id goes into the seed, so a player can't host a hunt with a guessed seed and read the answers. The same host always gets the same hunt from the same seed.
+- Every team in a hunt gets the same inscriptions, and a team that joins late gets all the earlier days.
+- Finished hunts stay, and count toward the quotas, even rehearsals.
 - The host is trusted: they can learn the answers by running a quick hunt with the same seed, so they can't join a team in their own hunt. A host who reuses a seed gives its earlier players the answers.
 - A seed that makes no hunt is refused with `bad_seed`. No such seed is known.
 - Hunts aren't listed. Any member who has a hunt's id can found a team in it, until it's over.

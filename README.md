@@ -32,6 +32,8 @@ api $ANN $HUNT/challenges/1 | jq .reports
 api $ANN $HUNT/standings | jq .
 ```
 
+Anyone who can reach the server can sign up and host, and with many accounts could fill the disk or a hunt. So a public server needs its own limit on who can reach it.
+
 ## How to play
 
 - A request is one or more sentences with full stops between them. Capitals and spacing don't matter.
@@ -81,7 +83,7 @@ The numbers are those of the rules in NOTES.md. The proofs trust sign-in and the
    - Proved: tablets, challenges, standings and the solution go just to a hunt's players and its host. No route or job lets anyone join a team in their own hunt, or after the last dawn.
    - Proved: the list of challenges has every one that has been set, with all of the team's past reports, and a day comes just at its dawn, by the time that the calendar is given.
    - Only tested: each handler adds nothing to the reply that's proved, the job that turns the days runs on time, and no route shows the seed or the host's id.
-   - Not kept: the time that a reply takes can show whether a request is grammatical (see NOTES.md). And a refusal just after dawn can say that a challenge is solved before the new day is saved, so a clock that's set back at that moment reopens the night.
+   - Not kept: the time that a reply takes can show whether a request is grammatical. On the server's own machine, that takes a few hundred sends. And a refusal just after dawn can say that a challenge is solved before the new day is saved, so a clock that's set back at that moment reopens the night.
 5. **Scoring once.**
    - Proved: a team has at most one right request for a challenge, and it earns 3, 2 or 1 points for each event, by the night. No route or job changes a past night or a puzzle, or turns the day back.
    - Proved: a team's standing adds up its wins as of this morning, and its rank is one more than the number of teams with more points. That every team is listed is only tested.
