@@ -4,6 +4,7 @@ import server/saved_state_disk
 import server/scenarios
 import server/two_worlds
 import ./calendar { Calendar }
+import ./banned { banned_in }
 import ./grammar { Morpheme, Verb }
 import ./main
 import ./playing { found_team, id_of, join_team, many_sends, send, sign_up }
@@ -53,6 +54,15 @@ test "a seed gives the puzzle that it gave in earlier releases" {
   expect puzzle.inscriptions(1, 1)?.first()?.text == "tagukhpapi taththa makhegmegu."
   expect puzzle.challenges[89].answer_in(puzzle.language)
     == "gamtepi thuguslusi khugeli bathikhtigu. misulkhupi bukhili bupakhugu. malpapi situvli sekhitigu."
+}
+
+test "the seeds that once gave obscene tablets give clean ones, and always the same" {
+  seed = each(77, 40, 210)
+  puzzle = Puzzle("hal", seed)
+  expect puzzle == Puzzle("hal", seed)
+  for sentence in puzzle.tablets.flat_map(found => found) {
+    expect banned_in(puzzle.language.write(sentence)) == []
+  }
 }
 
 // Returns a puzzle that has the same first day, and differs in all that's still secret then.
