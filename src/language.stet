@@ -55,6 +55,20 @@ pub fn Language.of(take draft: Draft) -> Language? {
   Language { draft, dictionary }
 }
 
+// Adding to this list changes the hunts that some seeds give.
+const banned_strings: List<Text> = [
+  "shit", "nazi", "rape", "nigg", "niga", "niger", "negro", "kike", "paki", "dago", "pedo", "penis",
+  "dildo", "retard",
+]
+
+// Whether no word, with any of its endings, contains a banned string. This isn't a claim of the
+// type, since a hunt that was saved before the list has to go on loading.
+pub spec fn Language.is_decent(self) -> Bool {
+  every word: Word {
+    every banned in banned_strings { not @draft.spelling(word).contains(banned) }
+  }
+}
+
 fn all_words() -> List<Word> {
   claim every word: Word { result.has(word) }
 

@@ -23,6 +23,7 @@ pub Puzzle is Equal
 // with it, and read the answers.
 pub fn Puzzle.new(host: Str, seed: Int) -> Puzzle {
   claim terminates
+  claim if succeeds { result.language.is_decent() }
   claim if succeeds {
     result.challenges.size == 90 and has_three_a_day(result.challenges)
   }

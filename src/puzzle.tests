@@ -5,9 +5,10 @@ import server/scenarios
 import server/two_worlds
 import ./calendar { Calendar }
 import ./banned { banned_in }
-import ./grammar { Morpheme, Verb }
+import ./grammar { Morpheme, Role, Verb, Word }
 import ./main
 import ./playing { found_team, id_of, join_team, many_sends, send, sign_up }
+import ./scenes { Count, Group, Noun }
 import ./state { database, Hunt }
 
 test "a host's seed always gives the same puzzle, and another host's doesn't" {
@@ -62,6 +63,18 @@ test "the seeds that once gave obscene tablets give clean ones, and always the s
   expect puzzle == Puzzle("hal", seed)
   for sentence in puzzle.tablets.flat_map(found => found) {
     expect banned_in(puzzle.language.write(sentence)) == []
+  }
+}
+
+test "no word that a new hunt's language can spell has a banned string" (drawn: Int) {
+  draft = Puzzle("hal", each(drawn, 77, 40, 210)).language.draft
+  for count in Count.all {
+    verbs = Verb.all.map(verb => Word.verb(verb, count))
+    nouns = Noun.all.flat_map(noun => Role.all.map(role => Word.noun(Group { noun, count }, role)))
+    for word in verbs + nouns {
+      sounds = draft.grammar.morphemes(word).map(morpheme => copy draft.sound(morpheme))
+      expect banned_in(sounds.join("")) == []
+    }
   }
 }
 
