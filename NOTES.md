@@ -2,7 +2,6 @@
 
 ## Open questions
 - Should a team be able to change its code, or remove a member? Here it can't, so whoever once had the code can join and read its requests.
-- Should offensive words be kept out of a language? Here they aren't, and about one language in 50 has a stem such as "shit" or "nazi". A list of banned words would change the hunts that those seeds give.
 - Should a name be refused if it has control or invisible characters? Here it isn't, so two teams' names can look alike.
 
 ## Rules that must always hold
@@ -12,6 +11,7 @@
 4. Nobody learns anything early: not tomorrow's tablets, what the keeper will do tonight, or the key to the language. That's about what a reply says, and not how long it takes.
 5. A challenge scores once for my team, and what the keeper did on a past night never changes.
 6. Only my team can read or change my team's requests.
+7. No word of a new hunt, with any of its endings, contains a banned string. The list is in src/language.stet.
 
 ## Other rules
 - Anyone may sign up, 600 an hour from one address, and host. The quotas are for each account.
@@ -19,6 +19,7 @@
 - Every team in a hunt gets the same inscriptions, and a team that joins late gets all the earlier days.
 - Finished hunts stay, and count toward the quotas, even rehearsals.
 - The host is trusted: they can learn the answers by running a quick hunt with the same seed, so they can't join a team in their own hunt. A host who reuses a seed gives its earlier players the answers.
+- A seed whose language would have a banned word gives another hunt, always the same one. Hunts that were saved with such a word keep it.
 - A seed that makes no hunt is refused with `bad_seed`. No such seed is known.
 - Hunts aren't listed. Any member who has a hunt's id can found a team in it, until it's over.
 - A member has one team in a hunt, and can't leave it or switch. Nothing stops a person from having two accounts.

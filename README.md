@@ -8,6 +8,8 @@ An HTTP service that runs decipherment hunts. A host picks a seed, and the servi
 
 Each day also brings three challenges, such as "one camel watches one soldier". A team writes a request to the storehouse keeper, who acts overnight. In the morning they see what he arranged, and they score if it's the scene that was asked for.
 
+No word of a new language contains one of 14 English obscenities and slurs. Only that short list is kept out, so a word may still offend. A host who wants to be sure can rehearse the seed with short days.
+
 ## Running it
 
     stet build

@@ -15,9 +15,22 @@ pub const max_draws = 10_000
 
 pub data NothingFits {}
 
+// About three languages in ten have a banned word, and are drawn again whole. Avoiding such words
+// during the draw could change the hunts of the seeds that never had one.
+pub fn invent_language(edit rng: Rng) -> Language {
+  claim if succeeds { result.is_decent() }
+
+  for _ in 0..max_draws {
+    language = draw_language(edit rng)
+    if not language.has_banned_word() { return language }
+  }
+
+  fail NothingFits {}
+}
+
 // No stem begins with another, and every ending is a different syllable, so a word can only be
 // taken apart in one way.
-pub fn invent_language(edit rng: Rng) -> Language {
+fn draw_language(edit rng: Rng) -> Language {
   grammar = Grammar {
     word_order: pick(edit rng, WordOrder.all),
     partner: pick(edit rng, PartnerPlace.all),

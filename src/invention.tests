@@ -26,6 +26,12 @@ test "the seed decides the vocabulary, the word order and the endings" {
   expect 50 < drafts.count(draft => draft.sound(:number(:person, :one)) == "") < 150
 }
 
+test "a seed keeps the first language that it draws, unless that has a banned word" (seed: Int) {
+  var rng = random.new(seed)
+  first = draw_language(edit rng)
+  expect (language_for(seed) == first) == not first.has_banned_word()
+}
+
 test "the last stem that's free is found, and the search ends if there's none" {
   var rng = random.new(1)
   expect draw_new_stem(edit rng, ["pa", "ta"], ["k"], ["pa", "tap", "tat"]) == "tak"

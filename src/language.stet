@@ -69,6 +69,12 @@ pub spec fn Language.is_decent(self) -> Bool {
   }
 }
 
+pub fn Language.has_banned_word(self) -> Bool {
+  claim result == not @is_decent()
+
+  @dictionary.any((text, _) => banned_strings.any(banned => text.contains(banned)))
+}
+
 fn all_words() -> List<Word> {
   claim every word: Word { result.has(word) }
 

@@ -1,3 +1,4 @@
+import ./banned { banned }
 import ./pidgin { plain_draft, plain_language }
 import ./scenes { Event }
 
@@ -27,4 +28,27 @@ test "a draft is refused if two words are alike, or one is empty or not all lett
   var draft = plain_draft()
   draft.sounds[:noun(:cat)] = each("dog", "dogs", "wash", "", "c t", "c.t", "Cat")
   expect Language.of(draft) is none
+}
+
+test "a banned string is found in a stem or across endings, but only if some word spells it" {
+  (morpheme, sound, is_banned) = each(
+    (Morpheme.noun(:queen), "kinazim", true),
+    (Morpheme.noun(:cat), "kora", true),
+    (Morpheme.noun(:queen), "kora", false),
+    (Morpheme.role(:to), "dot", true),
+  )
+
+  var draft = plain_draft()
+  draft.sounds[:noun(:rope)] = "cord"  // So only the ending has "pe".
+  draft.sounds[:number(:animal, :two)] = "pe"
+  draft.sounds[morpheme] = sound
+  expect Language.of(draft)?.has_banned_word() == is_banned
+}
+
+test "each string on the owner's list is banned" {
+  for part in banned.words() {
+    var draft = plain_draft()
+    draft.sounds[:verb(:wash)] = "a{part}a"
+    expect Language.of(draft)?.has_banned_word() == true
+  }
 }

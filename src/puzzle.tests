@@ -55,6 +55,11 @@ test "a seed gives the puzzle that it gave in earlier releases" {
   expect puzzle.inscriptions(1, 1)?.first()?.text == "tagukhpapi taththa makhegmegu."
   expect puzzle.challenges[89].answer_in(puzzle.language)
     == "gamtepi thuguslusi khugeli bathikhtigu. misulkhupi bukhili bupakhugu. malpapi situvli sekhitigu."
+
+  // This one's first language has a banned word.
+  redrawn = Puzzle("hal", 77)
+  expect redrawn.challenges[89].answer_in(redrawn.language)
+    == "sazuru vekegutu gagatakhi diderakhi. zesigga thekatguva rakhrathi. zusiga revatguka thuzigratu."
 }
 
 test "the seeds that once gave obscene tablets give clean ones, and always the same" {
