@@ -1,0 +1,35 @@
+// old_release/data is the data folder of a scene that ran on an earlier release, which took any
+// language and any name, and kept no order of joining. old_release/replies is what that release
+// last showed Ann.
+//
+// Hal's hunt is on its second day, and has a banned string on a tablet. Ann and Bob are the "Owls",
+// who have points, reports and a request waiting. Cy is on "Owls\u{200b}", and Di on "a\nb".
+import server/scenarios
+import ./banned { banned_in }
+import ./main
+import ./playing { found_team, log_in, pass_nights, sign_up }
+
+const saved_files = embed "old_release/data/"
+const old_replies = embed "old_release/replies/"
+const hunt = "/hunts/0668a13e0a1f10fa944092d33d0a52ff"
+
+fn with_old_data(scene: fn()) {
+  scenarios.run(main.main, autostart: false, () => {
+    for (name, contents) in saved_files { scenarios.write_file("data/{name}", contents) }
+    scenarios.move_clock(25h)
+    scenarios.start([])
+    scene()
+  })
+}
+
+test "a saved hunt keeps its tablets, teams, reports and points" with scenarios {
+  with_old_data(() => {
+    ann = log_in("ann")
+    for (name, reply) in old_replies {
+      expect ann.get("{hunt}/{name.trim_suffix(".json")}").bytes() == reply
+    }
+
+    expect banned_in(ann.get("{hunt}/tablets").body).has("shit")
+    expect found_team(sign_up("flo"), hunt, "Larks").status() == 201
+  })
+}
