@@ -1,6 +1,7 @@
+import json
 import tasks
 import server/scenarios { day, move_clock, wait }
-import ./playing { found_team, host_hunt, join_team, pass_nights, sign_up, with_server }
+import ./playing { found_team, host_hunt, join_team, pass_nights, sign_up, start_game, with_server }
 
 test "a team's code lets a friend join it, until they delete their account" with scenarios {
   with_server(() => {
@@ -71,5 +72,34 @@ test "when a member founds two teams at once, only one is made" with scenarios {
     statuses =
       simulate(only: [], () => tasks.map_index(2, i => found_team(ann, hunt, "Team {i}").status()))
     expect statuses.sorted() == [201, 409]
+  })
+}
+
+test "a team can't pass for another by its spacing or invisible characters" with scenarios {
+  with_server(() => {
+    (hal, _, hunt) = start_game()
+    (bo, cy, scientist) = (sign_up("bo"), sign_up("cy"), "\u{1f469}\u{200d}\u{1f52c}")
+    expect found_team(sign_up("di"), hunt, "Night Owls").status() == 201
+    for name in ["Owls\u{200b}", "Ow\u{ad}ls", "Night  Owls", "night\u{a0}owls"] {
+      reply = found_team(bo, hunt, name)
+      expect reply.status() == 409 and reply.text_at("error") == "name_taken"
+    }
+
+    expect found_team(bo, hunt, "NightOwls").status() == 201
+    expect found_team(cy, hunt, scientist).status() == 201
+    expect hal.get("{hunt}/standings").text_at("standings.3.team") == scientist
+  })
+}
+
+test "a name or a title that has controls, or shows nothing, is refused" with scenarios {
+  with_server(() => {
+    (hunt, ann) = (host_hunt(sign_up("hal")), sign_up("ann"))
+    for name in ["a\nb\u{1b}[2J", "\u{202e}slwO", "\u{3164}", " "] {
+      hosting = ann.post("/hunts", json.object().put("title", name).put("seed", 1).finish())
+      for (field, reply) in [("name", found_team(ann, hunt, name)), ("title", hosting)] {
+        expect reply.status() == 400 and reply.text_at("error") == "bad_request"
+        expect reply.text_at("field") == field
+      }
+    }
   })
 }
