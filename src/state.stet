@@ -8,6 +8,7 @@ import server/store
 import ./attempts { Attempt, Attempts, worth }
 import ./calendar { Calendar, Today, days_in_hunt, phase_of }
 import ./challenges { Challenge }
+import ./names { is_legible }
 import ./puzzle { Puzzle }
 
 pub type Name = Text
@@ -28,12 +29,17 @@ pub HuntIndexes is store.Indexes<Text, Hunt> {
 // Whoever has the code can join the team. Its `Private` owner is the team's id.
 pub data Team { name: Name, code: Private<Text> }
 
-// Both keys begin with the hunt's id.
-pub data TeamIndexes { name: store.Index<(Text, Text)>, code: store.Index<(Text, [u8; 32])> }
+// Each key begins with the hunt's id.
+pub data TeamIndexes {
+  name: store.Index<(Text, Text)>,
+  name_key: store.Index<(Text, Text)>,
+  code: store.Index<(Text, [u8; 32])>,
+}
 
 pub TeamIndexes is store.Indexes<(Text, Text), Team> {
   fn add_keys(edit self, key: (Text, Text), team: Team) {
     @name.add_unique((key.0, unicode.name_key(team.name)))
+    @name_key.add((key.0, names.key(team.name)))
     hash = code_hash(team.code.read_for_index(@code))
     @code.add_unique((key.0, hash))
   }
@@ -113,6 +119,22 @@ pub State is saved_state.Stored {
     same_teams = after.teams.all_old_rows(before.teams, _ => false)
     kept_same_teams = tx.keeps_rule("a team never changes", same_teams)
     proved require kept_same_teams
+
+    // These two leave saved names alone, as some are older than the rules.
+    legible = after.hunts.all_new_values(before.hunts, hunt => hunt.title, it => is_legible(it))
+      and after.teams.all_new_values(before.teams, team => team.name, it => is_legible(it))
+
+    kept_legible = tx.keeps_rule("a new title or name is legible", legible)
+    proved require kept_legible
+
+    own_name = after.teams.all_changes(before.teams, ((hunt, _), old_team, new_team) => {
+      team = new_team else return true
+      old_team?.name == team.name
+        or after.teams.count_by(it => it.name_key, (hunt, names.key(team.name))) <= 1
+    })
+
+    kept_own_name = tx.keeps_rule("a new team can't pass for another", own_name)
+    proved require kept_own_name
 
     own_place = after.players.all_changes(before.players, ((member, _), old_team, new_team) => {
       member == tx.user_id and (old_team is none or new_team is none)

@@ -67,6 +67,28 @@ test "a team never changes" {
   expect not is_allowed(with_ann_on_owls(), "ann", state => state.teams.remove(("h", "owls")))
 }
 
+test "a new title or name is legible" {
+  (name, is_fine) = each(("Larks", true), ("a\nb", false), ("\u{3164}", false))
+  expect is_fine == is_allowed(State {}, "ann", state => add_team_called(edit state, "h", name))
+  expect is_fine == is_allowed(State {}, "hal", state => {
+    state.hunts.put("h", Hunt { host: "hal", title: name, calendar: on_day(1) })
+  })
+}
+
+fn add_team_called(edit state: State, hunt: Str, name: Str) {
+  state.teams.put((hunt, "new"), Team { name, code: Private("new", "code") })
+}
+
+test "a new team can't pass for another" {
+  (hunt, name, is_fine) = each(
+    ("h", "Teamowls", true),
+    ("h", "TEAM  owls\u{200b}", false),
+    ("another", "Team owls", true),
+  )
+  expect is_fine
+    == is_allowed(with_ann_on_owls(), "bo", state => add_team_called(edit state, hunt, name))
+}
+
 test "a member picks their own team, and never switches" {
   before = with_ann_on_owls()
   expect is_allowed(before, "bo", state => state.players.put(("bo", "h"), "owls"))
