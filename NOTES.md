@@ -2,7 +2,6 @@
 
 ## Open questions
 - Should a team be able to change its code, or remove a member? Here it can't, so whoever once had the code can join and read its requests.
-- Should a name be refused if it has control or invisible characters? Here it isn't, so two teams' names can look alike.
 
 ## Rules that must always hold
 1. I can answer every challenge with words and endings that my inscriptions have already shown.
@@ -12,6 +11,7 @@
 5. A challenge scores once for my team, and what the keeper did on a past night never changes.
 6. Only my team can read or change my team's requests.
 7. No word of a new hunt, with any of its endings, contains a banned string. The list is in src/language.stet.
+8. A new team's name differs from the others in its hunt by more than case, invisible characters, the spaces around it, or the kind and length of a run of white space.
 
 ## Other rules
 - Anyone may sign up, 600 an hour from one address, and host. The quotas are for each account.
@@ -23,7 +23,8 @@
 - A seed that makes no hunt is refused with `bad_seed`. No such seed is known.
 - Hunts aren't listed. Any member who has a hunt's id can found a team in it, until it's over.
 - A member has one team in a hunt, and can't leave it or switch. Nothing stops a person from having two accounts.
-- Team names in a hunt differ by more than case or the spaces around them.
+- A new team name or hunt title is refused with 400 if it has a control character (category Cc), U+2028 to U+202E or U+2066 to U+2069, or nothing but white space and invisible characters (Unicode's default ignorable ones).
+- A name is shown as it was typed. Saved names stay, even those that would now clash or be refused.
 - The standings show everyone in a hunt each team's points, and how many challenges it has solved. Teams with equal points share a rank.
 - Days are counted from the hunt's start, which is now or within ten years. A day lasts from 1 second to 24 hours, and days pass while the server is down.
 - Any Unicode white space in a request counts as a space. A zero-width character doesn't.

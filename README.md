@@ -43,6 +43,7 @@ Anyone who can reach the server can sign up and host, and with many accounts cou
 - A report's verdict is `as_requested`, `other_scene` or `not_understood`. If he doesn't understand a sentence he does nothing, and the report says which it was, and its first unknown word if it has one.
 - A challenge is open for three nights, or until the hunt ends. A team has one request a night for each, which any member can replace until dawn.
 - A right request earns 3 points for each event on the first night, 2 on the second and 1 on the third. A wrong one costs nothing, so a spare night can test a theory.
+- A new team's name has to differ from the others by more than capitals, invisible characters, or the kind and number of its spaces. Look-alike letters, such as a Cyrillic "о" for a Latin "o", aren't caught.
 
 ## Routes
 

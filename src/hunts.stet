@@ -6,7 +6,7 @@ import server/jobs
 import server/verbs { Verbs }
 import ./calendar { Calendar, Day, DaySeconds, Phase, phase_of }
 import ./puzzle { Puzzle }
-import ./state { database, Hunt, Name, State }
+import ./state { database, Hunt, NewName, State }
 
 pub fn add_routes(edit router: http.Router<Text>) {
   router.write("POST /hunts", create)
@@ -44,7 +44,7 @@ fn view(id: Str, hunt: Hunt) -> HuntView {
 const longest_wait = 24h * 3_653
 
 data NewHunt is Json {
-  title: Name,
+  title: NewName,
   seed: Int,
   starts_at: Moment?,
   day_seconds: DaySeconds = 86_400,

@@ -1,7 +1,6 @@
 // The stored data, and the rules that every change to it has to pass.
 import error
 import sha256
-import unicode
 import server/private_rows { Private }
 import server/saved_state { Tx }
 import server/store
@@ -13,6 +12,10 @@ import ./puzzle { Puzzle }
 
 pub type Name = Text
   where 1 <= it.size <= 200 and not it.is_blank(), "must have 1 to 200 bytes, and not be blank"
+
+// A saved name may be older than this rule, so it's only for the names that come in.
+pub type NewName = Name
+  where is_legible(it), "must have a visible character, and no control characters"
 
 // What anyone who has a hunt's id may know about it, and who hosts it.
 pub data Hunt { host: Text, title: Name, calendar: Calendar }
@@ -29,16 +32,11 @@ pub HuntIndexes is store.Indexes<Text, Hunt> {
 // Whoever has the code can join the team. Its `Private` owner is the team's id.
 pub data Team { name: Name, code: Private<Text> }
 
-// Each key begins with the hunt's id.
-pub data TeamIndexes {
-  name: store.Index<(Text, Text)>,
-  name_key: store.Index<(Text, Text)>,
-  code: store.Index<(Text, [u8; 32])>,
-}
+// Both keys begin with the hunt's id. A name's key isn't unique, since old teams may share one.
+pub data TeamIndexes { name_key: store.Index<(Text, Text)>, code: store.Index<(Text, [u8; 32])> }
 
 pub TeamIndexes is store.Indexes<(Text, Text), Team> {
   fn add_keys(edit self, key: (Text, Text), team: Team) {
-    @name.add_unique((key.0, unicode.name_key(team.name)))
     @name_key.add((key.0, names.key(team.name)))
     hash = code_hash(team.code.read_for_index(@code))
     @code.add_unique((key.0, hash))

@@ -9,7 +9,8 @@ import server/saved_state { Tx }
 import server/verbs { Verbs }
 import ./access { Player }
 import ./calendar { phase_of }
-import ./state { code_hash, database, Name, State, Team }
+import ./names
+import ./state { code_hash, database, NewName, State, Team }
 
 pub fn add_routes(edit router: http.Router<Text>) {
   router.write("POST /hunts/:hunt/teams", found)
@@ -24,8 +25,8 @@ fn view(state: State, accounts: Members, player: Player) -> TeamView {
   places = state.players.all_with_key(it => it.team, player.team_key()).keys()
 
   // A deleted account keeps its place for a moment, until `State.remove_member` has run.
-  names = places.filter_map(((member, _)) => accounts.get(member)?.name)
-  TeamView { name: team.name, code: player.open(team.code), members: names.sorted() }
+  listed = places.filter_map(((member, _)) => accounts.get(member)?.name)
+  TeamView { name: team.name, code: player.open(team.code), members: listed.sorted() }
 }
 
 fn show(caller: SignedIn<Text>, request: Request, hunt: Str) -> TeamView {
@@ -33,19 +34,18 @@ fn show(caller: SignedIn<Text>, request: Request, hunt: Str) -> TeamView {
   database.read(request, state => view(state, accounts, access.player_for(state, caller, hunt)))
 }
 
-data NewTeam is Json { name: Name }
+data NewTeam is Json { name: NewName }
 
 fn found(caller: SignedIn<Text>, request: Request, hunt: Str, new: NewTeam) -> Response {
   database.write(request, caller, (state, tx) => {
     check_can_enter(edit state, edit tx, hunt)
-    id = tx.new_id()
-    code = codec.hex(Random.bytes(16))
-    team = Team { name: new.name, code: Private(id, code) }
-    if state.teams.has_conflict((hunt, id), team) {
+    if state.teams.count_by(it => it.name_key, (hunt, names.key(new.name))) > 0 {
       fail error.conflict("Another team has that name.", code: "name_taken")
     }
 
-    state.teams.insert((hunt, id), team)
+    id = tx.new_id()
+    code = codec.hex(Random.bytes(16))
+    state.teams.insert((hunt, id), Team { name: new.name, code: Private(id, code) })
     Created(enter(edit state, edit tx, hunt, id)).respond()
   })
 }

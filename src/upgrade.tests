@@ -30,6 +30,16 @@ test "a saved hunt keeps its tablets, teams, reports and points" with scenarios 
     }
 
     expect banned_in(ann.get("{hunt}/tablets").body).has("shit")
-    expect found_team(sign_up("flo"), hunt, "Larks").status() == 201
+  })
+}
+
+test "saved names that clash stop a new team only if it's like them" with scenarios {
+  with_old_data(() => {
+    flo = sign_up("flo")
+    for name in ["Ow\u{ad}ls", "a b"] {
+      expect found_team(flo, hunt, name).text_at("error") == "name_taken"
+    }
+
+    expect found_team(flo, hunt, "Larks").status() == 201
   })
 }
