@@ -1,7 +1,7 @@
 # Notes
 
 ## Open questions
-- Should a team be able to change its code, or remove a member? Here it can't, so whoever once had the code can join and read its requests.
+None.
 
 ## Rules that must always hold
 1. I can answer every challenge with words and endings that my inscriptions have already shown.
@@ -12,6 +12,8 @@
 6. Only my team can read or change my team's requests.
 7. No word of a new hunt, with any of its endings, contains a banned string. The list is in src/language.stet.
 8. A new team's name differs from the others in its hunt by more than case, invisible characters, the spaces around it, or the kind and length of a run of white space.
+9. Once someone is removed from my team, they can't read or change anything of ours unless we give them the code again.
+10. Saved hunts keep their tablets, teams, reports and points.
 
 ## Other rules
 - Anyone may sign up, 600 an hour from one address, and host. The quotas are for each account.
@@ -23,6 +25,10 @@
 - A seed that makes no hunt is refused with `bad_seed`. No such seed is known.
 - Hunts aren't listed. Any member who has a hunt's id can found a team in it, until it's over.
 - A member has one team in a hunt, and can't leave it or switch. Nothing stops a person from having two accounts.
+- Any member can give their team a new code, in any phase. The old one is then unknown.
+- A member can remove a teammate who joined after them, in any phase, and that changes the code too. Those who joined before the order was kept count as having joined together, first.
+- A removed member is answered as an outsider is, and the hunt leaves their list and their quota. The team keeps its requests and points.
+- A removed member can come back by the team's current code, as its newest member, until the hunt is over. They can't found or join another team in that hunt.
 - A new team name or hunt title is refused with 400 if it has a control character (category Cc), U+2028 to U+202E or U+2066 to U+2069, or nothing but white space and invisible characters (Unicode's default ignorable ones).
 - A name is shown as it was typed. Saved names stay, even those that would now clash or be refused.
 - The standings show everyone in a hunt each team's points, and how many challenges it has solved. Teams with equal points share a rank.
