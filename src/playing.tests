@@ -33,6 +33,12 @@ pub fn host_hunt(host: TestClient, seed: Int = 1) -> Text {
   "/hunts/{host.post("/hunts", body).text_at("id")}"
 }
 
+// Tomorrow is the day after a scene begins.
+pub fn host_hunt_tomorrow(host: TestClient) -> Text {
+  body = `{"title":"Clay","seed":1,"starts_at":"2027-03-02T00:00:00Z"}`
+  "/hunts/{host.post("/hunts", body).text_at("id")}"
+}
+
 // Runs a hunt to its end in a minute, and returns its path.
 pub fn rehearse(host: TestClient, seed: Int = 1) -> Text {
   body = json.object().put("title", "Rehearsal").put("seed", seed).put("day_seconds", 1).finish()
@@ -54,6 +60,10 @@ pub fn found_team(player: TestClient, hunt: Str, name: Str) -> Reply {
 pub fn join_team(player: TestClient, hunt: Str, code: Str) -> Reply {
   player.post("{hunt}/join", json.object().put("code", code).finish())
 }
+
+pub fn new_code(player: TestClient, hunt: Str) -> Reply { player.post("{hunt}/team/code", "") }
+
+pub fn refusal(reply: Reply) -> Text { "{reply.status()} {reply.text_at("error")}" }
 
 // Returns Hal, who hosts a hunt, Ann, who has founded the Owls in it, and its path.
 pub fn start_game() -> (TestClient, TestClient, Text) {

@@ -114,9 +114,16 @@ pub State is saved_state.Stored {
     kept_same_puzzles = tx.keeps_rule("a puzzle never changes", same_puzzles)
     proved require kept_same_puzzles
 
-    same_teams = after.teams.all_old_rows(before.teams, _ => false)
-    kept_same_teams = tx.keeps_rule("a team never changes", same_teams)
-    proved require kept_same_teams
+    only_code = after.teams.all_changes(before.teams, ((hunt, id), old_team, new_team) => {
+      team = old_team else return true
+      new_team is some(changed)
+        and changed == Team { ..team, code: changed.code }
+        and changed.code.owner == id
+        and before.players.get((tx.user_id, hunt)) == id
+    })
+
+    kept_only_code = tx.keeps_rule("only a team's code changes, and only by a member", only_code)
+    proved require kept_only_code
 
     // These two leave saved names alone, as some are older than the rules.
     legible = after.hunts.all_new_values(before.hunts, hunt => hunt.title, it => is_legible(it))

@@ -63,8 +63,18 @@ fn with_ann_on_owls() -> State {
   state
 }
 
-test "a team never changes" {
+test "only a team's code changes, and only by a member" {
   expect not is_allowed(with_ann_on_owls(), "ann", state => state.teams.remove(("h", "owls")))
+
+  (member, name, owner, is_fine) = each(
+    ("ann", "Team owls", "owls", true),
+    ("ann", "Hawks", "owls", false),
+    ("ann", "Team owls", "larks", false),
+    ("hal", "Team owls", "owls", false),
+  )
+  expect is_fine == is_allowed(with_ann_on_owls(), member, state => {
+    state.teams.put(("h", "owls"), Team { name, code: Private(owner, "new code") })
+  })
 }
 
 test "a new title or name is legible" {

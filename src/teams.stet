@@ -1,4 +1,4 @@
-// The routes for founding a team and joining one.
+// The routes for founding a team, joining one, and changing its code.
 import codec
 import error
 import json { Json }
@@ -16,6 +16,7 @@ pub fn add_routes(edit router: http.Router<Text>) {
   router.write("POST /hunts/:hunt/teams", found)
   router.write("POST /hunts/:hunt/join", join)
   router.read("GET /hunts/:hunt/team", show)
+  router.write("POST /hunts/:hunt/team/code", change_code)
 }
 
 data TeamView is Json { name: Text, code: Text, members: List<Text> }
@@ -44,8 +45,7 @@ fn found(caller: SignedIn<Text>, request: Request, hunt: Str, new: NewTeam) -> R
     }
 
     id = tx.new_id()
-    code = codec.hex(Random.bytes(16))
-    state.teams.insert((hunt, id), Team { name: new.name, code: Private(id, code) })
+    state.teams.insert((hunt, id), Team { name: new.name, code: draw_code(id) })
     Created(enter(edit state, edit tx, hunt, id)).respond()
   })
 }
@@ -70,6 +70,25 @@ fn check_can_enter(edit state: State, edit tx: Tx, hunt: Str) {
 
 fn enter(edit state: State, edit tx: Tx, hunt: Str, team: Str) -> TeamView {
   state.players.insert((tx.user_id, hunt), team)
+  view_after_change(state, edit tx, hunt)
+}
+
+fn change_code(caller: SignedIn<Text>, request: Request, hunt: Str) -> Response {
+  database.write(request, caller, (state, tx) => {
+    replace_code(edit state, access.player_in(state, tx, hunt))
+    http.json_of(200, view_after_change(state, edit tx, hunt))
+  })
+}
+
+fn replace_code(edit state: State, player: Player) {
+  key = player.team_key()
+  team = state.teams.get(key) else panic("a player's team exists")
+  state.teams.put(key, Team { ..team, code: draw_code(key.1) })
+}
+
+fn draw_code(team: Str) -> Private<Text> { Private(team, codec.hex(Random.bytes(16))) }
+
+fn view_after_change(state: State, edit tx: Tx, hunt: Str) -> TeamView {
   tx.mark_response_secret()  // It has the team's code.
   view(state, tx.members, access.player_in(state, tx, hunt))
 }

@@ -1,7 +1,10 @@
 import json
 import tasks
 import server/scenarios { day, move_clock, wait }
-import ./playing { found_team, host_hunt, join_team, pass_nights, sign_up, start_game, with_server }
+import ./playing {
+  new_code, found_team, host_hunt, host_hunt_tomorrow, join_team, pass_nights, refusal, sign_up,
+  start_game, with_server,
+}
 
 test "a team's code lets a friend join it, until they delete their account" with scenarios {
   with_server(() => {
@@ -100,6 +103,29 @@ test "a name or a title that has controls, or shows nothing, is refused" with sc
         expect reply.status() == 400 and reply.text_at("error") == "bad_request"
         expect reply.text_at("field") == field
       }
+    }
+  })
+}
+
+test "any member can take back a code, before, during or after the hunt" with scenarios {
+  (nights, phase) = each((0, "upcoming"), (1, "running"), (31, "over"))
+  with_server(() => {
+    (hal, ann, bob, eve) = (sign_up("hal"), sign_up("ann"), sign_up("bob"), sign_up("eve"))
+    hunt = host_hunt_tomorrow(hal)
+    leaked = found_team(ann, hunt, "Owls").text_at("code")
+    _ = join_team(bob, hunt, leaked)
+    pass_nights(nights)
+    expect hal.get(hunt).text_at("phase") == phase
+
+    changed = new_code(bob, hunt)
+    expect changed.status() == 200 and changed.json_at("members") == `["ann","bob"]`
+    expect changed.text_at("code") != leaked
+    for outsider in [hal, eve] { expect refusal(new_code(outsider, hunt)) == "403 no_team" }
+    expect ann.get("{hunt}/team").body == changed.body
+
+    if phase != "over" {
+      expect join_team(eve, hunt, leaked).status() == 404
+      expect join_team(eve, hunt, changed.text_at("code")).status() == 200
     }
   })
 }
