@@ -13,21 +13,25 @@ import ./state { State, Team }
 pub check Player { hunt: Text, reader: Reader }
 
 pub fn player_for(state: State, caller: SignedIn<Text>, hunt: Str) -> Player {
-  claim if succeeds { state.players.row((caller.id, hunt)) == result.reader.owner }
+  claim if succeeds {
+    state.players.row((caller.id, hunt))?.team == result.reader.owner
+  }
 
   Player { hunt, reader: private_rows.read_as(team_of(state, caller.id, hunt)) }
 }
 
 // The same, inside a change.
 pub fn player_in(state: State, tx: Tx, hunt: Str) -> Player {
-  claim if succeeds { state.players.row((tx.user_id, hunt)) == result.reader.owner }
+  claim if succeeds {
+    state.players.row((tx.user_id, hunt))?.team == result.reader.owner
+  }
 
   Player { hunt, reader: private_rows.read_as(team_of(state, tx.user_id, hunt)) }
 }
 
 fn team_of(state: State, member: Str, hunt: Str) -> Text {
   if not state.hunts.has(hunt) { fail error.not_found() }
-  state.players.get((member, hunt)) else fail no_team()
+  state.players.get((member, hunt))?.team else fail no_team()
 }
 
 fn no_team() -> error.Error {
@@ -72,8 +76,8 @@ pub spec fn visible_attempts(state: State, member: Str, hunt: Str, challenge: In
 }
 
 pub spec fn own_attempts(state: State, member: Str, hunt: Str, challenge: Int) -> Attempts {
-  team = state.players.row((member, hunt)) else return Attempts()
-  team_attempts(state, hunt, team, challenge)
+  place = state.players.row((member, hunt)) else return Attempts()
+  team_attempts(state, hunt, place.team, challenge)
 }
 
 spec fn team_attempts(state: State, hunt: Str, team: Str, challenge: Int) -> Attempts {

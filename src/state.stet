@@ -46,10 +46,20 @@ pub TeamIndexes is store.Indexes<(Text, Text), Team> {
 // Any module can read an index, so it doesn't hold the code itself.
 pub fn code_hash(code: Str) -> [u8; 32] { sha256.sha256(code) }
 
+// A member's place on a team. Of two teammates, the one who joined later has the higher `arrival`.
+pub data Place { team: Text, arrival: Int }
+
+pub Place is store.Row {
+  version = 2
+
+  // A place was once just the team's id. Those members count as having joined together, first.
+  fn upgrade(take team: Text) -> Place { Place { team, arrival: 0 } }
+}
+
 pub data PlayerIndexes { team: store.Index<(Text, Text)> }
 
-pub PlayerIndexes is store.Indexes<(Text, Text), Text> {
-  fn add_keys(edit self, key: (Text, Text), team: Text) { @team.add((key.1, team)) }
+pub PlayerIndexes is store.Indexes<(Text, Text), Place> {
+  fn add_keys(edit self, key: (Text, Text), place: Place) { @team.add((key.1, place.team)) }
 }
 
 // Nothing is removed when a hunt ends, so the tables with large rows are on disk.
@@ -59,8 +69,8 @@ pub type State {
   pub puzzles: store.Table<Text, Puzzle, store.OnDisk> = store.Table(),
   // By hunt and team.
   pub teams: store.Table<(Text, Text), Team, store.InMemory, TeamIndexes> = store.Table(),
-  // The id of each player's team, by member and hunt.
-  pub players: store.Table<(Text, Text), Text, store.InMemory, PlayerIndexes> = store.Table(),
+  // By member and hunt.
+  pub players: store.Table<(Text, Text), Place, store.InMemory, PlayerIndexes> = store.Table(),
   // By hunt, team and challenge number. The `Private` owner is the team's id.
   pub attempts: store.Table<(Text, Text, Int), Private<Attempts>, store.OnDisk> = store.Table(),
 }
@@ -74,6 +84,10 @@ pub spec fn State.day_of(self, hunt_id: Str) -> Today { @hunts.row(hunt_id)?.cal
 // Fails with 404 if there's no such hunt.
 pub fn State.today_in(self, hunt_id: Str) -> Today {
   error.found(@hunts.get(hunt_id)).calendar.today
+}
+
+pub fn State.places_on(self, hunt_id: Str, team: Str) -> List<Place> {
+  @players.all_with_key(it => it.team, (hunt_id, team)).values()
 }
 
 // Brings a hunt's day up to date, if there's such a hunt.
@@ -119,7 +133,7 @@ pub State is saved_state.Stored {
       new_team is some(changed)
         and changed == Team { ..team, code: changed.code }
         and changed.code.owner == id
-        and before.players.get((tx.user_id, hunt)) == id
+        and before.players.get((tx.user_id, hunt))?.team == id
     })
 
     kept_only_code = tx.keeps_rule("only a team's code changes, and only by a member", only_code)
@@ -141,15 +155,15 @@ pub State is saved_state.Stored {
     kept_own_name = tx.keeps_rule("a new team can't pass for another", own_name)
     proved require kept_own_name
 
-    own_place = after.players.all_changes(before.players, ((member, _), old_team, new_team) => {
-      member == tx.user_id and (old_team is none or new_team is none)
+    own_place = after.players.all_changes(before.players, ((member, _), old_place, new_place) => {
+      member == tx.user_id and (old_place is none or new_place is none)
     })
 
     kept_own_place = tx.keeps_rule("a member picks their own team, and never switches", own_place)
     proved require kept_own_place
 
-    may_enter = after.players.all_changes(before.players, ((member, id), _, team) => {
-      if team is none { return true }
+    may_enter = after.players.all_changes(before.players, ((member, id), _, place) => {
+      if place is none { return true }
       hunt = after.hunts.get(id) else return false
       member != hunt.host and phase_of(hunt.calendar.advanced_to(tx.now).today) is not :over
     })
@@ -157,8 +171,16 @@ pub State is saved_state.Stored {
     kept_may_enter = tx.keeps_rule("nobody enters their own hunt, or one that's over", may_enter)
     proved require kept_may_enter
 
+    in_order = after.players.all_changes(before.players, ((_, hunt), _, new_place) => {
+      place = new_place else return true
+      before.places_on(hunt, place.team).all(earlier => earlier.arrival < place.arrival)
+    })
+
+    kept_in_order = tx.keeps_rule("whoever joins a team is its newest member", in_order)
+    proved require kept_in_order
+
     own_team = after.attempts.all_changes(before.attempts, ((hunt, team, _), _, row) => {
-      after.players.get((tx.user_id, hunt)) == team and row?.owner == team
+      after.players.get((tx.user_id, hunt))?.team == team and row?.owner == team
     })
 
     kept_own_team = tx.keeps_rule("only a team's members change its requests", own_team)
@@ -217,8 +239,8 @@ fn guard_quotas(before: State, after: State, edit tx: Tx) {
     message: "This hunt already has 500 teams.",
   )
 
-  has_room = players.all_changes(before.players, ((_, hunt), _, team) => {
-    players.count_by(it => it.team, (hunt, team else return true)) <= 50
+  has_room = players.all_changes(before.players, ((_, hunt), _, place) => {
+    players.count_by(it => it.team, (hunt, place?.team else return true)) <= 50
   })
 
   tx.guard_rule(

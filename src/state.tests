@@ -54,12 +54,14 @@ fn add_team(edit state: State, id: Str) {
   state.teams.put(("h", id), Team { name: "Team {id}", code: Private(id, "code {id}") })
 }
 
+fn owl(arrival: Int) -> Place { Place { team: "owls", arrival } }
+
 fn with_ann_on_owls() -> State {
   var state = State {}
   add_hunt(edit state, "h")
   state.puzzles.put("h", Puzzle("hal", 1))
   add_team(edit state, "owls")
-  state.players.put(("ann", "h"), "owls")
+  state.players.put(("ann", "h"), owl(1))
   state
 }
 
@@ -101,9 +103,12 @@ test "a new team can't pass for another" {
 
 test "a member picks their own team, and never switches" {
   before = with_ann_on_owls()
-  expect is_allowed(before, "bo", state => state.players.put(("bo", "h"), "owls"))
-  expect not is_allowed(before, "ann", state => state.players.put(("bo", "h"), "owls"))
-  expect not is_allowed(before, "ann", state => state.players.put(("ann", "h"), "larks"))
+  expect is_allowed(before, "bo", state => state.players.put(("bo", "h"), owl(2)))
+  expect not is_allowed(before, "ann", state => state.players.put(("bo", "h"), owl(2)))
+  expect not is_allowed(before, "ann", state => state.players.put(("ann", "h"), Place {
+    team: "larks",
+    arrival: 1,
+  }))
 }
 
 test "nobody enters their own hunt, or one that's over" {
@@ -114,8 +119,14 @@ test "nobody enters their own hunt, or one that's over" {
     ("hal", dawn_of(1), false),
   )
   expect may_enter == is_allowed_at(now, with_ann_on_owls(), member, state => {
-    state.players.put((member, "h"), "owls")
+    state.players.put((member, "h"), owl(2))
   })
+}
+
+test "whoever joins a team is its newest member" {
+  arrival = each(0, 1, 2)
+  expect (arrival == 2)
+    == is_allowed(with_ann_on_owls(), "bo", state => state.players.put(("bo", "h"), owl(arrival)))
 }
 
 test "teams, their members and a member's hunts have quotas" {
@@ -128,12 +139,12 @@ test "teams, their members and a member's hunts have quotas" {
   var before = State {}
   for i in 0..100 + extra { add_hunt(edit before, "{i}") }
   expect fits == is_allowed(before, "bo", state => {
-    for i in 0..100 + extra { state.players.put(("bo", "{i}"), "owls") }
+    for i in 0..100 + extra { state.players.put(("bo", "{i}"), owl(2)) }
   })
 
   add_hunt(edit before, "h")
-  for i in 0..49 + extra { before.players.put(("{i}", "h"), "owls") }
-  expect fits == is_allowed(before, "bo", state => state.players.put(("bo", "h"), "owls"))
+  for i in 0..49 + extra { before.players.put(("{i}", "h"), owl(1)) }
+  expect fits == is_allowed(before, "bo", state => state.players.put(("bo", "h"), owl(2)))
 }
 
 fn challenge_number(number: Int) -> Challenge {
@@ -196,7 +207,7 @@ test "a request is for tonight, and for a challenge that's open" {
   var before = State {}
   before.hunts.put("h", Hunt { host: "hal", title: "Clay", calendar: on_day(4) })
   before.puzzles.put("h", Puzzle("hal", 1))
-  before.players.put(("ann", "h"), "owls")
+  before.players.put(("ann", "h"), owl(1))
 
   // Challenges 4 to 12 are those of days 2 to 4.
   number = each(0, 3, 4, 12, 13, 91)

@@ -10,7 +10,7 @@ import server/verbs { Verbs }
 import ./access { Player }
 import ./calendar { phase_of }
 import ./names
-import ./state { code_hash, database, NewName, State, Team }
+import ./state { code_hash, database, NewName, Place, State, Team }
 
 pub fn add_routes(edit router: http.Router<Text>) {
   router.write("POST /hunts/:hunt/teams", found)
@@ -69,7 +69,8 @@ fn check_can_enter(edit state: State, edit tx: Tx, hunt: Str) {
 }
 
 fn enter(edit state: State, edit tx: Tx, hunt: Str, team: Str) -> TeamView {
-  state.players.insert((tx.user_id, hunt), team)
+  latest = state.places_on(hunt, team).map(place => place.arrival).max() else 0
+  state.players.insert((tx.user_id, hunt), Place { team, arrival: latest + 1 })
   view_after_change(state, edit tx, hunt)
 }
 
