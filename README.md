@@ -58,6 +58,7 @@ Anyone who can reach the server can sign up and host, and with many accounts cou
 | `POST /hunts/:hunt/join` | members with a code | Joins the team that has that `code` |
 | `GET /hunts/:hunt/team` | players | Your team's name, code and members |
 | `POST /hunts/:hunt/team/code` | players | Gives your team a new code, so that the old one stops working |
+| `POST /hunts/:hunt/team/remove` | players | Removes the teammate called `name`, who has to have joined after you, and changes the code |
 | `GET /hunts/:hunt/tablets`, `…/tablets/:day` | players, host | The inscriptions so far |
 | `GET /hunts/:hunt/challenges`, `…/challenges/:number` | players, host | The challenges so far, with your team's requests and reports |
 | `PUT /hunts/:hunt/challenges/:number/request` | players | Leaves `text` for the keeper |

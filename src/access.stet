@@ -7,7 +7,7 @@ import ./attempts { Attempts }
 import ./calendar { Today }
 import ./challenges { challenges_in_hunt }
 import ./puzzle { Puzzle }
-import ./state { State, Team }
+import ./state { Place, State, Team }
 
 // A member, as part of their team in one hunt.
 pub check Player { hunt: Text, reader: Reader }
@@ -17,7 +17,7 @@ pub fn player_for(state: State, caller: SignedIn<Text>, hunt: Str) -> Player {
     state.players.row((caller.id, hunt))?.team == result.reader.owner
   }
 
-  Player { hunt, reader: private_rows.read_as(team_of(state, caller.id, hunt)) }
+  Player { hunt, reader: private_rows.read_as(place_of(state, caller.id, hunt).team) }
 }
 
 // The same, inside a change.
@@ -26,12 +26,12 @@ pub fn player_in(state: State, tx: Tx, hunt: Str) -> Player {
     state.players.row((tx.user_id, hunt))?.team == result.reader.owner
   }
 
-  Player { hunt, reader: private_rows.read_as(team_of(state, tx.user_id, hunt)) }
+  Player { hunt, reader: private_rows.read_as(place_of(state, tx.user_id, hunt).team) }
 }
 
-fn team_of(state: State, member: Str, hunt: Str) -> Text {
+fn place_of(state: State, member: Str, hunt: Str) -> Place {
   if not state.hunts.has(hunt) { fail error.not_found() }
-  state.players.get((member, hunt))?.team else fail no_team()
+  state.players.get((member, hunt)) else fail no_team()
 }
 
 fn no_team() -> error.Error {
@@ -94,6 +94,29 @@ pub fn check_may_enter(state: State, tx: Tx, hunt: Str) {
   if state.players.has((tx.user_id, hunt)) {
     fail error.conflict("You're already on a team in this hunt.", code: "already_playing")
   }
+}
+
+// Fails if the change's member was removed from any team in this hunt but this one.
+pub fn check_not_switching(state: State, tx: Tx, hunt: Str, team: Str) {
+  if state.removals.get((tx.user_id, hunt)) is some(former) and former != team {
+    fail error.conflict("You've been on another team in this hunt.", code: "already_playing")
+  }
+}
+
+// Returns the id of the teammate with this name. Fails unless they joined after the change's
+// member.
+pub fn junior_named(state: State, tx: Tx, hunt: Str, name: Str) -> Text {
+  own = place_of(state, tx.user_id, hunt)
+
+  // `by_name` would miss a member whose name looks like an email address.
+  member = error.found(tx.members.any_by_name(name)).id
+  place = error.found(state.players.get((member, hunt)))
+  if place.team != own.team { fail error.not_found() }
+  if place.arrival <= own.arrival {
+    fail error.forbidden("You can only remove someone who joined after you.", code: "not_senior")
+  }
+
+  member
 }
 
 pub fn puzzle_for(state: State, caller: SignedIn<Text>, hunt: Str) -> Puzzle {
@@ -192,7 +215,7 @@ pub spec fn takes_part(state: State, member: Str, hunt: Str) -> Bool {
 
 // A hunt's tablets, challenges and results are for its teams and its host.
 fn check_takes_part(state: State, caller: SignedIn<Text>, hunt: Str) {
-  if not is_host(state, caller.id, hunt) { _ = team_of(state, caller.id, hunt) }
+  if not is_host(state, caller.id, hunt) { _ = place_of(state, caller.id, hunt) }
 }
 
 fn is_host(state: State, member: Str, hunt: Str) -> Bool {

@@ -15,6 +15,9 @@ test "a member can host a hunt, which is listed only for them" with scenarios {
     expect ann.get("/hunts/{id}").int_at("day") == 1
     expect ann.get("/hunts/nowhere").status() == 404
     expect anonymous().post("/hunts", `{"seed":1,"title":"Clay"}`).status() == 401
+
+    _ = ann.post("/logout", "")
+    expect ann.get("/hunts/{id}").status() == 401
   })
 }
 

@@ -1,11 +1,12 @@
 // Tests of the whole server, which find each route by themselves.
+import json
 import server/access_test { Customer }
 import server/request_search
 import server/scenarios { day, wait }
 import server/two_worlds
 import ./playing {
-  answers, start_game, found_team, host_hunt, join_team, log_in, pass_nights, rehearse, send,
-  sign_up, with_many_sends, with_server,
+  answers, start_game, found_team, host_hunt, join_team, log_in, pass_nights, rehearse,
+  remove_teammate, send, sign_up, with_many_sends, with_server,
 }
 
 // A customer here is a host and a team that plays in their hunt.
@@ -15,13 +16,23 @@ fn set_up_customer(name: Str) -> Customer {
   _ = join_team(friend, hunt, found_team(founder, hunt, "{name}team").text_at("code"))
   _ = send(founder, hunt, 1, "{name}request")
 
+  // The test copies this removal, so the guest comes back, and someone else is the leaver.
+  (guest, spy) = (sign_up("{name}guest"), sign_up("{name}spy"))
+  _ = join_team(guest, hunt, founder.get("{hunt}/team").text_at("code"))
+  code = remove_teammate(founder, hunt, "{name}guest").text_at("code")
+  for newcomer in [guest, spy] { _ = join_team(newcomer, hunt, code) }
+  removal = json.object().put("name", "{name}spy").finish()
+
   // Only a hunt that's over has a solution to show.
   _ = host.get("{rehearse(host, 2)}/solution")
 
   spare = log_in(name)
   Customer {
     people: [founder, friend, host],
-    leavers: [(spare, spare.new_request("POST", "/logout", ""))],
+    leavers: [
+      (spare, spare.new_request("POST", "/logout", "")),
+      (spy, founder.new_request("POST", "{hunt}/team/remove", removal)),
+    ],
   }
 }
 
@@ -32,6 +43,7 @@ test "each route keeps customers apart" with scenarios {
     :shared_input("GET /hunts/:hunt", "hunt"),
     :shared_input("POST /hunts/:hunt/teams", "hunt"),
     :shared_input("POST /hunts/:hunt/join", "hunt"),
+    :outlives_removal("GET /hunts/:hunt"),
     // So is a team's code.
     :shared_input("POST /hunts/:hunt/join", "code"),
   ])

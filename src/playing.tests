@@ -63,6 +63,10 @@ pub fn join_team(player: TestClient, hunt: Str, code: Str) -> Reply {
 
 pub fn new_code(player: TestClient, hunt: Str) -> Reply { player.post("{hunt}/team/code", "") }
 
+pub fn remove_teammate(player: TestClient, hunt: Str, name: Str) -> Reply {
+  player.post("{hunt}/team/remove", json.object().put("name", name).finish())
+}
+
 pub fn refusal(reply: Reply) -> Text { "{reply.status()} {reply.text_at("error")}" }
 
 // Returns Hal, who hosts a hunt, Ann, who has founded the Owls in it, and its path.

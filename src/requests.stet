@@ -189,6 +189,10 @@ fn leave_request(
   new: NewRequest,
 ) -> Response {
   rate.enforce(settings.Given<SendLimit>.get().rate(), caller.id)
+
+  // A retry gets its first reply without running the change, so a member who has since been removed
+  // has to be refused here.
+  _ = access.player_for(database.state(), caller, hunt)
   database.write(request, caller, (state, tx) => {
     state.pass_nights(edit tx, hunt)  // The job that does this may be running late.
     http.json_of(200, save_request(edit state, tx, caller, hunt, number, new.text))

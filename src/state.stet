@@ -71,6 +71,9 @@ pub type State {
   pub teams: store.Table<(Text, Text), Team, store.InMemory, TeamIndexes> = store.Table(),
   // By member and hunt.
   pub players: store.Table<(Text, Text), Place, store.InMemory, PlayerIndexes> = store.Table(),
+  // The id of the team that a member was once removed from, by member and hunt. No quota counts
+  // these, so they're on disk too.
+  pub removals: store.Table<(Text, Text), Text, store.OnDisk> = store.Table(),
   // By hunt, team and challenge number. The `Private` owner is the team's id.
   pub attempts: store.Table<(Text, Text, Int), Private<Attempts>, store.OnDisk> = store.Table(),
 }
@@ -99,8 +102,9 @@ pub fn State.pass_nights(edit self, edit tx: Tx, hunt_id: Str) {
 // are playing in them.
 pub fn State.remove_member(edit self, edit tx: Tx, _member_id: Str) {
   // A new table won't compile until it's listed here.
-  State { hunts: _, puzzles: _, teams: _, players: _, attempts: _ } = self
+  State { hunts: _, puzzles: _, teams: _, players: _, removals: _, attempts: _ } = self
   _ = @players.remove_range(:under(tx.user_id))
+  _ = @removals.remove_range(:under(tx.user_id))
 }
 
 pub State is saved_state.Stored {
@@ -108,7 +112,7 @@ pub State is saved_state.Stored {
 
   fn rules(before: State, after: State, edit tx: Tx) {
     // A new table won't compile until it's listed here.
-    State { hunts: _, puzzles: _, teams: _, players: _, attempts: _ } = after
+    State { hunts: _, puzzles: _, teams: _, players: _, removals: _, attempts: _ } = after
     guard_quotas(before, after, edit tx)
 
     // These are proved for every route and job, as well as checked.
@@ -155,8 +159,10 @@ pub State is saved_state.Stored {
     kept_own_name = tx.keeps_rule("a new team can't pass for another", own_name)
     proved require kept_own_name
 
-    own_place = after.players.all_changes(before.players, ((member, _), old_place, new_place) => {
-      member == tx.user_id and (old_place is none or new_place is none)
+    own_place = after.players.all_changes(before.players, (key, old_place, new_place) => {
+      place = new_place else return true
+      former = before.removals.get(key)
+      key.0 == tx.user_id and old_place is none and (former is none or former == place.team)
     })
 
     kept_own_place = tx.keeps_rule("a member picks their own team, and never switches", own_place)
@@ -178,6 +184,27 @@ pub State is saved_state.Stored {
 
     kept_in_order = tx.keeps_rule("whoever joins a team is its newest member", in_order)
     proved require kept_in_order
+
+    // A member gives up their own place by deleting their account.
+    by_senior = after.players.all_changes(before.players, ((member, hunt), old_place, _) => {
+      place = old_place else return true
+      if member == tx.user_id { return true }
+      remover = before.players.get((tx.user_id, hunt)) else return false
+      remover.team == place.team and remover.arrival < place.arrival
+    })
+
+    kept_by_senior = tx.keeps_rule("only an earlier teammate removes a member", by_senior)
+    proved require kept_by_senior
+
+    shut_out = after.players.all_changes(before.players, ((member, hunt), old_place, _) => {
+      team = old_place?.team else return true
+      if member == tx.user_id { return true }
+      after.teams.get((hunt, team))?.code != before.teams.get((hunt, team))?.code
+        and after.removals.get((member, hunt)) == team
+    })
+
+    kept_shut_out = tx.keeps_rule("a removal changes the code, and is recorded", shut_out)
+    proved require kept_shut_out
 
     own_team = after.attempts.all_changes(before.attempts, ((hunt, team, _), _, row) => {
       after.players.get((tx.user_id, hunt))?.team == team and row?.owner == team

@@ -129,6 +129,37 @@ test "whoever joins a team is its newest member" {
     == is_allowed(with_ann_on_owls(), "bo", state => state.players.put(("bo", "h"), owl(arrival)))
 }
 
+// Takes Bo off the Owls.
+fn remove_bo(edit state: State, code: Str = "new code", recorded_team: Str = "owls") {
+  state.players.remove(("bo", "h"))
+  state.removals.put(("bo", "h"), recorded_team)
+  expect state.teams.update(("h", "owls"), team => { team.code = Private("owls", code) })
+}
+
+test "only an earlier teammate removes a member" {
+  var before = with_ann_on_owls()
+  arrival = each(0, 1, 2)
+  before.players.put(("bo", "h"), owl(arrival))
+  before.players.put(("cy", "h"), Place { team: "larks", arrival: 0 })
+  expect is_allowed(before, "ann", state => remove_bo(edit state)) == (arrival == 2)
+  expect not is_allowed(before, each("cy", "hal", ""), state => remove_bo(edit state))
+}
+
+test "a removal changes the code, and is recorded" {
+  var before = with_ann_on_owls()
+  before.players.put(("bo", "h"), owl(2))
+  expect not is_allowed(before, "ann", state => remove_bo(edit state, code: "code owls"))
+  expect not is_allowed(before, "ann", state => remove_bo(edit state, recorded_team: "larks"))
+}
+
+test "a removed member can only go back to the same team" {
+  var before = with_ann_on_owls()
+  former = each("owls", "larks")
+  before.removals.put(("bo", "h"), former)
+  expect (former == "owls")
+    == is_allowed(before, "bo", state => state.players.put(("bo", "h"), owl(2)))
+}
+
 test "teams, their members and a member's hunts have quotas" {
   extra = each(0, 1)
   fits = extra == 0

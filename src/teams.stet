@@ -1,4 +1,4 @@
-// The routes for founding a team, joining one, and changing its code.
+// The routes for founding a team, joining one, changing its code and removing a member.
 import codec
 import error
 import json { Json }
@@ -17,6 +17,7 @@ pub fn add_routes(edit router: http.Router<Text>) {
   router.write("POST /hunts/:hunt/join", join)
   router.read("GET /hunts/:hunt/team", show)
   router.write("POST /hunts/:hunt/team/code", change_code)
+  router.write("POST /hunts/:hunt/team/remove", remove)
 }
 
 data TeamView is Json { name: Text, code: Text, members: List<Text> }
@@ -40,11 +41,12 @@ data NewTeam is Json { name: NewName }
 fn found(caller: SignedIn<Text>, request: Request, hunt: Str, new: NewTeam) -> Response {
   database.write(request, caller, (state, tx) => {
     check_can_enter(edit state, edit tx, hunt)
+    id = tx.new_id()
+    access.check_not_switching(state, tx, hunt, id)
     if state.teams.count_by(it => it.name_key, (hunt, names.key(new.name))) > 0 {
       fail error.conflict("Another team has that name.", code: "name_taken")
     }
 
-    id = tx.new_id()
     state.teams.insert((hunt, id), Team { name: new.name, code: draw_code(id) })
     Created(enter(edit state, edit tx, hunt, id)).respond()
   })
@@ -56,6 +58,7 @@ fn join(caller: SignedIn<Text>, request: Request, hunt: Str, invitation: Invitat
   database.write(request, caller, (state, tx) => {
     check_can_enter(edit state, edit tx, hunt)
     ((_, id), _) = error.found(state.teams.find(it => it.code, (hunt, code_hash(invitation.code))))
+    access.check_not_switching(state, tx, hunt, id)
     http.json_of(200, enter(edit state, edit tx, hunt, id))
   })
 }
@@ -81,10 +84,26 @@ fn change_code(caller: SignedIn<Text>, request: Request, hunt: Str) -> Response 
   })
 }
 
+data Removal is Json { name: Text }
+
+fn remove(caller: SignedIn<Text>, request: Request, hunt: Str, removal: Removal) -> Response {
+  database.write(request, caller, (state, tx) => {
+    player = access.player_in(state, tx, hunt)
+    member = access.junior_named(state, tx, hunt, removal.name)
+    state.players.remove((member, hunt))
+    state.removals.put((member, hunt), player.team_key().1)
+    replace_code(edit state, player)
+    tx.allow_when_full()  // A full disk doesn't stop them reading.
+    http.json_of(200, view_after_change(state, edit tx, hunt))
+  })
+}
+
 fn replace_code(edit state: State, player: Player) {
   key = player.team_key()
   team = state.teams.get(key) else panic("a player's team exists")
-  state.teams.put(key, Team { ..team, code: draw_code(key.1) })
+  code = draw_code(key.1)
+  if code == team.code { panic("16 random bytes don't repeat") }
+  state.teams.put(key, Team { ..team, code })
 }
 
 fn draw_code(team: Str) -> Private<Text> { Private(team, codec.hex(Random.bytes(16))) }

@@ -1,9 +1,9 @@
 import json
 import tasks
-import server/scenarios { day, move_clock, wait }
+import server/scenarios { TestClient, day, kill, move_clock, start, wait }
 import ./playing {
-  new_code, found_team, host_hunt, host_hunt_tomorrow, join_team, pass_nights, refusal, sign_up,
-  start_game, with_server,
+  new_code, found_team, host_hunt, host_hunt_tomorrow, join_team, pass_nights, refusal,
+  remove_teammate, send, answers, sign_up, start_game, with_server,
 }
 
 test "a team's code lets a friend join it, until they delete their account" with scenarios {
@@ -127,5 +127,113 @@ test "any member can take back a code, before, during or after the hunt" with sc
       expect join_team(eve, hunt, leaked).status() == 404
       expect join_team(eve, hunt, changed.text_at("code")).status() == 200
     }
+  })
+}
+
+fn code_of(player: TestClient, hunt: Str) -> Text { player.get("{hunt}/team").text_at("code") }
+
+// Signs someone up, and has them join the inviter's team.
+fn invite(inviter: TestClient, hunt: Str, name: Str) -> TestClient {
+  newcomer = sign_up(name)
+  expect join_team(newcomer, hunt, code_of(inviter, hunt)).status() == 200
+  newcomer
+}
+
+test "only a later teammate can be removed, and a refusal changes nothing" with scenarios {
+  with_server(() => {
+    (hal, ann, hunt) = start_game()
+    eve = invite(ann, hunt, "eve")
+    _ = invite(found_larks(hunt), hunt, "di")
+    before = ann.get("{hunt}/team").body
+
+    expect refusal(remove_teammate(hal, hunt, "eve")) == "403 no_team"
+    for name in ["ann", "eve"] {
+      expect refusal(remove_teammate(eve, hunt, name)) == "403 not_senior"
+    }
+
+    for name in ["di", "hal", "nobody", "", "x".repeat(60_000)] {
+      expect refusal(remove_teammate(ann, hunt, name)) == "404 not_found"
+    }
+
+    expect ann.get("{hunt}/team").body == before
+  })
+}
+
+fn found_larks(hunt: Str) -> TestClient {
+  cy = sign_up("cy")
+  expect found_team(cy, hunt, "Larks").status() == 201
+  cy
+}
+
+test "a removed member is an outsider who can't switch, and the team keeps their work"
+    with scenarios {
+  is_restarted = each(false, true)
+  with_server(() => {
+    (_, ann, hunt) = start_game()
+    (bob, eve) = (invite(ann, hunt, "bob"), invite(ann, hunt, "eve"))
+    (known, right) = (code_of(eve, hunt), answers()[0])
+    _ = send(eve, hunt, 1, right)
+
+    removed = remove_teammate(bob, hunt, "eve")
+    expect removed.status() == 200 and removed.json_at("members") == `["ann","bob"]`
+    expect removed.text_at("code") != known
+    if is_restarted {
+      kill()
+      start([])
+    }
+
+    expect ann.get("{hunt}/team").body == removed.body
+    for page in ["team", "tablets", "challenges", "standings", "solution"] {
+      expect refusal(eve.get("{hunt}/{page}")) == "403 no_team"
+    }
+
+    for reply in [send(eve, hunt, 1, "a"), new_code(eve, hunt), remove_teammate(eve, hunt, "bob")] {
+      expect refusal(reply) == "403 no_team"
+    }
+
+    expect eve.get("/hunts").int_at("playing.size") == 0
+    expect join_team(eve, hunt, known).status() == 404
+    expect refusal(found_team(eve, hunt, "Larks")) == "409 already_playing"
+    expect refusal(join_team(eve, hunt, code_of(found_larks(hunt), hunt))) == "409 already_playing"
+
+    expect ann.get("{hunt}/challenges/1").text_at("waiting") == right
+    pass_nights(1)
+    expect ann.get("{hunt}/challenges/1").int_at("points") == 3
+  })
+}
+
+test "a removed member comes back as the newest, even if the clock is set back" with scenarios {
+  with_server(() => {
+    (_, ann, hunt) = start_game()
+    eve = invite(ann, hunt, "eve")
+    code = remove_teammate(ann, hunt, "eve").text_at("code")
+    dan = invite(ann, hunt, "dan")
+    move_clock(-1h)
+    expect join_team(eve, hunt, code).status() == 200
+    expect refusal(remove_teammate(eve, hunt, "dan")) == "403 not_senior"
+    expect remove_teammate(dan, hunt, "eve").json_at("members") == `["ann","dan"]`
+  })
+}
+
+test "a member can be removed in any phase, even one named like an email address" with scenarios {
+  nights = each(0, 1, 31)
+  with_server(() => {
+    (hunt, ann) = (host_hunt_tomorrow(sign_up("hal")), sign_up("ann"))
+    _ = found_team(ann, hunt, "Owls")
+    _ = invite(ann, hunt, "Eve@example.com")
+    pass_nights(nights)
+    expect remove_teammate(ann, hunt, "eve@example.com").json_at("members") == `["ann"]`
+  })
+}
+
+test "a removed member can't see the team's reports by repeating a request" with scenarios {
+  with_server(() => {
+    (_, ann, hunt) = start_game()
+    eve = invite(ann, hunt, "eve").with_header("idempotency-key", "eve-sends-this-again")
+    first = send(eve, hunt, 1, "guess")
+    expect first.status() == 200 and send(eve, hunt, 1, "guess").body == first.body
+
+    _ = remove_teammate(ann, hunt, "eve")
+    expect refusal(send(eve, hunt, 1, "guess")) == "403 no_team"
   })
 }

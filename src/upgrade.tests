@@ -7,7 +7,9 @@
 import server/scenarios
 import ./banned { banned_in }
 import ./main
-import ./playing { found_team, log_in, pass_nights, sign_up }
+import ./playing {
+  found_team, join_team, log_in, new_code, refusal, remove_teammate, pass_nights, sign_up,
+}
 
 const saved_files = embed "old_release/data/"
 const old_replies = embed "old_release/replies/"
@@ -41,5 +43,21 @@ test "saved names that clash stop a new team only if it's like them" with scenar
     }
 
     expect found_team(flo, hunt, "Larks").status() == 201
+  })
+}
+
+test "saved members can't remove each other, but can remove a newcomer" with scenarios {
+  (senior, peer) = each(("ann", "bob"), ("bob", "ann"))
+  with_old_data(() => {
+    player = log_in(senior)
+    expect refusal(remove_teammate(player, hunt, peer)) == "403 not_senior"
+    _ = join_team(sign_up("eve"), hunt, player.get("{hunt}/team").text_at("code"))
+    expect remove_teammate(player, hunt, "eve").json_at("members") == `["ann","bob"]`
+  })
+}
+
+test "a saved team can change its code, though its name would now be refused" with scenarios {
+  with_old_data(() => {
+    for name in ["cy", "di"] { expect new_code(log_in(name), hunt).status() == 200 }
   })
 }
