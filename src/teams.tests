@@ -237,3 +237,132 @@ test "a removed member can't see the team's reports by repeating a request" with
     expect refusal(send(eve, hunt, 1, "guess")) == "403 no_team"
   })
 }
+
+test "a member can be removed while the disk is full" with scenarios {
+  with_server(() => {
+    (_, ann, hunt) = start_game()
+    eve = invite(ann, hunt, "eve")
+
+    // `set_disk_fault(:full)` would also fail the writes to the store's reserve.
+    scenarios.main_host().edit_disk(disk => { disk.free_bytes = 0 })
+    expect List.filled_by(900, i => send(ann, hunt, 1, "{i}".pad_end(1_000)).status()).last() == 507
+    expect remove_teammate(ann, hunt, "eve").status() == 200
+    expect refusal(eve.get("{hunt}/challenges")) == "403 no_team"
+  })
+}
+
+test "a member who races their removal is left with no code that works" with scenarios {
+  with_server(() => {
+    (_, ann, hunt) = start_game()
+    eve = invite(ann, hunt, "eve")
+    known = code_of(eve, hunt)
+    replies = simulate(only: [], () => tasks.map_index(4, i => match i {
+      0 => remove_teammate(ann, hunt, "eve")
+      1 => new_code(eve, hunt)
+      2 => eve.get("{hunt}/team")
+      else => join_team(eve, hunt, known)
+    }))
+
+    expect replies[0].status() == 200 and replies[3].status() is 404 | 409
+    for reply in replies[1..].filter(reply => reply.status() == 200) {
+      expect join_team(eve, hunt, reply.text_at("code")).status() == 404
+    }
+
+    expect ann.get("{hunt}/team").body == replies[0].body
+  })
+}
+
+test "whatever fails, a member is removed just if the code changes" with scenarios {
+  with_server(() => {
+    (_, ann, hunt) = start_game()
+    known = code_of(invite(ann, hunt, "eve"), hunt)
+    reply = simulate(() => remove_teammate(ann, hunt, "eve"))
+
+    team = ann.get("{hunt}/team")
+    is_removed = team.json_at("members") == `["ann"]`
+    expect is_removed == (team.text_at("code") != known)
+    if reply.end is :status(200) { expect is_removed }
+  })
+}
+
+type Person = ann | bob | eve
+
+// A member joins by the code of another's team, or by the last code that they were shown.
+type Move = found | join_with(Person) | join_by_last_code | new_code | remove(Person)
+type Moves = List<(Person, Move)> where it.size <= 20
+
+// The members are in the order that they joined.
+data ModelTeam { code: Text, members: List<Person>, ever_in: List<Person> }
+
+// Makes the move as the rules say, and returns the status that it should get. A new code is left
+// empty, for the server's reply to fill in.
+fn play_in_model(edit teams: List<ModelTeam>, person: Person, move: Move, code: Str) -> Int {
+  own = teams.find_where(team => team.members.has(person))
+  first = teams.find_where(team => team.ever_in.has(person))
+  match move {
+    :found => {
+      if first is not none { return 409 }
+      teams.push(ModelTeam { code: "", members: [person], ever_in: [person] })
+      return 201
+    }
+    :join_with(_) | :join_by_last_code => {
+      if own is not none { return 409 }
+      at = teams.find_where(team => team.code == code) else return 404
+      if first is some(other) and other != at { return 409 }
+      teams[at].members.push(person)
+      teams[at].ever_in.push(person)
+    }
+    :new_code => teams[own else return 403].code = ""
+    :remove(other) => {
+      edit team = teams[own else return 403]
+      at = team.members.find(other) else return 404
+      if not team.members[..at].has(person) { return 403 }
+      team.members.remove(at)
+      team.code = ""
+    }
+  }
+
+  200
+}
+
+test "teams agree with a plain list of their members" (moves: Moves) with scenarios {
+  set_time_limit(120s)
+  opening: List<(Person, Move)> = [(:ann, :found), (:bob, :join_with(:ann))]
+  with_server(() => {
+    hunt = host_hunt(sign_up("hal"))
+    clients = Person.all.map(person => sign_up(person.name))
+    var teams = List<ModelTeam>(), codes = Set<Text>(), last_codes = Map<Person, Text>()
+    for (person, move) in opening + moves {
+      client = clients[Int(person)]
+      code: Text = match move {
+        :join_with(other) => teams.first_where(team => team.members.has(other))?.code else "guess"
+        else => last_codes.get(person) else "guess"
+      }
+
+      reply = match move {
+        :found => found_team(client, hunt, person.name)
+        :join_with(_) | :join_by_last_code => join_team(client, hunt, code)
+        :new_code => new_code(client, hunt)
+        :remove(other) => remove_teammate(client, hunt, other.name)
+      }
+
+      expect reply.status() == play_in_model(edit teams, person, move, code)
+      if edit teams.first_where(team => team.code == "") is some(team) {
+        team.code = reply.text_at("code")
+        expect codes.add(team.code)
+      }
+
+      for viewer in Person.all {
+        shown = clients[Int(viewer)].get("{hunt}/team")
+        if teams.first_where(team => team.members.has(viewer)) is some(team) {
+          expect shown.text_at("code") == team.code
+          expect shown.json_at("members")
+            == json.encode(team.members.map(it => copy it.name).sorted())
+          last_codes[viewer] = team.code
+        } else {
+          expect refusal(shown) == "403 no_team"
+        }
+      }
+    }
+  })
+}

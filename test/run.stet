@@ -10,7 +10,7 @@ import web
 
 data Joined is Json { token: Text }
 data Hunt is Json { id: Text, day: Int? }
-data Team is Json { code: Text }
+data Team is Json { code: Text, members: List<Text> }
 data Answer { number: Int, text: Text }
 data Solution is Json { answers: List<Answer> }
 data Sent is Json { worth_tonight: Int }
@@ -67,21 +67,26 @@ fn send(player: web.Client, hunt: Str, answer: Answer) -> Int {
 
 fn main() {
   var server = start()
-  (hal, ann) = (sign_up("hal"), sign_up("ann"))
+  (hal, ann, eve) = (sign_up("hal"), sign_up("ann"), sign_up("eve"))
   rehearsal = host_hunt(hal, day_seconds: 1)
   wait_until(() => day_of(hal, rehearsal) is none)
   answers = hal.get_json<Solution>("/hunts/{rehearsal}/solution").answers
 
   hunt = host_hunt(hal, day_seconds: 5)
   team = json.object().put("name", "n".repeat(longest_name)).finish()
-  _ = ann.post_json<Team>("/hunts/{hunt}/teams", team)
+  code = ann.post_json<Team>("/hunts/{hunt}/teams", team).code
   var points = 0
   for answer in answers[..3] { points += send(ann, hunt, answer) }
   sent_by = day_of(ann, hunt)
 
-  // The requests are really on the disk.
+  _ = eve.post_json<Team>("/hunts/{hunt}/join", json.object().put("code", code).finish())
+  without_eve = ann.post_json<Team>("/hunts/{hunt}/team/remove", `{"name":"eve"}`)
+  if without_eve.members != ["ann"] or without_eve.code == code { panic("Eve wasn't shut out") }
+
+  // The requests and the removal are really on the disk.
   _ = exec.stop(server, :kill, 0s)
   server = start()
+  if ann.get_json<Team>("/hunts/{hunt}/team") != without_eve { panic("the team has changed") }
   wait_until(() => day_of(ann, hunt) != sent_by)
   standings = ann.get_json<Standings>("/hunts/{hunt}/standings").standings
   if standings != [Standing { points, solved: 3 }] { panic("the standings are {standings}") }
