@@ -56,11 +56,23 @@ data Invitation is Json { code: Text }
 
 fn join(caller: SignedIn<Text>, request: Request, hunt: Str, invitation: Invitation) -> Response {
   database.write(request, caller, (state, tx) => {
-    check_can_enter(edit state, edit tx, hunt)
-    ((_, id), _) = error.found(state.teams.find(it => it.code, (hunt, code_hash(invitation.code))))
-    access.check_not_switching(state, tx, hunt, id)
-    http.json_of(200, enter(edit state, edit tx, hunt, id))
+    http.json_of(200, join_by_code(edit state, edit tx, hunt, invitation.code))
   })
+}
+
+fn join_by_code(edit state: State, edit tx: Tx, hunt: Str, code: Str) -> TeamView {
+  // The team that they're on afterward is one that has this code now.
+  claim if succeeds {
+    state.players.row((tx.user_id, hunt)) is some(place)
+      and (old state.teams)
+        .rows_with(it => it.code, (hunt, code_hash(code)))
+        .has((hunt, place.team))
+  }
+
+  check_can_enter(edit state, edit tx, hunt)
+  ((_, id), _) = error.found(state.teams.find(it => it.code, (hunt, code_hash(code))))
+  access.check_not_switching(state, tx, hunt, id)
+  enter(edit state, edit tx, hunt, id)
 }
 
 fn check_can_enter(edit state: State, edit tx: Tx, hunt: Str) {
@@ -93,7 +105,7 @@ fn remove(caller: SignedIn<Text>, request: Request, hunt: Str, removal: Removal)
     state.players.remove((member, hunt))
     state.removals.put((member, hunt), player.team_key().1)
     replace_code(edit state, player)
-    tx.allow_when_full()  // A full disk doesn't stop them reading.
+    tx.allow_when_full()  // Otherwise they could go on reading until there was room.
     http.json_of(200, view_after_change(state, edit tx, hunt))
   })
 }
