@@ -1,7 +1,8 @@
 # Notes
 
 ## Open questions
-None.
+- Should asking for a new code have a rate limit, as sending the keeper a request does? Here it has none. A call with a new idempotency key stores about 400 bytes for a day, so one member on the server's own machine can store a megabyte a second. Removing a friend who keeps coming back has no limit either.
+- Should one call be able to remove several members? Here it removes one. A rival who joined with two accounts can read the new code with the second, and bring the first back before the second is removed.
 
 ## Rules that must always hold
 1. I can answer every challenge with words and endings that my inscriptions have already shown.
@@ -28,6 +29,8 @@ None.
 - Any member can give their team a new code, in any phase. The old one is then unknown.
 - A member can remove a teammate who joined after them, in any phase, and that changes the code too. Those who joined before the order was kept count as having joined together, first.
 - A removed member is answered as an outsider is, and the hunt leaves their list and their quota. The team keeps its requests and points.
+- The name of a member to remove may be in any case, as when they log in.
+- A reply with a team's code isn't sent again for a repeated idempotency key. The repeat gets 409 `already_done`, even from a member who has since been removed.
 - A removed member can come back by the team's current code, as its newest member, until the hunt is over. They can't found or join another team in that hunt.
 - A new team name or hunt title is refused with 400 if it has a control character (category Cc), U+2028 to U+202E or U+2066 to U+2069, or nothing but white space and invisible characters (Unicode's default ignorable ones).
 - A name is shown as it was typed. Saved names stay, even those that would now clash or be refused.

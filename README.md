@@ -15,7 +15,7 @@ No word of a new language contains one of 14 English obscenities and slurs. Only
     stet build
     tmp/main
 
-It listens on `HOST` and `PORT` (127.0.0.1 and 8080), and keeps its data in the folder `DATA` (data). Puzzles and requests are in the store's disk tables, which hold up to 350 MB in reserve. `SEND_BURST` (1000) is how many requests a member can send the keeper at once. With curl and jq:
+It listens on `HOST` and `PORT` (127.0.0.1 and 8080), and keeps its data in the folder `DATA` (data). Puzzles and requests are in the store's disk tables, which hold up to 350 MB in reserve. `SEND_BURST` (1000) is how many requests a member can send the keeper at once. Take a backup before an upgrade, since an older build may not open the data afterward. With curl and jq:
 
 ```sh
 api() { token=$1 path=$2; shift 2; curl -s "127.0.0.1:8080$path" --oauth2-bearer "$token" "$@"; }
@@ -43,6 +43,7 @@ Anyone who can reach the server can sign up and host, and with many accounts cou
 - A report's verdict is `as_requested`, `other_scene` or `not_understood`. If he doesn't understand a sentence he does nothing, and the report says which it was, and its first unknown word if it has one.
 - A challenge is open for three nights, or until the hunt ends. A team has one request a night for each, which any member can replace until dawn.
 - A right request earns 3 points for each event on the first night, 2 on the second and 1 on the third. A wrong one costs nothing, so a spare night can test a theory.
+- If your team's code leaks, ask for a new one, and remove anyone who shouldn't be there. Every member who's left can see the new code, so check the list of members afterward.
 - A new team's name has to differ from the others by more than capitals, invisible characters, or the kind and number of its spaces. Look-alike letters, such as a Cyrillic "о" for a Latin "o", aren't caught.
 
 ## Routes
@@ -75,7 +76,7 @@ The numbers are those of the rules in NOTES.md. The proofs trust sign-in and the
 1. **Fair challenges.**
    - Proved: a new hunt has three challenges a day, of one to three events, and each stem and ending in a challenge's answer is on a tablet of that day or an earlier one.
    - Proved: making a hunt ends. It could end by refusing the seed, and it's only tested that seeds give a hunt.
-   - Only tested: no answer can be copied from a tablet, and a seed gives the hunt that it gave in earlier releases.
+   - Only tested: no answer can be copied from a tablet, and a seed gives the hunt that it gave in earlier releases, unless that had a banned word.
 2. **True inscriptions.**
    - Proved: the keeper reads the text of any inscription as exactly its scene. That rests on no two words being spelled alike, which is checked each time a language is invented or loaded.
    - Only tested: the English captions, for every noun and verb, and that the routes show each text beside its own scene.
@@ -95,7 +96,19 @@ The numbers are those of the rules in NOTES.md. The proofs trust sign-in and the
 6. **Private requests.**
    - Proved: apart from the standings and the store's rules, a team's requests are only opened for its members. No route or job lets anyone else change them.
    - Proved: the replies of rule 4 depend on a rival's requests only through its points and the number of challenges that it has solved.
-   - Only tested: the same of the other routes, and that joining a team takes its code.
+   - Only tested: the same of the other routes.
+7. **No banned words.**
+   - Proved: no word that a new hunt's language can spell, with any of its endings, contains a string on the list.
+8. **Distinct names.**
+   - Proved: no route or job saves a new team whose name counts as the same as another's in its hunt, or a new name or title that counts as illegible.
+   - Only tested: which names count as the same, and which as illegible, and that other names are accepted.
+9. **Removal.**
+   - Proved: no route or job lets anyone but an earlier teammate remove a member, or removes one without changing the team's code, unless they've deleted their own account. That a fresh code differs from the last is checked each time. Only a team's members can change its code, and whoever joins is its newest member.
+   - Proved: a removed member is on no team, so rules 4 and 6 shut them out. Only they can put themselves on a team again, and the route for joining takes that team's current code, which it compares by hash.
+   - Proved: nobody with a removal on record enters another team in that hunt. That the record is kept is only tested.
+   - Only tested: a removed member can't get an old reply by repeating a request, an earlier teammate can always remove a later one, and no earlier code comes back.
+10. **Saved hunts.**
+    - Only tested: the server starts on data from an earlier release, in src/old_release, and shows the same tablets, team, reports and standings.
 
 The store also checks its proved rules on every change. The quotas on hunts, teams and members are only checked there, at run time.
 
