@@ -104,9 +104,9 @@ The numbers are those of the rules in NOTES.md. The proofs trust sign-in and the
    - Only tested: which names count as the same, and which as illegible, and that other names are accepted.
 9. **Removal.**
    - Proved: no route or job lets anyone but an earlier teammate remove a member, or removes one without changing the team's code, unless they've deleted their own account. That a fresh code differs from the last is checked each time. Only a team's members can change its code, and whoever joins is its newest member.
-   - Proved: a removed member is on no team, so rules 4 and 6 shut them out. Only they can put themselves on a team again, and the route for joining takes that team's current code, which it compares by hash.
+   - Proved: whoever has lost their place is shut out, by rules 4 and 6. Only they can put themselves on a team again, and the route for joining takes that team's current code, which it compares by hash.
    - Proved: nobody with a removal on record enters another team in that hunt. That the record is kept is only tested.
-   - Only tested: a removed member can't get an old reply by repeating a request, an earlier teammate can always remove a later one, and no earlier code comes back.
+   - Only tested: a removed member can't get an old reply by repeating a request, the route does remove the later teammate that it's asked to, and no earlier code comes back.
 10. **Saved hunts.**
     - Only tested: the server starts on data from an earlier release, in src/old_release, and shows the same tablets, team, reports and standings.
 
