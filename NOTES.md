@@ -1,8 +1,7 @@
 # Notes
 
 ## Open questions
-- Should asking for a new code have a rate limit, as sending the keeper a request does? Here it has none. A call with a new idempotency key stores about 400 bytes for a day, so one member on the server's own machine can store a megabyte a second. Removing a friend who keeps coming back has no limit either.
-- Should one call be able to remove several members? Here it removes one. A rival who joined with two accounts can read the new code with the second, and bring the first back before the second is removed.
+- Is it enough that a gap breaks up a banned string that would run across a fragment's words? Here it is, so "sh?t" can show, and a restored text can have "shi t", as a tablet can. In a few languages every sentence with a mirror verb has such a string, so ruling those out would refuse seeds that work today.
 
 ## Rules that must always hold
 1. I can answer every challenge with words and endings that my inscriptions have already shown.
@@ -14,7 +13,12 @@
 7. No word of a new hunt, with any of its endings, contains a banned string. The list is in src/language.stet.
 8. A new team's name differs from the others in its hunt by more than case, invisible characters, the spaces around it, or the kind and length of a run of white space.
 9. Once someone is removed from my team, they can't read or change anything of ours unless we give them the code again.
-10. Saved hunts keep their tablets, teams, reports and points.
+10. Saved hunts keep their tablets, teams, reports and points. They get no fragments, even if they haven't started.
+11. Each worn sentence has exactly one meaning. However I fill its gaps to make a grammatical sentence, even a silly one or with words not yet shown, it says the event that scores.
+12. A fragment uses only stems and endings that the tablets have shown by its day, and none of its events comes up anywhere else in the hunt. It shows no banned string, even across words.
+13. Readings are as private and final as requests, and my team has only one judged for each fragment.
+14. Nothing tells anyone before dawn whether a reading is right. Nobody gets a fragment's restored text or scene until its last night has passed.
+15. Fragments change no seed's language, tablets or challenges, and a host's seed always gives the same fragments.
 
 ## Other rules
 - Anyone may sign up, 600 an hour from one address, and host. The quotas are for each account.
@@ -28,18 +32,23 @@
 - A member has one team in a hunt, and can't leave it or switch. Nothing stops a person from having two accounts.
 - Any member can give their team a new code, in any phase. The old one is then unknown.
 - A member can remove a teammate who joined after them, in any phase, and that changes the code too. Those who joined before the order was kept count as having joined together, first.
-- A removed member is answered as an outsider is, and the hunt leaves their list and their quota. The team keeps its requests and points.
+- A removed member is answered as an outsider is, and the hunt leaves their list and their quota. The team keeps its requests, readings and points.
 - The name of a member to remove may be in any case, as when they log in.
 - A reply with a team's code isn't sent again for a repeated idempotency key. The repeat gets 409 `already_done`, even from a member who has since been removed.
 - A removed member can come back by the team's current code, as its newest member, until the hunt is over. They can't found or join another team in that hunt.
 - A new team name or hunt title is refused with 400 if it has a control character (category Cc), U+2028 to U+202E or U+2066 to U+2069, or nothing but white space and invisible characters (Unicode's default ignorable ones).
 - A name is shown as it was typed. Saved names stay, even those that would now clash or be refused.
-- The standings show everyone in a hunt each team's points, and how many challenges it has solved. Teams with equal points share a rank.
+- The standings show everyone in a hunt each team's points, how many challenges it has solved, and how many fragments it has read. Teams with equal points share a rank.
 - Days are counted from the hunt's start, which is now or within ten years. A day lasts from 1 second to 24 hours, and days pass while the server is down.
 - Any Unicode white space in a request counts as a space. A zero-width character doesn't.
-- A member can send the keeper 1,000 requests at once, unless `SEND_BURST` says otherwise, and gets 100 back each hour. More get 429.
-- While the disk is full, days don't turn and requests are refused. Those nights aren't given back.
+- A member has 1,000 sends at once, unless `SEND_BURST` says otherwise, and gets 100 back each hour. More get 429. Leaving a request, leaving or taking back a reading, asking for a new code and joining by a code each take one, even if they then get 403, 404 or 409.
+- Removal is never limited, and takes one member at a time.
+- While the disk is full, days don't turn, and new requests and readings are refused. Those nights aren't given back.
 - A request may use words that no tablet has shown yet.
-- Deleting an account takes the member off their teams. Their hunts, teams and requests stay.
+- A gap in a fragment stands for exactly one letter. Spaces and full stops aren't letters.
+- Any of a fragment's sentences may be the one with the mirror verb.
+- A reading is shown as any scene is, with a caption and each event once. Repeats count toward the three events that can be sent.
+- The host sees a fragment as a team with no reading does.
+- Deleting an account takes the member off their teams. Their hunts, teams, requests and readings stay.
 - A session lasts 90 days.
 - Quotas: a member hosts 100 hunts and plays in 100, a hunt has 500 teams, and a team has 50 members. A title or a team's name has 200 bytes, and a request 1,000.
