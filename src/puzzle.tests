@@ -1,3 +1,4 @@
+import codec
 import server/rules
 import server/saved_state
 import server/saved_state_disk
@@ -60,6 +61,20 @@ test "a seed gives the puzzle that it gave in earlier releases" {
   redrawn = Puzzle("hal", 77)
   expect redrawn.challenges[89].answer_in(redrawn.language)
     == "sazuru vekegutu gagatakhi diderakhi. zesigga thekatguva rakhrathi. zusiga revatguka thuzigratu."
+}
+
+// The hash is from the last release that had no fragments.
+test "a hundred seeds keep their languages, tablets and challenges" {
+  var written = ""
+  for seed in 0..100 {
+    puzzle = Puzzle("hal", seed)
+    written.add(puzzle.language.draft.sounds.values().join(" "))
+    for tablet in puzzle.tablets.flat_map(day => day) { written.add(puzzle.language.write(tablet)) }
+    for challenge in puzzle.challenges { written.add(challenge.answer_in(puzzle.language)) }
+  }
+
+  expect codec.hex(sha256.sha256(written))
+    == "881a49e95d63b1672c5d1e3372b043a8eef2d1d232a6fd51c92671d3b5bb34f8"
 }
 
 test "the seeds that once gave obscene tablets give clean ones, and always the same" {
