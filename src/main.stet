@@ -19,6 +19,7 @@ import ./privacy
 import ./puzzle { Puzzle }
 import ./requests
 import ./results
+import ./sends
 import ./state { database }
 import ./tablets
 import ./teams
@@ -88,7 +89,7 @@ pub fn main() {
   system.private_file_modes()  // so that this machine's other users can't read what it saves
   host = settings.host("HOST") else "127.0.0.1"
   port = settings.port("PORT") else 8080
-  send_limit = requests.SendLimit { burst: settings.int("SEND_BURST", 1, 1_000_000) else 1_000 }
+  send_limit = sends.Limit { burst: settings.int("SEND_BURST", 1, 1_000_000) else 1_000 }
 
   http_config = http.Config { max_body: 65_536 }
 

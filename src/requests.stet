@@ -1,9 +1,7 @@
 // The routes for reading the challenges, sending the keeper requests, and seeing what he did.
 import error
 import json { Json }
-import settings
 import server/http { Request, Response, SignedIn }
-import server/rate
 import server/saved_state { Tx }
 import server/verbs { Verbs }
 import ./access
@@ -12,6 +10,7 @@ import ./calendar { Today }
 import ./challenges { Challenge }
 import ./keeper { Confusion }
 import ./scenes { SceneView }
+import ./sends
 import ./state { database, is_judged_fairly, State }
 
 pub fn add_routes(edit router: http.Router<Text>) {
@@ -173,14 +172,6 @@ pub spec fn challenge_in(state: State, hunt: Str, number: Int) -> Challenge? {
 
 data NewRequest is Json { text: RequestText }
 
-// No quota counts a request that replaces another, but its reply may be kept for a day, for
-// retries.
-pub data SendLimit { burst: Int }
-
-fn SendLimit.rate(self) -> rate.Rate {
-  rate.Rate { name: "requests to the keeper", n: 100, per: 1h, burst: @burst }
-}
-
 fn leave_request(
   caller: SignedIn<Text>,
   request: Request,
@@ -188,7 +179,7 @@ fn leave_request(
   number: Int,
   new: NewRequest,
 ) -> Response {
-  rate.enforce(settings.Given<SendLimit>.get().rate(), caller.id)
+  sends.spend(caller)
 
   // A retry gets its first reply without running the change, so a member who has since been removed
   // has to be refused here.

@@ -10,6 +10,7 @@ import server/verbs { Verbs }
 import ./access { Player }
 import ./calendar { phase_of }
 import ./names
+import ./sends
 import ./state { code_hash, database, NewName, Place, State, Team }
 
 pub fn add_routes(edit router: http.Router<Text>) {
@@ -55,6 +56,7 @@ fn found(caller: SignedIn<Text>, request: Request, hunt: Str, new: NewTeam) -> R
 data Invitation is Json { code: Text }
 
 fn join(caller: SignedIn<Text>, request: Request, hunt: Str, invitation: Invitation) -> Response {
+  sends.spend(caller)
   database.write(request, caller, (state, tx) => {
     http.json_of(200, join_by_code(edit state, edit tx, hunt, invitation.code))
   })
@@ -90,6 +92,7 @@ fn enter(edit state: State, edit tx: Tx, hunt: Str, team: Str) -> TeamView {
 }
 
 fn change_code(caller: SignedIn<Text>, request: Request, hunt: Str) -> Response {
+  sends.spend(caller)
   database.write(request, caller, (state, tx) => {
     replace_code(edit state, access.player_in(state, tx, hunt))
     http.json_of(200, view_after_change(state, edit tx, hunt))
@@ -98,6 +101,7 @@ fn change_code(caller: SignedIn<Text>, request: Request, hunt: Str) -> Response 
 
 data Removal is Json { name: Text }
 
+// This takes no send, so that a member who has none left can still shut a rival out.
 fn remove(caller: SignedIn<Text>, request: Request, hunt: Str, removal: Removal) -> Response {
   database.write(request, caller, (state, tx) => {
     player = access.player_in(state, tx, hunt)
