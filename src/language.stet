@@ -55,6 +55,8 @@ pub fn Language.of(take draft: Draft) -> Language? {
   Language { draft, dictionary }
 }
 
+pub fn Language.words_by_spelling(self) -> read Map<Text, Word> { @dictionary }
+
 // Adding to this list changes the hunts that some seeds give.
 const banned_strings: List<Text> = [
   "shit", "nazi", "rape", "nigg", "niga", "niger", "negro", "kike", "paki", "dago", "pedo", "penis",
@@ -125,9 +127,18 @@ pub fn Language.write(self, sentence: Sentence) -> Text {
   claim @spells(result, sentence)
   claim every byte in result.bytes { byte is 'a'..='z' | ' ' }
 
-  spellings = @draft.grammar.words(sentence).map(word => @draft.spell(word))
+  spellings = @spellings(sentence)
   proof joined_words_split(spellings)
   spellings.join(" ")
+}
+
+// The same, with any text between the words, or none.
+pub fn Language.write_with(self, sentence: Sentence, separator: Str) -> Text {
+  @spellings(sentence).join(separator)
+}
+
+fn Language.spellings(self, sentence: Sentence) -> List<Text> {
+  @draft.grammar.words(sentence).map(word => @draft.spell(word))
 }
 
 pub type Reading = sentence(Sentence) | unknown_word(Text) | ungrammatical
