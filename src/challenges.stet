@@ -96,7 +96,7 @@ pub fn set_challenges(
 // A day's first challenge has one event. The others have up to two from day 10, and three from 20.
 fn event_count(day: Day, slot: Int) -> Int { 1 + min(slot, day / 10) }
 
-fn morphemes_on(grammar: Grammar, days: [List<Sentence>]) -> List<Morpheme> {
+pub fn morphemes_on(grammar: Grammar, days: [List<Sentence>]) -> List<Morpheme> {
   claim every morpheme in result { is_shown(grammar, days, morpheme) }
 
   shown = days.flat_map(tablets => tablets.flat_map(tablet => grammar.morphemes_in(tablet)))

@@ -77,6 +77,12 @@ pub fn Language.has_banned_word(self) -> Bool {
   @dictionary.any((text, _) => banned_strings.any(banned => text.contains(banned)))
 }
 
+// Whether the text has a banned string, even across a space or a full stop.
+pub fn shows_banned_string(text: Str) -> Bool {
+  run_together = text.bytes.filter(byte => byte is not ' ' | '.')
+  banned_strings.any(banned => run_together.contains(banned))
+}
+
 fn all_words() -> List<Word> {
   claim every word: Word { result.has(word) }
 

@@ -52,3 +52,8 @@ test "each string on the owner's list is banned" {
     expect Language.of(draft)?.has_banned_word() == true
   }
 }
+
+test "a banned string shows across words and sentences, but not across a gap" {
+  expect shows_banned_string(each("k?rapemu.", "k?ra pemu.", "k?ra. pemu."))
+  expect not shows_banned_string(each("kor?pemu.", "kora?pemu.", ""))
+}

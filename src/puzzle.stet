@@ -1,10 +1,11 @@
-// All that a hunt's seed gives: the language, the tablets and the challenges. The fields are
-// private, and each method gives out only what has come to light by `today`.
+// All that a hunt's seed gives: the language, the tablets, the challenges and the fragments. The
+// fields are private, and each method gives out only what has come to light by `today`.
 import random
 import sha256
 import server/store
 import ./calendar { Day, Today, days_in_hunt, phase_of }
 import ./challenges { Challenge, has_three_a_day, is_taught, set_challenges }
+import ./fragments { Fragment, make_fragments }
 import ./grammar { Sentence, scene_of }
 import ./invention { invent_language }
 import ./keeper { Inscription, Outcome }
@@ -13,7 +14,13 @@ import ./lessons { plan_tablets }
 
 // This is saved in place of the seed, so that a release that invents or teaches differently leaves
 // running hunts as they are.
-pub type Puzzle { language: Language, tablets: List<List<Sentence>>, challenges: List<Challenge> }
+pub type Puzzle {
+  language: Language,
+  tablets: List<List<Sentence>>,
+  challenges: List<Challenge>,
+  // A hunt that was saved before there were fragments has none.
+  fragments: List<Fragment> = [],
+}
   claim @tablets.size == days_in_hunt
 
 pub Puzzle is store.Row
@@ -40,7 +47,10 @@ pub fn Puzzle.new(host: Str, seed: Int) -> Puzzle {
   language = invent_language(edit rng)
   tablets = plan_tablets(edit rng, language.draft.grammar)
   challenges = set_challenges(edit rng, language.draft.grammar, tablets)
-  Puzzle { language, tablets, challenges }
+
+  // These are drawn last, so that a seed gives the rest as it did before there were any.
+  fragments = make_fragments(edit rng, language, tablets, challenges)
+  Puzzle { language, tablets, challenges, fragments }
 }
 
 // Returns none for a day that hasn't come.

@@ -77,6 +77,17 @@ test "a hundred seeds keep their languages, tablets and challenges" {
     == "881a49e95d63b1672c5d1e3372b043a8eef2d1d232a6fd51c92671d3b5bb34f8"
 }
 
+test "a seed keeps its fragments" {
+  expect Puzzle("hal", 42).fragments[25].text()
+    == "bat?ikhm?pi?ubl?thukh????. bupa?ap??i?u?th?bat?ikhme??. ??a?hlupib?mi?t??epupe?u."
+}
+
+test "a seed has fragments even if each of day 18's mirror verbs makes a banned string" {
+  fragments = Puzzle("hal", each(1748, 5636, 9823)).fragments
+  expect fragments.size == 26
+  for fragment in fragments { expect banned_in(fragment.text().replace(" ", "")) == [] }
+}
+
 test "the seeds that once gave obscene tablets give clean ones, and always the same" {
   seed = each(77, 40, 210)
   puzzle = Puzzle("hal", seed)

@@ -36,6 +36,8 @@ fn can_only_say(language: Language, worn: [u8], separator: Str, event: Event) ->
 
 // Every list of words that the text could have been, whether or not it's grammatical.
 fn fillings(language: Language, worn: [u8], separator: Str) -> List<List<Word>> {
+  claim terminates
+
   var found = List<List<Word>>()
   for spelling, word in language.words_by_spelling() {
     rest = skip_over(worn, spelling) else continue
