@@ -1,7 +1,7 @@
 // Makes the worn texts that teams have to read.
 import random { Rng }
 import ./calendar { Day, days_in_hunt }
-import ./challenges { Challenge, morphemes_on }
+import ./challenges { Challenge, morphemes_on, nights_open }
 import ./grammar { Grammar, Morpheme, Sentence, Verb, scene_of }
 import ./invention { NothingFits, max_draws }
 import ./language { Language, shows_banned_string }
@@ -21,7 +21,17 @@ pub data Fragment { day: Day, lines: List<Line> }
 
 pub fn Fragment.text(self) -> Text { @lines.map(line => "{line.worn}.").join(" ") }
 
+pub fn Fragment.restored_in(self, language: Language) -> Text {
+  @lines.map(line => "{language.write(line.sentence)}.").join(" ")
+}
+
 pub fn Fragment.scene(self) -> Scene { Scene { events: @lines.map(line => line.sentence.event) } }
+
+pub fn Fragment.last_day(self) -> Day {
+  claim result == min(@day + 2, 30)
+
+  min(@day + nights_open - 1, days_in_hunt)
+}
 
 // `tablets` has the sentences of each day.
 pub fn make_fragments(

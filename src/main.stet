@@ -18,6 +18,7 @@ import ./hunts
 import ./privacy
 import ./puzzle { Puzzle }
 import ./requests
+import ./restoration
 import ./results
 import ./sends
 import ./state { database }
@@ -73,6 +74,7 @@ fn add_routes(edit router: http.Router<Text>) {
   teams.add_routes(edit router)
   tablets.add_routes(edit router)
   requests.add_routes(edit router)
+  restoration.add_routes(edit router)
   results.add_routes(edit router)
   router.health("/healthz", () => true)
 }

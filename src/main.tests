@@ -2,7 +2,7 @@
 import json
 import server/access_test { Customer }
 import server/request_search
-import server/scenarios { day, wait }
+import server/scenarios { day, move_clock, wait }
 import server/two_worlds
 import ./playing {
   answers, start_game, found_team, host_hunt, join_team, log_in, pass_nights, rehearse,
@@ -12,9 +12,15 @@ import ./playing {
 // A customer here is a host and a team that plays in their hunt.
 fn set_up_customer(name: Str) -> Customer {
   (founder, friend, host) = (sign_up(name), sign_up("{name}friend"), sign_up("{name}host"))
+
+  // The hunt has to reach its first fragment, without another customer's moving on.
+  move_clock(day * -4)
   hunt = host_hunt(host)
   _ = join_team(friend, hunt, found_team(founder, hunt, "{name}team").text_at("code"))
   _ = send(founder, hunt, 1, "{name}request")
+  pass_nights(4)
+  _ = send(founder, hunt, 13, "{name}request")
+  _ = founder.get("{hunt}/fragments/5")
 
   // The test copies this removal, so the guest comes back, and someone else is the leaver.
   (guest, spy) = (sign_up("{name}guest"), sign_up("{name}spy"))
@@ -77,15 +83,18 @@ test "until morning, nobody else can tell a team's right request from a wrong on
 // what else was tried.
 test "after the morning, others learn nothing of a team's requests but its totals" with scenarios {
   set_time_limit(10m)
-  nights = each(1, 30)
+
+  // After a month, a run has room for only one outsider's calls.
+  (nights, watcher) = (each(1, 30), each(0..3))
   two_worlds.run(with_many_sends, worlds => {
     (hal, ann, hunt) = start_game()
     (bo, right) = (sign_up("bo"), answers())
     _ = found_team(bo, hunt, "Larks")
     _ = send(bo, hunt, 1, right[0])
+    outsiders = [bo, hal, scenarios.anonymous()]
     _ = worlds.secretly_either(
       owner: ann,
-      outsiders: [bo, hal, scenarios.anonymous()],
+      outsiders: [outsiders[watcher]],
       () => send(ann, hunt, 1, right[0]),
       () => {
         _ = send(ann, hunt, 1, right[2])

@@ -91,6 +91,25 @@ pub fn Puzzle.carry_out(self, request: Str, challenge: Challenge) -> Outcome {
   keeper.carry_out(@language, request, challenge.goal())
 }
 
+// The fragments that have been found so far, in order.
+pub fn Puzzle.fragments_by_day(self, today: Today) -> Map<Int, Fragment> {
+  claim every day, fragment in result { fragment.day == day and day <= today }
+
+  var found = Map<Int, Fragment>()
+  for fragment in @fragments {
+    if fragment.day <= today { found[fragment.day] = fragment }
+  }
+
+  found
+}
+
+// Returns none until the fragment's last night has passed.
+pub fn Puzzle.restore(self, fragment: Fragment, today: Today) -> Text? {
+  claim (result is not none) == (today > min(fragment.day + 2, 30))
+
+  if today > fragment.last_day() { fragment.restored_in(@language) } else { none }
+}
+
 // Returns none until the hunt is over.
 pub fn Puzzle.revealed_language(self, today: Today) -> read Language? {
   claim (result is not none) == (today > days_in_hunt)

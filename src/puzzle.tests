@@ -177,12 +177,14 @@ test "not even a team's own members can tell its verdict, or anything that's sti
   expect puzzle.carry_out(request, challenge) is :as_requested(_)
   expect puzzle.with_other_future().carry_out(request, challenge) is :not_understood(_)
 
+  // The calls of all three outsiders are more than one run can hold.
+  is_team = each(true, false)
   two_worlds.run(with_planter, worlds => {
     (hal, ann, bo, cy) = (sign_up("hal"), sign_up("ann"), sign_up("bo"), sign_up("cy"))
     hosts = "{id_of("hal")} {id_of("cy")}"
     _ = worlds.secretly_either(
       owner: cy,
-      outsiders: [ann, bo, hal],
+      outsiders: if is_team { [ann, bo] } else { [hal] },
       () => plant("own {hosts}", cy),
       () => plant("other {hosts}", cy),
     )

@@ -28,6 +28,50 @@ pub fn Student.ways_to_say(self, event: Event) -> List<Text> {
   [plain, mirrored]
 }
 
+// Each event that some way of filling the sentence's gaps would tell, however silly.
+pub fn Student.meanings_of(self, worn: Str, separator: Str) -> List<Event> {
+  var events = List<Event>()
+  (subjects, objects) = (@groups_in(worn, "subject"), @groups_in(worn, "object"))
+  (takers, givers) = (@groups_in(worn, "to"), @groups_in(worn, "from"))
+  for action in "watch lead chase carry wash hide give sell lend show".words() {
+    verbs = [copy action, mirror_of(action) else action]
+    if not verbs.any(verb => fits_somewhere(worn, @verbs[verb])) { continue }
+    for subject in subjects {
+      for object in objects {
+        if action is "give" | "sell" | "lend" | "show" {
+          for recipient in takers {
+            events.push_unique(Event { agent: subject, action, object, recipient })
+          }
+
+          for agent in givers {
+            events.push_unique(Event { agent, action, object, recipient: subject })
+          }
+        } else {
+          events.push_unique(Event { agent: subject, action, object, recipient: none })
+          events.push_unique(Event { agent: object, action, object: subject, recipient: none })
+        }
+      }
+    }
+  }
+
+  events.filter(event => @ways_to_say(event).any(text => fits(worn, text.replace(" ", separator))))
+}
+
+fn Student.groups_in(self, worn: Str, role: Str) -> List<Group> {
+  groups =
+    @nouns.keys().flat_map(noun => "one two many".words().map(count => Group { noun, count }))
+  groups.filter(group => fits_somewhere(worn, @noun(group, role)))
+}
+
+fn fits_somewhere(worn: Str, word: Str) -> Bool {
+  any at in 0..=worn.size - word.size { fits(worn[at..at + word.size], word) }
+}
+
+pub fn fits(worn: Str, text: Str) -> Bool {
+  worn.size == text.size
+    and every at, byte in text.bytes { worn[at] == byte or (worn[at] == '?' and byte != ' ') }
+}
+
 fn mirror_of(action: Str) -> Text? {
   match action {
     "lead" => "follow"

@@ -61,3 +61,14 @@ test "a saved team can change its code, though its name would now be refused" wi
     for name in ["cy", "di"] { expect new_code(log_in(name), hunt).status() == 200 }
   })
 }
+
+test "a saved hunt never has a fragment" with scenarios {
+  with_old_data(() => {
+    ann = log_in("ann")
+    for nights in [3, 26] {
+      pass_nights(nights)
+      expect ann.get("{hunt}/fragments").body == `{"fragments":[]}`
+      expect ann.get("{hunt}/fragments/5").status() == 404
+    }
+  })
+}

@@ -35,6 +35,7 @@ fn can_only_say(language: Language, worn: [u8], separator: Str, event: Event) ->
 }
 
 // Every list of words that the text could have been, whether or not it's grammatical.
+// allow(deep-input): there's one call for each word of a sentence that the server wrote
 fn fillings(language: Language, worn: [u8], separator: Str) -> List<List<Word>> {
   claim terminates
 
