@@ -1,6 +1,6 @@
 // Makes the worn texts that teams have to read.
 import random { Rng }
-import ./calendar { Day, days_in_hunt }
+import ./calendar { Day, Today, days_in_hunt }
 import ./challenges { Challenge, morphemes_on, nights_open }
 import ./grammar { Grammar, Morpheme, Sentence, Verb, scene_of }
 import ./invention { NothingFits, max_draws }
@@ -31,6 +31,13 @@ pub fn Fragment.last_day(self) -> Day {
   claim result == min(@day + 2, 30)
 
   min(@day + nights_open - 1, days_in_hunt)
+}
+
+// What a right reading earns if it's left on this night, which is one of the fragment's three.
+pub fn Fragment.worth(self, night: Today) -> Int {
+  claim if @day <= night <= @day + 2 { result == @lines.size * [3, 2, 1][night - @day] }
+
+  @lines.size * (nights_open - (night - @day))
 }
 
 // `tablets` has the sentences of each day.

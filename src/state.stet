@@ -9,6 +9,7 @@ import ./calendar { Calendar, Today, days_in_hunt, phase_of }
 import ./challenges { Challenge }
 import ./names { is_legible }
 import ./puzzle { Puzzle }
+import ./readings { Reading }
 
 pub type Name = Text
   where 1 <= it.size <= 200 and not it.is_blank(), "must have 1 to 200 bytes, and not be blank"
@@ -76,6 +77,8 @@ pub type State {
   pub removals: store.Table<(Text, Text), Text, store.OnDisk> = store.Table(),
   // By hunt, team and challenge number. The `Private` owner is the team's id.
   pub attempts: store.Table<(Text, Text, Int), Private<Attempts>, store.OnDisk> = store.Table(),
+  // By hunt, team and the fragment's day. The `Private` owner is the team's id.
+  pub readings: store.Table<(Text, Text, Int), Private<Reading>, store.OnDisk> = store.Table(),
 }
 
 pub State is store.Tables
@@ -102,7 +105,7 @@ pub fn State.pass_nights(edit self, edit tx: Tx, hunt_id: Str) {
 // are playing in them.
 pub fn State.remove_member(edit self, edit tx: Tx, _member_id: Str) {
   // A new table won't compile until it's listed here.
-  State { hunts: _, puzzles: _, teams: _, players: _, removals: _, attempts: _ } = self
+  State { hunts: _, puzzles: _, teams: _, players: _, removals: _, attempts: _, readings: _ } = self
   _ = @players.remove_range(:under(tx.user_id))
   _ = @removals.remove_range(:under(tx.user_id))
 }
@@ -112,7 +115,8 @@ pub State is saved_state.Stored {
 
   fn rules(before: State, after: State, edit tx: Tx) {
     // A new table won't compile until it's listed here.
-    State { hunts: _, puzzles: _, teams: _, players: _, removals: _, attempts: _ } = after
+    State { hunts: _, puzzles: _, teams: _, players: _, removals: _, attempts: _, readings: _ } =
+      after
     guard_quotas(before, after, edit tx)
 
     // These are proved for every route and job, as well as checked.
@@ -248,6 +252,32 @@ pub State is saved_state.Stored {
       judged_fairly,
     )
     proved require kept_judged_fairly
+
+    own_readings = after.readings.all_changes(before.readings, ((hunt, team, _), _, row) => {
+      after.players.get((tx.user_id, hunt))?.team == team and (row is none or row?.owner == team)
+    })
+
+    kept_own_readings = tx.keeps_rule("only a team's members change its readings", own_readings)
+    proved require kept_own_readings
+
+    before_dawn = after.readings.all_changes(before.readings, ((id, _, _), old_row, _) => {
+      hunt = after.hunts.get(id) else return false
+      night_of(old_row else return true) >= hunt.calendar.advanced_to(tx.now).today
+    })
+
+    kept_before_dawn = tx.keeps_rule("a reading is final once its dawn has come", before_dawn)
+    proved require kept_before_dawn
+
+    while_open = after.readings.all_changes(before.readings, ((id, _, day), _, new_row) => {
+      night = night_of(new_row else return true)
+      hunt = after.hunts.get(id) else return false
+      puzzle = after.puzzles.get(id) else return false
+      fragment = puzzle.fragments_by_day(night).get(day) else return false
+      night == hunt.calendar.advanced_to(tx.now).today and night <= fragment.last_day()
+    })
+
+    kept_while_open = tx.keeps_rule("a reading is for tonight, and an open fragment", while_open)
+    proved require kept_while_open
   }
 }
 
@@ -299,4 +329,9 @@ fn reports_in(row: Private<Attempts>?, today: Today) -> List<Attempt> {
   stored = row else return []
   sent = stored.read(private_rows.read_as(stored.owner)) else panic("its owner can read a row")
   sent.reports(today)
+}
+
+fn night_of(stored: Private<Reading>) -> Today {
+  reading = stored.read(private_rows.read_as(stored.owner)) else panic("its owner can read a row")
+  reading.day
 }

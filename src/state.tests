@@ -249,3 +249,45 @@ test "a request is for tonight, and for a challenge that's open" {
   last = challenge_number(12)
   expect not is_allowed(before, "ann", state => put_request(edit state, 5, 12, last))
 }
+
+fn with_ann_on_day(day: Int) -> State {
+  var state = with_ann_on_owls()
+  set_day(edit state, day)
+  state
+}
+
+fn put_reading(edit state: State, fragment: Int, night: Int, owner: Str = "owls") {
+  reading = Reading { day: night, events: challenge_number(1).goal().events }
+  state.readings.put(("h", "owls", fragment), Private(owner, reading))
+}
+
+fn take_back(edit state: State) { state.readings.remove(("h", "owls", 5)) }
+
+test "only a team's members change its readings" {
+  var before = with_ann_on_day(5)
+  before.players.put(("bo", "h"), Place { team: "larks", arrival: 1 })
+  expect not is_allowed(before, "ann", state => put_reading(edit state, 5, 5, owner: "larks"))
+
+  member = each("ann", "bo", "hal", "")
+  expect is_allowed(before, member, state => put_reading(edit state, 5, 5)) == (member == "ann")
+  put_reading(edit before, 5, 5)
+  expect is_allowed(before, member, take_back) == (member == "ann")
+}
+
+test "a reading is final once its dawn has come, even before the day is saved" {
+  var before = with_ann_on_day(5)
+  put_reading(edit before, 5, 5)
+  expect is_allowed_at(dawn_of(6) - 1ms, before, "ann", take_back)
+  expect not is_allowed_at(dawn_of(6), before, "ann", take_back)
+
+  set_day(edit before, 6)
+  expect not is_allowed(before, "ann", take_back)
+  expect not is_allowed(before, "ann", state => put_reading(edit state, 5, 6))
+}
+
+test "a reading is for tonight, and an open fragment" {
+  (before, fragment, night) = (with_ann_on_day(8), each(4, 5, 6, 8, 9), each(7, 8, 9))
+  expect is_allowed(before, "ann", state => put_reading(edit state, fragment, night))
+    == (night == 8 and 6 <= fragment <= 8)
+  expect not is_allowed_at(dawn_of(9), before, "ann", state => put_reading(edit state, fragment, 8))
+}

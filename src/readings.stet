@@ -1,0 +1,30 @@
+// One team's reading of one fragment, and the points that it earns.
+//
+// No verdict is saved. A reading isn't compared with its fragment until the day has changed, so
+// before dawn there's nothing to give away.
+import ./calendar { Day, Today }
+import ./fragments { Fragment }
+import ./scenes { Event, Scene }
+
+pub type Events = List<Event> where 1 <= it.size <= 3
+
+// `day` is when it was left.
+pub data Reading { day: Day, events: Events }
+
+pub fn Reading.scene(self) -> Scene { Scene { events: @events } }
+
+pub type Status = open | read | misread | closed
+
+pub fn status_of(fragment: Fragment, left: Reading?, today: Today) -> Status {
+  if left is some(reading) and reading.day < today {
+    return if reading.scene().is_same_as(fragment.scene()) { :read } else { :misread }
+  }
+
+  if fragment.day <= today <= fragment.last_day() { :open } else { :closed }
+}
+
+// The points that the reading has won, or none unless it has been judged right.
+pub fn win_for(fragment: Fragment, left: Reading?, today: Today) -> Int? {
+  reading = try left
+  if status_of(fragment, left, today) is :read { fragment.worth(reading.day) } else { none }
+}
