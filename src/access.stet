@@ -7,6 +7,7 @@ import ./attempts { Attempts }
 import ./calendar { Today }
 import ./challenges { challenges_in_hunt }
 import ./puzzle { Puzzle }
+import ./readings { Reading }
 import ./state { Place, State, Team }
 
 // A member, as part of their team in one hunt.
@@ -83,6 +84,44 @@ pub spec fn own_attempts(state: State, member: Str, hunt: Str, challenge: Int) -
 spec fn team_attempts(state: State, hunt: Str, team: Str, challenge: Int) -> Attempts {
   stored = state.attempts.row((hunt, team, challenge)) else return Attempts()
   stored.read(private_rows.read_as(team)) else Attempts()
+}
+
+pub fn Player.reading(self, state: State, fragment: Int) -> Reading? {
+  claim result == team_reading(state, @hunt, @reader.owner, fragment)
+
+  @open(try state.readings.get((@hunt, @reader.owner, fragment)))
+}
+
+pub fn Player.save_reading(self, edit state: State, fragment: Int, take left: Reading?) {
+  key = (copy @hunt, copy @reader.owner, fragment)
+  match take left {
+    some(reading) => state.readings.put(key, Private(@reader.owner, reading))
+    none => state.readings.remove(key)
+  }
+}
+
+// The reading that the caller's team has left for a fragment. The host has none.
+pub fn reading_for(state: State, caller: SignedIn<Text>, hunt: Str, fragment: Int) -> Reading? {
+  claim succeeds == takes_part(state, caller.id, hunt)
+  claim if succeeds { result == visible_reading(state, caller.id, hunt, fragment) }
+
+  if is_host(state, caller.id, hunt) { return none }
+  player_for(state, caller, hunt).reading(state, fragment)
+}
+
+pub spec fn visible_reading(state: State, member: Str, hunt: Str, fragment: Int) -> Reading? {
+  is_hosting = state.hunts.row(hunt)?.host == member
+  if is_hosting { none } else { own_reading(state, member, hunt, fragment) }
+}
+
+pub spec fn own_reading(state: State, member: Str, hunt: Str, fragment: Int) -> Reading? {
+  place = try state.players.row((member, hunt))
+  team_reading(state, hunt, place.team, fragment)
+}
+
+spec fn team_reading(state: State, hunt: Str, team: Str, fragment: Int) -> Reading? {
+  stored = try state.readings.row((hunt, team, fragment))
+  stored.read(private_rows.read_as(team))
 }
 
 // Fails unless the change's member may found or join a team in this hunt.

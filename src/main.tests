@@ -6,8 +6,9 @@ import server/scenarios { day, move_clock, wait }
 import server/two_worlds
 import ./playing {
   answers, start_game, found_team, host_hunt, join_team, log_in, pass_nights, rehearse,
-  remove_teammate, send, sign_up, with_many_sends, with_server,
+  remove_teammate, send, send_reading, sign_up, silly_event, with_many_sends, with_server,
 }
+import ./scenes
 
 // A customer here is a host and a team that plays in their hunt.
 fn set_up_customer(name: Str) -> Customer {
@@ -20,7 +21,10 @@ fn set_up_customer(name: Str) -> Customer {
   _ = send(founder, hunt, 1, "{name}request")
   pass_nights(4)
   _ = send(founder, hunt, 13, "{name}request")
-  _ = founder.get("{hunt}/fragments/5")
+
+  // The test can't make up an event with a recipient, and would search for minutes.
+  gift = scenes.Event { ..silly_event, action: :give, recipient: silly_event.agent }
+  for event in [silly_event, gift] { _ = send_reading(founder, hunt, 5, [event]) }
 
   // The test copies this removal, so the guest comes back, and someone else is the leaver.
   (guest, spy) = (sign_up("{name}guest"), sign_up("{name}spy"))

@@ -4,6 +4,7 @@ import json
 import server/scenarios { Reply, TestClient, anonymous, as_user, day, move_clock, wait }
 import ./main
 import ./puzzle { Puzzle }
+import ./scenes { Event, Group }
 
 pub fn with_server(scenario: fn()) { scenarios.run(main.main, scenario) }
 
@@ -86,4 +87,25 @@ pub fn answers() -> List<Text> {
 
 pub fn send(player: TestClient, hunt: Str, number: Int, text: Str) -> Reply {
   player.put("{hunt}/challenges/{number}/request", json.object().put("text", text).finish())
+}
+
+// No fragment has this, since goods never act.
+pub const silly_event = Event {
+  agent: Group { noun: :jar, count: :one },
+  action: :watch,
+  object: Group { noun: :fig, count: :one },
+}
+
+// The events of each fragment of that hunt, by its day.
+pub fn right_readings() -> Map<Int, List<Event>> {
+  found = Puzzle(id_of("hal"), 1).fragments_by_day(31)
+  Map.of(found.keys(), key => (key, found[key].scene().events))
+}
+
+pub fn send_reading(player: TestClient, hunt: Str, fragment: Int, events: [Event]) -> Reply {
+  player.put("{hunt}/fragments/{fragment}/reading", "\{\"events\":{json.encode(events)}\}")
+}
+
+pub fn take_back(player: TestClient, hunt: Str, fragment: Int) -> Reply {
+  player.delete("{hunt}/fragments/{fragment}/reading")
 }

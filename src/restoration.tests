@@ -1,9 +1,30 @@
-import server/scenarios
+import server/scenarios { TestClient, kill, move_clock, start, wait }
 import ./banned { banned_in }
-import ./playing { pass_nights, refusal, rehearse, sign_up, start_game, with_server }
+import ./playing {
+  found_team, join_team, pass_nights, refusal, rehearse, remove_teammate, right_readings,
+  send_reading, sign_up, silly_event, start_game, take_back, with_server,
+}
+import ./scenes { Event }
 import ./student { Student }
 
 fn has_field(reply: scenarios.Reply, name: Str) -> Bool { reply.body.contains("\"{name}\":") }
+
+fn outline(fragment: scenarios.Reply) -> Text {
+  var text = "{fragment.text_at("status")}, {fragment.int_at("points")} points"
+  if has_field(fragment, "worth_tonight") { text.add(", worth {fragment.int_at("worth_tonight")}") }
+  text
+}
+
+fn expect_shut_out(client: TestClient, hunt: Str, day: Int) {
+  for reply in [
+    client.get("{hunt}/fragments"),
+    client.get("{hunt}/fragments/{day}"),
+    send_reading(client, hunt, day, [silly_event]),
+    take_back(client, hunt, day),
+  ] {
+    expect refusal(reply) == "403 no_team"
+  }
+}
 
 test "the first fragment is found on day 5, and restored on day 8" with scenarios {
   with_server(() => {
@@ -11,17 +32,18 @@ test "the first fragment is found on day 5, and restored on day 8" with scenario
     pass_nights(3)
     expect ann.get("{hunt}/fragments").body == `{"fragments":[]}`
     expect ann.get("{hunt}/fragments/5").status() == 404
+    expect send_reading(ann, hunt, 5, [silly_event]).status() == 404
 
     pass_nights(1)
     found = ann.get("{hunt}/fragments/5")
     expect found.text_at("text").count(".") == 1 and found.int_at("last_day") == 7
+    expect outline(found) == "open, 0 points, worth 3"
+    expect refusal(send_reading(hal, hunt, 5, [silly_event])) == "403 no_team"
     expect hal.get("{hunt}/fragments").json_at("fragments") == "[{found.body}]"
     for day in [-1, 0, 4, 6, 31] { expect ann.get("{hunt}/fragments/{day}").status() == 404 }
 
     outsider = sign_up("cy")
-    for page in ["fragments", "fragments/5", "fragments/31"] {
-      expect refusal(outsider.get("{hunt}/{page}")) == "403 no_team"
-    }
+    for day in [5, 31] { expect_shut_out(outsider, hunt, day) }
 
     for today in 5..=8 {
       for client in [ann, hal] {
@@ -31,6 +53,146 @@ test "the first fragment is found on day 5, and restored on day 8" with scenario
 
       pass_nights(1)
     }
+  })
+}
+
+// Hal hosts, Ann and Bob are the Owls, and Eve is the Larks.
+data Game {
+  hunt: Text,
+  hal: TestClient,
+  ann: TestClient,
+  bob: TestClient,
+  eve: TestClient,
+  right: Map<Int, List<Event>>,
+}
+
+fn game_on_day_five() -> Game {
+  (hal, ann, hunt) = start_game()
+  (bob, eve) = (sign_up("bob"), sign_up("eve"))
+  _ = join_team(bob, hunt, ann.get("{hunt}/team").text_at("code"))
+  _ = found_team(eve, hunt, "Larks")
+  pass_nights(4)
+  Game { hunt, hal, ann, bob, eve, right: right_readings() }
+}
+
+fn Game.fragment(self, client: TestClient, day: Int) -> scenarios.Reply {
+  client.get("{@hunt}/fragments/{day}")
+}
+
+test "two teams read fragments for a month" with scenarios {
+  with_server(() => {
+    game = game_on_day_five()
+    game.judge_the_last_reading_at_dawn()
+    pass_nights(4)
+    game.take_a_reading_back_and_restart()
+    game.refuse_bad_and_late_readings()
+    pass_nights(12)
+    game.remove_the_last_reader()
+  })
+}
+
+// Days 5 to 8.
+fn Game.judge_the_last_reading_at_dawn(self) {
+  var miscounted = copy @right[5]
+  miscounted[0].object.count = if miscounted[0].object.count is :one { :many } else { :one }
+  for (player, events) in [(@ann, @right[6]), (@bob, @right[5]), (@eve, miscounted)] {
+    expect outline(send_reading(player, @hunt, 5, events)) == "open, 0 points, worth 3"
+  }
+
+  for (player, events) in [(@ann, @right[5]), (@eve, miscounted)] {
+    expect outline(@fragment(player, 5)) == "open, 0 points, worth 3"
+    expect @fragment(player, 5).json_at("reading.events") == json.encode(events)
+  }
+
+  pass_nights(1)
+  expect outline(@fragment(@ann, 5)) == "read, 3 points"
+  expect outline(@fragment(@eve, 5)) == "misread, 0 points"
+  expect refusal(send_reading(@eve, @hunt, 5, @right[5])) == "409 misread"
+  expect refusal(take_back(@ann, @hunt, 5)) == "409 read"
+
+  for today in 7..=8 {
+    pass_nights(1)
+    for client in [@ann, @eve, @hal] {
+      shown = @fragment(client, 5)
+      for field in ["restored", "scene"] { expect has_field(shown, field) == (today == 8) }
+    }
+  }
+}
+
+// Days 12 to 14.
+fn Game.take_a_reading_back_and_restart(self) {
+  expect send_reading(@ann, @hunt, 12, [silly_event]).status() == 200
+  for _ in 0..2 {
+    expect outline(take_back(@bob, @hunt, 12)) == "open, 0 points, worth 6"
+  }
+
+  pass_nights(1)
+  expect outline(@fragment(@ann, 12)) == "open, 0 points, worth 4"
+  expect not has_field(@fragment(@ann, 12), "reading")
+  [first, second] = @right[12] else panic("it has two sentences")
+  expect send_reading(@ann, @hunt, 12, [second, first, second]).int_at("reading.events.size") == 2
+  expect send_reading(@eve, @hunt, 12, [first]).status() == 200
+  kill()
+  start([])
+
+  pass_nights(1)
+  expect outline(@fragment(@bob, 12)) == "read, 4 points"
+  expect outline(@fragment(@eve, 12)) == "misread, 0 points"
+}
+
+// Days 14 to 18.
+fn Game.refuse_bad_and_late_readings(self) {
+  waiting = send_reading(@ann, @hunt, 14, @right[14]).body
+  silly = json.encode(silly_event)
+  for events in [
+    "",
+    List.filled(4, silly).join(","),
+    silly.replace("jar", "dragon"),
+    silly.replace("watch", "give"),
+    silly.replace(`"action"`, `"recipient":{"noun":"queen","count":"one"},"action"`),
+    silly.replace("watch", "follow"),
+    silly.replace(`"action"`, `"mood":"glad","action"`),
+  ] {
+    expect @ann.put("{@hunt}/fragments/14/reading", "\{\"events\":[{events}]\}").status() == 400
+    expect @fragment(@ann, 14).body == waiting
+  }
+
+  expect send_reading(@ann, @hunt, 14, [silly_event]).text_at("reading.caption")
+    == "one jar watches one fig"
+
+  pass_nights(4)
+  expect outline(@fragment(@ann, 15)) == "closed, 0 points"
+  expect refusal(send_reading(@ann, @hunt, 15, @right[15])) == "409 closed"
+  expect refusal(take_back(@ann, @hunt, 15)) == "409 closed"
+}
+
+// Day 30, and the end.
+fn Game.remove_the_last_reader(self) {
+  last = @fragment(@bob, 30)
+  expect last.text_at("text").count(".") == 3 and last.text_at("text").count(" ") == 2
+  expect last.int_at("last_day") == 30 and outline(last) == "open, 0 points, worth 9"
+
+  retrying = @bob.with_header("idempotency-key", "bob-sends-this-again")
+  expect send_reading(retrying, @hunt, 30, @right[30]).status() == 200
+  expect remove_teammate(@ann, @hunt, "bob").status() == 200
+  expect_shut_out(@bob, @hunt, 30)
+  expect refusal(send_reading(retrying, @hunt, 30, @right[30])) == "403 no_team"
+
+  pass_nights(1)
+  expect outline(@fragment(@ann, 30)) == "read, 9 points"
+}
+
+test "a refusal that gives the verdict is final, even if the clock is then set back"
+    with scenarios {
+  with_server(() => {
+    Game { hunt, ann, right, .. } = game_on_day_five()
+    _ = send_reading(ann, hunt, 5, [silly_event])
+    move_clock(24h)  // The job hasn't turned the day yet.
+    expect refusal(take_back(ann, hunt, 5)) == "409 misread"
+
+    move_clock(-12h)
+    wait(3s)
+    expect send_reading(ann, hunt, 5, right[5]).status() == 409
   })
 }
 

@@ -1,6 +1,9 @@
 import server/scenarios
 import ./main
-import ./playing { join_team, new_code, remove_teammate, send, sign_up, start_game }
+import ./playing {
+  join_team, new_code, pass_nights, remove_teammate, send, send_reading, sign_up, silly_event,
+  take_back, found_team, host_hunt, start_game,
+}
 
 fn with_three_sends(scene: fn()) { scenarios.run(main.main, settings: ["SEND_BURST=3"], scene) }
 
@@ -16,5 +19,26 @@ test "guessing a code, joining and asking for a new code all use up sends" with 
     expect send(bob, hunt, 1, "guess").status() == 429 and new_code(bob, hunt).status() == 429
     expect ann.get("{hunt}/team").body == changed.body
     expect join_team(bob, hunt, remove_teammate(ann, hunt, "bob").text_at("code")).status() == 429
+  })
+}
+
+test "readings share the limit, and a removal needs no send" with scenarios {
+  is_taken_back = each(false, true)
+  with_three_sends(() => {
+    (hunt, ann) = (host_hunt(sign_up("hal")), sign_up("ann"))
+    pass_nights(4)
+    _ = join_team(sign_up("bob"), hunt, found_team(ann, hunt, "Owls").text_at("code"))
+    expect send(ann, hunt, 13, "guess").status() == 200
+    reply = if is_taken_back {
+      take_back(ann, hunt, 5)
+    } else {
+      send_reading(ann, hunt, 5, [silly_event])
+    }
+
+    expect reply.status() == 200 and new_code(ann, hunt).status() == 200
+
+    expect send_reading(ann, hunt, 5, [silly_event]).status() == 429
+    expect take_back(ann, hunt, 5).status() == 429 and new_code(ann, hunt).status() == 429
+    expect remove_teammate(ann, hunt, "bob").status() == 200
   })
 }
