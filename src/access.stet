@@ -4,10 +4,11 @@ import server/http { SignedIn }
 import server/private_rows { Private, Reader }
 import server/saved_state { Tx }
 import ./attempts { Attempts }
-import ./calendar { Today }
+import ./calendar { Day, Today, days_in_hunt }
 import ./challenges { challenges_in_hunt }
+import ./fragments { Fragment }
 import ./puzzle { Puzzle }
-import ./readings { Reading }
+import ./readings { Reading, win_for }
 import ./state { Place, State, Team }
 
 // A member, as part of their team in one hunt.
@@ -169,9 +170,9 @@ pub fn puzzle_for(state: State, caller: SignedIn<Text>, hunt: Str) -> Puzzle {
   state.puzzles.get(hunt) else panic("every hunt has a puzzle")
 }
 
-pub data Score { team: Text, points: Int = 0, solved: Int = 0 }
+pub data Score { team: Text, points: Int = 0, solved: Int = 0, read: Int = 0 }
 
-// This opens every team's attempts, and lets out only their totals as of this morning.
+// This opens every team's attempts and readings, and lets out only their totals as of this morning.
 pub fn scores_for(state: State, caller: SignedIn<Text>, hunt: Str) -> List<Score> {
   claim if fails error.Error(refusal) { identical(refusal, outsider_refusal(state, hunt)) }
   claim succeeds == takes_part(state, caller.id, hunt)
@@ -179,20 +180,27 @@ pub fn scores_for(state: State, caller: SignedIn<Text>, hunt: Str) -> List<Score
     are_totals(result, state, hunt, found.calendar.today)
   }
 
-  check_takes_part(state, caller, hunt)
-  today = state.today_in(hunt)
+  (puzzle, today) = (puzzle_for(state, caller, hunt), state.today_in(hunt))
+  found = puzzle.fragments_by_day(today)
   teams = teams_in(state, hunt)
   var scores = List<Score>()
   for at, (key, team) in teams {
     invariant scores.size == at and every i in 0..at {
-      scores[i].adds_up(teams[i].1, wins_of(state, hunt, teams[i].0.1, today))
+      id = teams[i].0.1
+      scores[i].adds_up(
+        teams[i].1,
+        wins_of(state, hunt, id, today),
+        fragment_wins_of(state, hunt, id),
+      )
     }
 
-    wins = Player { hunt, reader: private_rows.read_as(key.1) }.wins(state, today)
+    player = Player { hunt, reader: private_rows.read_as(key.1) }
+    (wins, fragment_wins) = (player.wins(state, today), player.fragment_wins(state, found, today))
     scores.push(Score {
       team: team.name,
-      points: wins.sum(won => won else 0),
+      points: wins.sum(won => won else 0) + fragment_wins.sum(won => won else 0),
       solved: wins.count(won => won is not none),
+      read: fragment_wins.count(won => won is not none),
     })
   }
 
@@ -203,14 +211,19 @@ pub fn scores_for(state: State, caller: SignedIn<Text>, hunt: Str) -> List<Score
 pub spec fn are_totals(scores: [Score], state: State, hunt: Str, today: Today) -> Bool {
   teams = teams_in(state, hunt)
   scores.size == teams.size and every at, (key, team) in teams {
-    scores[at].adds_up(team, wins_of(state, hunt, key.1, today))
+    scores[at].adds_up(
+      team,
+      wins_of(state, hunt, key.1, today),
+      fragment_wins_of(state, hunt, key.1),
+    )
   }
 }
 
-spec fn Score.adds_up(self, team: Team, wins: [Int?]) -> Bool {
+spec fn Score.adds_up(self, team: Team, wins: [Int?], fragment_wins: [Int?]) -> Bool {
   @team == team.name
-    and @points == wins.sum(won => won else 0)
+    and @points == wins.sum(won => won else 0) + fragment_wins.sum(won => won else 0)
     and @solved == wins.count(won => won is not none)
+    and @read == fragment_wins.count(won => won is not none)
 }
 
 fn teams_in(state: State, hunt: Str) -> List<((Text, Text), Team)> {
@@ -245,6 +258,30 @@ fn Player.wins(self, state: State, today: Today) -> List<Int?> {
   }
 
   wins
+}
+
+// The points that a team has won for each day's fragment, or none where it hasn't read one.
+pub spec fn fragment_wins_of(state: State, hunt: Str, team: Str) -> [Int?] {
+  range_list(0, days_in_hunt).map(at => fragment_win(state, hunt, team, at + 1))
+}
+
+spec fn fragment_win(state: State, hunt: Str, team: Str, day: Day) -> Int? {
+  fragment = try fragment_in(state, hunt, day)
+  win_for(fragment, team_reading(state, hunt, team, day), state.day_of(hunt))
+}
+
+// The hunt's fragment of that day, if it has been found.
+pub spec fn fragment_in(state: State, hunt: Str, day: Int) -> Fragment? {
+  puzzle = try state.puzzles.row(hunt)
+  puzzle.fragments_by_day(state.day_of(hunt)).get(day)
+}
+
+fn Player.fragment_wins(self, state: State, found: Map<Int, Fragment>, today: Today) -> List<Int?> {
+  proved require today == state.day_of(@hunt)
+  proved require every day: Int { found.get(day) == fragment_in(state, @hunt, day) }
+  claim result == fragment_wins_of(state, @hunt, @reader.owner)
+
+  List.filled_by(days_in_hunt, at => win_for(try found.get(at + 1), @reading(state, at + 1), today))
 }
 
 pub spec fn takes_part(state: State, member: Str, hunt: Str) -> Bool {

@@ -4,6 +4,7 @@ import ./playing {
   found_team, join_team, pass_nights, refusal, rehearse, remove_teammate, right_readings,
   send_reading, sign_up, silly_event, start_game, take_back, with_server,
 }
+import ./results { Standings }
 import ./scenes { Event }
 import ./student { Student }
 
@@ -79,6 +80,11 @@ fn Game.fragment(self, client: TestClient, day: Int) -> scenarios.Reply {
   client.get("{@hunt}/fragments/{day}")
 }
 
+fn Game.standings(self) -> List<Text> {
+  shown = json.decode<Standings>(@hal.get("{@hunt}/standings").body).standings
+  shown.map(it => "{it.team}: {it.points} points, {it.read} read, {it.solved} solved")
+}
+
 test "two teams read fragments for a month" with scenarios {
   with_server(() => {
     game = game_on_day_five()
@@ -104,7 +110,10 @@ fn Game.judge_the_last_reading_at_dawn(self) {
     expect @fragment(player, 5).json_at("reading.events") == json.encode(events)
   }
 
+  expect @standings() == ["Larks: 0 points, 0 read, 0 solved", "Owls: 0 points, 0 read, 0 solved"]
+
   pass_nights(1)
+  expect @standings() == ["Owls: 3 points, 1 read, 0 solved", "Larks: 0 points, 0 read, 0 solved"]
   expect outline(@fragment(@ann, 5)) == "read, 3 points"
   expect outline(@fragment(@eve, 5)) == "misread, 0 points"
   expect refusal(send_reading(@eve, @hunt, 5, @right[5])) == "409 misread"
@@ -138,6 +147,7 @@ fn Game.take_a_reading_back_and_restart(self) {
   pass_nights(1)
   expect outline(@fragment(@bob, 12)) == "read, 4 points"
   expect outline(@fragment(@eve, 12)) == "misread, 0 points"
+  expect @standings() == ["Owls: 7 points, 2 read, 0 solved", "Larks: 0 points, 0 read, 0 solved"]
 }
 
 // Days 14 to 18.
@@ -180,6 +190,7 @@ fn Game.remove_the_last_reader(self) {
 
   pass_nights(1)
   expect outline(@fragment(@ann, 30)) == "read, 9 points"
+  expect @standings()[0] == "Owls: 16 points, 3 read, 0 solved"
 }
 
 test "a refusal that gives the verdict is final, even if the clock is then set back"

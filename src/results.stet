@@ -15,7 +15,7 @@ pub fn add_routes(edit router: http.Router<Text>) {
   router.read("GET /hunts/:hunt/solution", show_solution)
 }
 
-pub data Standing { rank: Int, team: Text, points: Int, solved: Int }
+pub data Standing { rank: Int, team: Text, points: Int, solved: Int, read: Int }
 pub data Standings is Json { standings: List<Standing> }
 
 fn show_standings(caller: SignedIn<Text>, request: Request, hunt: Str) -> Standings {
@@ -49,13 +49,14 @@ fn rank(scores: [access.Score]) -> List<Standing> {
     team: score.team,
     points: score.points,
     solved: score.solved,
+    read: score.read,
   })
 
   standings.sorted_by(standing => (standing.rank, standing.team[..]))
 }
 
 spec fn Standing.score(self) -> access.Score {
-  access.Score { team: @team, points: @points, solved: @solved }
+  access.Score { team: @team, points: @points, solved: @solved, read: @read }
 }
 
 pub data Answer { number: Int, text: Text }

@@ -1,7 +1,8 @@
 import server/scenarios
 import ./student { Student }
 import ./playing {
-  answers, found_team, host_hunt, pass_nights, rehearse, send, sign_up, start_game, with_server,
+  answers, found_team, host_hunt, pass_nights, rehearse, right_readings, send, send_reading,
+  sign_up, start_game, with_server,
 }
 
 test "teams with equal points share a rank" {
@@ -27,16 +28,22 @@ test "points reach the standings in the morning" with scenarios {
 
     pass_nights(1)
     standings = bo.get("{hunt}/standings")
-    expect standings.json_at("standings.0") == `{"rank":1,"team":"Owls","points":3,"solved":1}`
-    expect standings.json_at("standings.1") == `{"rank":2,"team":"Larks","points":0,"solved":0}`
+    expect standings.json_at("standings.0")
+      == `{"rank":1,"team":"Owls","points":3,"solved":1,"read":0}`
+    expect standings.json_at("standings.1")
+      == `{"rank":2,"team":"Larks","points":0,"solved":0,"read":0}`
   })
 }
 
 test "a perfect month earns every point, and then the solution comes out" with scenarios {
   with_server(() => {
     (hal, ann, hunt) = start_game()
-    right = answers()
+    (right, readings) = (answers(), right_readings())
     for day in 0..30 {
+      if readings.get(day + 1) is some(events) {
+        expect send_reading(ann, hunt, day + 1, events).status() == 200
+      }
+
       for at in day * 3..day * 3 + 3 { expect send(ann, hunt, at + 1, right[at]).status() == 200 }
       for client in [ann, hal] {
         expect client.get("{hunt}/solution").text_at("error") == "not_over"
@@ -45,9 +52,10 @@ test "a perfect month earns every point, and then the solution comes out" with s
       pass_nights(1)
     }
 
-    // There are 9 days of 3 events, 10 of 5, and 11 of 6.
-    expect ann.get("{hunt}/standings").int_at("standings.0.points") == 3 * 143
+    // The challenges have 9 days of 3 events, 10 of 5, and 11 of 6, and the fragments 58 events.
+    expect ann.get("{hunt}/standings").int_at("standings.0.points") == 603
     expect ann.get("{hunt}/standings").int_at("standings.0.solved") == 90
+    expect ann.get("{hunt}/standings").int_at("standings.0.read") == 26
 
     solution = json.decode<Solution>(ann.get("{hunt}/solution").body)
     expect solution.answers.map(answer => copy answer.text) == right

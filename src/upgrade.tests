@@ -8,7 +8,8 @@ import server/scenarios
 import ./banned { banned_in }
 import ./main
 import ./playing {
-  found_team, join_team, log_in, new_code, refusal, remove_teammate, pass_nights, sign_up,
+  found_team, join_team, log_in, new_code, refusal, remove_teammate, pass_nights, send_reading,
+  sign_up, silly_event,
 }
 
 const saved_files = embed "old_release/data/"
@@ -28,7 +29,9 @@ test "a saved hunt keeps its tablets, teams, reports and points" with scenarios 
   with_old_data(() => {
     ann = log_in("ann")
     for (name, reply) in old_replies {
-      expect ann.get("{hunt}/{name.trim_suffix(".json")}").bytes() == reply
+      // Each standing has since gained a count of fragments.
+      shown = ann.get("{hunt}/{name.trim_suffix(".json")}").body
+      expect shown.replace(`,"read":0`, "").bytes == reply
     }
 
     expect banned_in(ann.get("{hunt}/tablets").body).has("shit")
@@ -69,6 +72,8 @@ test "a saved hunt never has a fragment" with scenarios {
       pass_nights(nights)
       expect ann.get("{hunt}/fragments").body == `{"fragments":[]}`
       expect ann.get("{hunt}/fragments/5").status() == 404
+      expect send_reading(ann, hunt, 5, [silly_event]).status() == 404
+      expect ann.get("{hunt}/standings").body.count(`"read":0`) == 3
     }
   })
 }
