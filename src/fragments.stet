@@ -1,13 +1,13 @@
 // Makes the worn texts that teams have to read.
 import random { Rng }
 import ./calendar { Day, Today, days_in_hunt }
-import ./challenges { Challenge, morphemes_on, nights_open }
+import ./challenges { Challenge, is_taught, morphemes_on, nights_open }
 import ./grammar { Grammar, Morpheme, Sentence, Verb, scene_of }
 import ./invention { NothingFits, max_draws }
 import ./language { Language, shows_banned_string }
 import ./lessons { draw_sentence }
 import ./scenes { Event, Scene }
-import ./wear { wear_down }
+import ./wear { is_fairly_worn, wear_down }
 
 const first_day = 5
 const first_day_with_converse = 18
@@ -40,6 +40,19 @@ pub fn Fragment.worth(self, night: Today) -> Int {
   @lines.size * (nights_open - (night - @day))
 }
 
+// Whether it has its day's number of sentences, and from day 18 one with a converse verb, and
+// they're fairly worn and show no banned string.
+pub spec fn Fragment.is_well_made(self, language: Language) -> Bool {
+  @lines.size == (if @day < 10 { 1 } else if @day < 20 { 2 } else { 3 })
+    and (@day < 18 or any line in @lines { line.sentence.verb.is_converse })
+    and (every line in @lines { line.is_worn_for(@day, language) })
+    and not shows_banned_string(@text())
+}
+
+spec fn Line.is_worn_for(self, day: Day, language: Language) -> Bool {
+  is_fairly_worn(language, @worn, if day < 20 { " " } else { "" }, @sentence)
+}
+
 // `tablets` has the sentences of each day.
 pub fn make_fragments(
   edit rng: Rng,
@@ -48,14 +61,37 @@ pub fn make_fragments(
   challenges: [Challenge],
 ) -> List<Fragment> {
   require tablets.size == days_in_hunt
+  claim if succeeds {
+    result.size == 26 and every at, fragment in result {
+      fragment.day == at + 5 and fragment.is_well_made(language)
+    }
+  }
+
+  claim if succeeds {
+    every fragment in result {
+      every line in fragment.lines {
+        is_taught(language.draft.grammar, tablets[..fragment.day], line.sentence)
+      }
+    }
+  }
 
   var fragments = List<Fragment>()
   var taken = tablets.flat_map(found => scene_of(found).events)
     + challenges.flat_map(challenge => challenge.goal().events)
 
   for day in first_day..=days_in_hunt {
+    invariant every earlier in fragments {
+      every line in earlier.lines {
+        is_taught(language.draft.grammar, tablets[..earlier.day], line.sentence)
+      }
+    }
+
     known = morphemes_on(language.draft.grammar, tablets[..day])
     fragment = draw_fragment(edit rng, language, day, known, taken)
+    prove every line in fragment.lines {
+      is_taught(language.draft.grammar, tablets[..day], line.sentence)
+    }
+
     taken.extend(fragment.scene().events)
     fragments.push(fragment)
   }
@@ -72,6 +108,11 @@ fn draw_fragment(
   known: [Morpheme],
   taken: [Event],
 ) -> Fragment {
+  claim if succeeds { result.day == day and result.is_well_made(language) }
+  claim if succeeds {
+    every line in result.lines { has_only(language.draft.grammar, line.sentence, known) }
+  }
+
   for _ in 0..max_draws {
     sentences = draw_sentences(edit rng, language.draft.grammar, day, known, taken)
     fragment = wear_into_fragment(edit rng, language, day, sentences) else continue
@@ -81,6 +122,12 @@ fn draw_fragment(
   fail NothingFits {}
 }
 
+spec fn has_only(grammar: Grammar, sentence: Sentence, known: [Morpheme]) -> Bool {
+  every word in grammar.words(sentence) {
+    every morpheme in grammar.morphemes(word) { known.has(morpheme) }
+  }
+}
+
 fn draw_sentences(
   edit rng: Rng,
   grammar: Grammar,
@@ -88,12 +135,21 @@ fn draw_sentences(
   known: [Morpheme],
   taken: [Event],
 ) -> List<Sentence> {
+  claim if succeeds {
+    result.size == min(1 + day / 10, 3)
+      and (day < 18 or any sentence in result { sentence.verb.is_converse })
+      and every sentence in result { has_only(grammar, sentence, known) }
+  }
+
   count = min(1 + day / 10, 3)
   converses = Verb.all.filter(verb => verb.is_converse).map(verb => Morpheme.verb(verb))
   converse_at = rng.below(count)  // A fixed place would be a hint.
 
   var sentences = List<Sentence>(), told = copy taken
   for at in 0..count {
+    invariant sentences.size == at
+    invariant day < 18 or at <= converse_at or sentences[converse_at].verb.is_converse
+
     wanted = if day >= first_day_with_converse and at == converse_at { converses[..] } else { [] }
     sentence = draw_sentence(edit rng, grammar, known, wanted, told)
     told.push(sentence.event)
@@ -109,6 +165,14 @@ fn wear_into_fragment(
   day: Day,
   sentences: [Sentence],
 ) -> Fragment? {
+  claim if result is some(fragment) {
+    fragment.day == day
+      and fragment.lines.size == sentences.size
+      and every at, line in fragment.lines {
+        line.sentence == sentences[at] and line.is_worn_for(day, language)
+      }
+  }
+
   separator = if day < first_day_without_spaces { " " } else { "" }
   var lines = List<Line>()
   for sentence in sentences {

@@ -15,6 +15,10 @@ pub spec fn Draft.spelling(self, word: Word) -> [u8] {
   @grammar.morphemes(word).flat_map(morpheme => @sound(morpheme).bytes)
 }
 
+pub spec fn Draft.joined(self, words: [Word], separator: [u8]) -> [u8] {
+  words.map(word => @spelling(word)).join(separator)
+}
+
 fn Draft.spell(self, word: Word) -> Text {
   claim result == @spelling(word)
 
@@ -140,6 +144,8 @@ pub fn Language.write(self, sentence: Sentence) -> Text {
 
 // The same, with any text between the words, or none.
 pub fn Language.write_with(self, sentence: Sentence, separator: Str) -> Text {
+  claim result == @draft.joined(@draft.grammar.words(sentence), separator)
+
   @spellings(sentence).join(separator)
 }
 

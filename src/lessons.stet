@@ -151,6 +151,8 @@ pub fn draw_sentence(
     any morpheme in wanted { grammar.morphemes_in(result).has(morpheme) }
   }
 
+  claim if succeeds { not taken.has(result.event) }
+
   verbs = Verb.all.filter(verb => known.has(:verb(verb)))
   groups = Noun.all.filter(noun => known.has(:noun(noun))).flat_map(noun => {
     Count.all

@@ -43,6 +43,20 @@ pub fn Puzzle.new(host: Str, seed: Int) -> Puzzle {
     }
   }
 
+  claim if succeeds {
+    result.fragments.size == 26 and every at, fragment in result.fragments {
+      fragment.day == at + 5 and fragment.is_well_made(result.language)
+    }
+  }
+
+  claim if succeeds {
+    every fragment in result.fragments {
+      every line in fragment.lines {
+        is_taught(result.language.draft.grammar, result.tablets[..fragment.day], line.sentence)
+      }
+    }
+  }
+
   var rng = random.new(sha256.sha256("{seed} {host}").load_le64(0))
   language = invent_language(edit rng)
   tablets = plan_tablets(edit rng, language.draft.grammar)
