@@ -35,7 +35,7 @@ claim never uses private_rows.read_as except [
 ]
 
 // Only the functions that privacy.stet covers, and the store's rules, look into a puzzle or a
-// team's requests. Give a function a proof there before you list it here.
+// team's requests or readings. Give a function a proof there before you list it here.
 claim never uses Puzzle.inscriptions except [tablets.all_days, tablets.one_day]
 claim never uses Puzzle.revealed_language except [results.solution_of]
 claim never uses Puzzle.carry_out except [requests.save_request, state.State.rules]
@@ -65,6 +65,27 @@ claim never uses Attempts.winner except [
   requests.all_challenges,
   requests.one_challenge,
   requests.save_request,
+  results.standings_of,
+]
+
+claim never uses Puzzle.restore except [
+  restoration.all_fragments,
+  restoration.one_fragment,
+  restoration.save_reading,
+]
+
+claim never uses Puzzle.fragments_by_day except [
+  restoration.all_fragments,
+  restoration.one_fragment,
+  restoration.save_reading,
+  results.standings_of,
+  state.State.rules,
+]
+
+claim never uses access.Player.reading except [
+  restoration.all_fragments,
+  restoration.one_fragment,
+  restoration.save_reading,
   results.standings_of,
 ]
 

@@ -9,8 +9,11 @@ import ./access
 import ./attempts { Attempts, RequestText }
 import ./calendar { Day, Today }
 import ./challenges { Challenge }
+import ./fragments { Fragment }
 import ./puzzle { Puzzle }
+import ./readings { Events, Reading }
 import ./requests
+import ./restoration { FragmentList, FragmentView }
 import ./results
 import ./state { State }
 import ./tablets
@@ -24,7 +27,18 @@ spec fn look_alike(a: State, b: State, member: Str, hunt: Str) -> Bool {
     and a.puzzles.row(hunt) is some(first)
     and b.puzzles.row(hunt) is some(second)
     and have_shown_the_same(first, second, today)
+    and have_the_same_fragments(first, second, today)
     and have_the_same_totals(a, b, hunt, today)
+    and (every day: Int {
+      left = access.own_reading(a, member, hunt, day)
+      left == access.own_reading(b, member, hunt, day)
+        and is_judged_alike(
+          left,
+          first.fragments_by_day(today).get(day),
+          second.fragments_by_day(today).get(day),
+          today,
+        )
+    })
     and every number: Int {
       have_the_same_reports(
         access.own_attempts(a, member, hunt, number),
@@ -47,14 +61,44 @@ spec fn ask_the_same(a: Challenge?, b: Challenge?) -> Bool {
   a?.day == b?.day and a?.goal() == b?.goal()
 }
 
-// Other teams' requests may differ in any other way.
+spec fn have_the_same_fragments(a: Puzzle, b: Puzzle, today: Today) -> Bool {
+  (first, second) = (a.fragments_by_day(today), b.fragments_by_day(today))
+  first.keys() == second.keys()
+    and every day: Int { are_worn_alike(a, b, first.get(day), second.get(day), today) }
+}
+
+// Until its last night has passed, a fragment's sentences may differ in all but their number.
+spec fn are_worn_alike(p: Puzzle, q: Puzzle, a: Fragment?, b: Fragment?, today: Today) -> Bool {
+  first = a else return b is none
+  second = b else return false
+  first.day == second.day
+    and first.text() == second.text()
+    and first.lines.size == second.lines.size
+    and if today > min(first.day + 2, 30) {
+      first.scene() == second.scene() and p.restore(first, today) == q.restore(second, today)
+    }
+}
+
+// Tonight's reading may be right for one fragment and wrong for the other.
+spec fn is_judged_alike(left: Reading?, a: Fragment?, b: Fragment?, today: Today) -> Bool {
+  if left is some(reading) and reading.day < today and a is some(first) and b is some(second) {
+    reading.is_right_for(first) == reading.is_right_for(second)
+  }
+}
+
+// Other teams' requests and readings may differ in any other way.
 spec fn have_the_same_totals(a: State, b: State, hunt: Str, today: Today) -> Bool {
   every team: Text {
     (first, second) = (access.wins_of(a, hunt, team, today), access.wins_of(b, hunt, team, today))
-    first.sum(won => won else 0) == second.sum(won => won else 0)
+    first_read = access.fragment_wins_of(a, hunt, team)
+    second_read = access.fragment_wins_of(b, hunt, team)
+    points_in(first) + points_in(first_read) == points_in(second) + points_in(second_read)
       and first.count(won => won is not none) == second.count(won => won is not none)
+      and first_read.count(won => won is not none) == second_read.count(won => won is not none)
   }
 }
+
+spec fn points_in(wins: [Int?]) -> Int { wins.sum(won => won else 0) }
 
 // What the keeper will do with tonight's request may differ.
 spec fn have_the_same_reports(a: Attempts, b: Attempts, today: Today) -> Bool {
@@ -170,6 +214,15 @@ pub fn standings_keep_secrets(
 
   first = response(() => results.standings_of(a, caller, hunt))
   second = response(() => results.standings_of(b, caller, hunt))
+  spec today = a.day_of(hunt)
+  prove every x: List<access.Score> {
+    every y: List<access.Score> {
+      if access.are_totals(x, a, hunt, today) and access.are_totals(y, b, hunt, today) { x == y }
+    }
+  } by {
+    scores_agree(x, y, a, b, hunt, today)
+  }
+
   proof_only(identical(first, second))
 }
 
@@ -218,6 +271,93 @@ pub fn save_request_keeps_secrets(
       access.own_attempts(b, caller.id, hunt, number),
       a.day_of(hunt),
     )
+  }
+
+  proof_only(identical(first, second))
+}
+
+pub fn all_fragments_keeps_secrets(
+  a: State,
+  b: State,
+  caller: SignedIn<Text>,
+  hunt: Str,
+) -> ProofOnly<Bool> fails nothing {
+  proved require look_alike(a, b, caller.id, hunt)
+  claim result
+
+  first = response(() => restoration.all_fragments(a, caller, hunt))
+  second = response(() => restoration.all_fragments(b, caller, hunt))
+  if first is :replied(x) and second is :replied(y) {
+    spec today = a.day_of(hunt)
+    proof if a.puzzles.row(hunt) is some(p) and b.puzzles.row(hunt) is some(q) {
+      fragment_lists_agree(
+        x,
+        y,
+        a,
+        b,
+        caller.id,
+        hunt,
+        p,
+        q,
+        p.fragments_by_day(today),
+        q.fragments_by_day(today),
+      )
+    }
+  }
+
+  proof_only(identical(first, second))
+}
+
+pub fn one_fragment_keeps_secrets(
+  a: State,
+  b: State,
+  caller: SignedIn<Text>,
+  hunt: Str,
+  day: Int,
+) -> ProofOnly<Bool> fails nothing {
+  proved require look_alike(a, b, caller.id, hunt)
+  claim result
+
+  first = response(() => restoration.one_fragment(a, caller, hunt, day))
+  second = response(() => restoration.one_fragment(b, caller, hunt, day))
+  proof if first is :replied(x)
+      and second is :replied(y)
+      and a.puzzles.row(hunt) is some(p)
+      and b.puzzles.row(hunt) is some(q)
+      and access.fragment_in(a, hunt, day) is some(f)
+      and access.fragment_in(b, hunt, day) is some(g) {
+    spec left = access.visible_reading(a, caller.id, hunt, day)
+    fragment_views_agree(x, y, p, q, f, g, left, a.day_of(hunt))
+  }
+
+  proof_only(identical(first, second))
+}
+
+pub fn save_reading_keeps_secrets(
+  edit a: State,
+  edit b: State,
+  tx: Tx,
+  caller: SignedIn<Text>,
+  hunt: Str,
+  day: Int,
+  events: Events?,
+) -> ProofOnly<Bool> fails nothing {
+  proved require tx.user_id == caller.id and look_alike(a, b, caller.id, hunt)
+  claim result
+
+  first = response(() => restoration.save_reading(edit a, tx, caller, hunt, day, events))
+  second = response(() => restoration.save_reading(edit b, tx, caller, hunt, day, events))
+  prove (first is :replied(_)) == (second is :replied(_))
+  prove if first is :refused(_) { identical(first, second) }
+  proof if first is :replied(x)
+      and second is :replied(y)
+      and a.puzzles.row(hunt) is some(p)
+      and b.puzzles.row(hunt) is some(q)
+      and access.fragment_in(a, hunt, day) is some(f)
+      and access.fragment_in(b, hunt, day) is some(g) {
+    spec left = access.own_reading(a, caller.id, hunt, day)
+    prove left == access.own_reading(b, caller.id, hunt, day)
+    fragment_views_agree(x, y, p, q, f, g, left, a.day_of(hunt))
   }
 
   proof_only(identical(first, second))

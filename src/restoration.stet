@@ -32,7 +32,28 @@ pub data FragmentView is Json {
   scene: SceneView?,
 }
 
+pub spec fn FragmentView.shows(
+  self,
+  puzzle: Puzzle,
+  fragment: Fragment,
+  left: Reading?,
+  today: Today,
+) -> Bool {
+  @day == fragment.day
+    and @last_day == min(@day + 2, 30)
+    and @text == fragment.text()
+    and @status == status_of(fragment, left, today)
+    and (@worth_tonight is not none) == (@status is :open)
+    and (if @worth_tonight is some(points) { points == fragment.lines.size * (3 + @day - today) })
+    and @points == (win_for(fragment, left, today) else 0)
+    and @reading == left?.scene().view()
+    and @restored == puzzle.restore(fragment, today)
+    and if today > @last_day { @scene == fragment.scene().view() } else { @scene is none }
+}
+
 fn view(puzzle: Puzzle, fragment: Fragment, left: Reading?, today: Today) -> FragmentView {
+  claim result.shows(puzzle, fragment, left, today)
+
   status = status_of(fragment, left, today)
   FragmentView {
     day: fragment.day,
@@ -54,14 +75,41 @@ fn list(caller: SignedIn<Text>, request: Request, hunt: Str) -> FragmentList {
 }
 
 pub fn all_fragments(state: State, caller: SignedIn<Text>, hunt: Str) -> FragmentList {
+  claim succeeds == access.takes_part(state, caller.id, hunt)
+  claim if fails error.Error(refusal) { identical(refusal, access.outsider_refusal(state, hunt)) }
+  claim if succeeds and state.puzzles.row(hunt) is some(puzzle) {
+    result.shows(state, caller.id, hunt, puzzle, puzzle.fragments_by_day(state.day_of(hunt)))
+  }
+
   (puzzle, today) = (access.puzzle_for(state, caller, hunt), state.today_in(hunt))
   found = puzzle.fragments_by_day(today)
+  days = found.keys()
   var views = List<FragmentView>()
-  for day in found.keys() {
+  for at, day in days {
+    invariant views.size == at and every i in 0..at {
+      left = access.visible_reading(state, caller.id, hunt, days[i])
+      views[i].shows(puzzle, found[days[i]], left, today)
+    }
+
     views.push(view(puzzle, found[day], access.reading_for(state, caller, hunt, day), today))
   }
 
   FragmentList { fragments: views }
+}
+
+// Whether the list has just these fragments, in order, each with the member's own reading.
+pub spec fn FragmentList.shows(
+  self,
+  state: State,
+  member: Str,
+  hunt: Str,
+  puzzle: Puzzle,
+  found: Map<Int, Fragment>,
+) -> Bool {
+  @fragments.size == found.size and every at, day in found.keys() {
+    left = access.visible_reading(state, member, hunt, day)
+    @fragments[at].shows(puzzle, found[day], left, state.day_of(hunt))
+  }
 }
 
 fn show(caller: SignedIn<Text>, request: Request, hunt: Str, day: Int) -> FragmentView {
@@ -69,6 +117,23 @@ fn show(caller: SignedIn<Text>, request: Request, hunt: Str, day: Int) -> Fragme
 }
 
 pub fn one_fragment(state: State, caller: SignedIn<Text>, hunt: Str, day: Int) -> FragmentView {
+  spec takes_part = access.takes_part(state, caller.id, hunt)
+  claim if fails error.Error(refusal) {
+    identical(
+      refusal,
+      if takes_part { error.not_found() } else { access.outsider_refusal(state, hunt) },
+    )
+  }
+
+  claim if takes_part and access.fragment_in(state, hunt, day) is some(fragment) {
+    left = access.visible_reading(state, caller.id, hunt, day)
+    succeeds
+      and state.puzzles.row(hunt) is some(puzzle)
+      and result.shows(puzzle, fragment, left, state.day_of(hunt))
+  } else {
+    fails
+  }
+
   (puzzle, today) = (access.puzzle_for(state, caller, hunt), state.today_in(hunt))
   fragment = error.found(puzzle.fragments_by_day(today).get(day))
   view(puzzle, fragment, access.reading_for(state, caller, hunt, day), today)
@@ -125,6 +190,31 @@ pub fn save_reading(
   day: Int,
   events: Events?,
 ) -> FragmentView {
+  claim if tx.user_id == caller.id {
+    succeeds == (why_not_saved(old state, caller.id, hunt, day) is none)
+  }
+
+  claim if tx.user_id == caller.id and fails error.Error(refusal) {
+    why_not_saved(old state, caller.id, hunt, day) is some(reason) and identical(refusal, reason)
+  }
+
+  claim if succeeds {
+    today = state.day_of(hunt)
+    left = access.own_reading(state, tx.user_id, hunt, day)
+    left?.events == events
+      and (left is none or left?.day == today)
+      and state.puzzles.row(hunt) is some(puzzle)
+      and access.fragment_in(state, hunt, day) is some(fragment)
+      and result.shows(puzzle, fragment, left, today)
+  }
+
+  claim every other: Int {
+    if other != day {
+      access.own_reading(state, caller.id, hunt, other)
+        == access.own_reading(old state, caller.id, hunt, other)
+    }
+  }
+
   player = access.player_in(state, tx, hunt)
   (puzzle, today) = (access.puzzle_for(state, caller, hunt), state.today_in(hunt))
   fragment = error.found(puzzle.fragments_by_day(today).get(day))
@@ -139,4 +229,14 @@ pub fn save_reading(
 
 fn too_late(status: Status) -> error.Error {
   error.conflict("This fragment is already {status}.", code: "{status}")
+}
+
+spec fn why_not_saved(state: State, member: Str, hunt: Str, day: Int) -> error.Error? {
+  if state.hunts.row(hunt) is none or state.players.row((member, hunt)) is none {
+    return access.outsider_refusal(state, hunt)
+  }
+
+  fragment = access.fragment_in(state, hunt, day) else return error.not_found()
+  status = status_of(fragment, access.own_reading(state, member, hunt, day), state.day_of(hunt))
+  if status is :open { none } else { too_late(status) }
 }

@@ -52,3 +52,73 @@ proof fn views_agree(
   require ask_the_same(a, b), have_the_same_reports(first, second, today)
   claim x == y
 }
+
+proof fn scores_agree(
+  x: [access.Score],
+  y: [access.Score],
+  a: State,
+  b: State,
+  hunt: Str,
+  today: Today,
+) {
+  require access.are_totals(x, a, hunt, today), access.are_totals(y, b, hunt, today)
+  require identical(a.teams, b.teams), have_the_same_totals(a, b, hunt, today)
+  claim x == y
+
+  prove x.size == y.size
+  prove every at in 0..x.size { x[at] == y[at] }
+}
+
+proof fn fragment_lists_agree(
+  x: FragmentList,
+  y: FragmentList,
+  a: State,
+  b: State,
+  member: Str,
+  hunt: Str,
+  p: Puzzle,
+  q: Puzzle,
+  first: Map<Int, Fragment>,
+  second: Map<Int, Fragment>,
+) {
+  require x.shows(a, member, hunt, p, first), y.shows(b, member, hunt, q, second)
+  require first.keys() == second.keys(), a.day_of(hunt) == b.day_of(hunt)
+  require every day: Int {
+    left = access.visible_reading(a, member, hunt, day)
+    left == access.visible_reading(b, member, hunt, day)
+      and are_worn_alike(p, q, first.get(day), second.get(day), a.day_of(hunt))
+      and is_judged_alike(left, first.get(day), second.get(day), a.day_of(hunt))
+  }
+
+  claim x == y
+
+  prove every at, day in first.keys() { x.fragments[at] == y.fragments[at] } by {
+    spec left = access.visible_reading(a, member, hunt, day)
+    spec today = a.day_of(hunt)
+    fragment_views_agree(
+      x.fragments[at],
+      y.fragments[at],
+      p,
+      q,
+      first[day],
+      second[day],
+      left,
+      today,
+    )
+  }
+}
+
+proof fn fragment_views_agree(
+  x: FragmentView,
+  y: FragmentView,
+  p: Puzzle,
+  q: Puzzle,
+  first: Fragment,
+  second: Fragment,
+  left: Reading?,
+  today: Today,
+) {
+  require x.shows(p, first, left, today), y.shows(q, second, left, today)
+  require are_worn_alike(p, q, first, second, today), is_judged_alike(left, first, second, today)
+  claim x == y
+}
