@@ -1,8 +1,10 @@
+import tasks
 import server/scenarios { TestClient, kill, move_clock, start, wait }
+import server/two_worlds
 import ./banned { banned_in }
 import ./playing {
   found_team, join_team, pass_nights, refusal, rehearse, remove_teammate, right_readings,
-  send_reading, sign_up, silly_event, start_game, take_back, with_server,
+  send_reading, sign_up, silly_event, start_game, take_back, with_many_sends, with_server,
 }
 import ./results { Standings }
 import ./scenes { Event }
@@ -204,6 +206,73 @@ test "a refusal that gives the verdict is final, even if the clock is then set b
     move_clock(-12h)
     wait(3s)
     expect send_reading(ann, hunt, 5, right[5]).status() == 409
+  })
+}
+
+// Before dawn, the Owls' other reading is the right one. After it, they've left none.
+test "others can't tell a wrong reading from a right one until dawn, or ever from none"
+    with scenarios {
+  set_time_limit(5m)
+  nights = each(0, 3)
+  two_worlds.run(with_many_sends, worlds => {
+    Game { hunt, hal, ann, eve, right, .. } = game_on_day_five()
+    _ = worlds.secretly_either(
+      owner: ann,
+      outsiders: [eve, hal],
+      () => send_reading(ann, hunt, 5, [silly_event]),
+      () => if nights == 0 {
+        send_reading(ann, hunt, 5, right[5])
+      } else {
+        take_back(ann, hunt, 5)
+      },
+    )
+
+    pass_nights(nights)
+    for outsider in [eve, hal] {
+      _ = take_back(outsider, hunt, 5 + nights)
+      _ = send_reading(outsider, hunt, 5 + nights, right[5])
+      _ = join_team(outsider, hunt, "a guess")
+    }
+  })
+}
+
+test "teammates who act at once leave one reading or none, and don't touch a rival's"
+    with scenarios {
+  with_server(() => {
+    game = game_on_day_five()
+    Game { hunt, ann, bob, eve, right, .. } = game
+    replies = simulate(only: [], () => tasks.map_index(4, i => match i {
+      0 => send_reading(ann, hunt, 5, right[5])
+      1 => send_reading(bob, hunt, 5, [silly_event])
+      2 => take_back(bob, hunt, 5)
+      else => send_reading(eve, hunt, 5, right[5])
+    }))
+
+    expect replies.all(reply => reply.status() == 200)
+    waiting = game.fragment(ann, 5).body
+    last =
+      replies[..3].find_where(reply => reply.body == waiting) else panic("one of them was last")
+
+    pass_nights(1)
+    expect game.fragment(ann, 5).text_at("status") == ["read", "misread", "open"][last]
+    expect outline(game.fragment(eve, 5)) == "read, 3 points"
+  })
+}
+
+test "whatever fails, a reading stays left or taken back once that's acknowledged" with scenarios {
+  with_server(() => {
+    game = game_on_day_five()
+    Game { hunt, ann, eve, right, .. } = game
+    _ = send_reading(eve, hunt, 5, [silly_event])
+    replies = simulate(() => tasks.map_index(2, i => {
+      if i == 0 { send_reading(ann, hunt, 5, right[5]) } else { take_back(eve, hunt, 5) }
+    }))
+
+    pass_nights(1)
+    if replies[0].end is :status(200) { expect outline(game.fragment(ann, 5)) == "read, 3 points" }
+    if replies[1].end is :status(200) {
+      expect outline(game.fragment(eve, 5)) == "open, 0 points, worth 2"
+    }
   })
 }
 

@@ -13,8 +13,10 @@ data Hunt is Json { id: Text, day: Int? }
 data Team is Json { code: Text, members: List<Text> }
 data Answer { number: Int, text: Text }
 data Solution is Json { answers: List<Answer> }
+data Scene is Json { events: List<json.RawJson> }
+data Fragment is Json { scene: Scene }
 data Sent is Json { worth_tonight: Int }
-data Standing { points: Int, solved: Int }
+data Standing { points: Int, solved: Int, read: Int }
 data Standings is Json { standings: List<Standing> }
 
 const longest_name = 200
@@ -65,6 +67,13 @@ fn send(player: web.Client, hunt: Str, answer: Answer) -> Int {
   json.decode<Sent>(reply.body).worth_tonight
 }
 
+// Sends the first fragment's event as the longest reading that's allowed, and returns its worth.
+fn send_reading(player: web.Client, hunt: Str, scene: Scene) -> Int {
+  body = json.encode(Scene { events: List.filled(3, scene.events[0]) })
+  call = web.Request { method: "PUT", body: :json(body) }
+  json.decode<Sent>(player.request("/hunts/{hunt}/fragments/5/reading", call).body).worth_tonight
+}
+
 fn main() {
   var server = start()
   (hal, ann, eve) = (sign_up("hal"), sign_up("ann"), sign_up("eve"))
@@ -77,19 +86,24 @@ fn main() {
   code = ann.post_json<Team>("/hunts/{hunt}/teams", team).code
   var points = 0
   for answer in answers[..3] { points += send(ann, hunt, answer) }
+  scene = hal.get_json<Fragment>("/hunts/{rehearsal}/fragments/5").scene
+  wait_until(() => day_of(ann, hunt) is some(day) and day >= 5)
+  points += send_reading(ann, hunt, scene)
   sent_by = day_of(ann, hunt)
 
   _ = eve.post_json<Team>("/hunts/{hunt}/join", json.object().put("code", code).finish())
   without_eve = ann.post_json<Team>("/hunts/{hunt}/team/remove", `{"name":"eve"}`)
   if without_eve.members != ["ann"] or without_eve.code == code { panic("Eve wasn't shut out") }
 
-  // The requests and the removal are really on the disk.
+  // The requests, the reading and the removal are really on the disk.
   _ = exec.stop(server, :kill, 0s)
   server = start()
   if ann.get_json<Team>("/hunts/{hunt}/team") != without_eve { panic("the team has changed") }
   wait_until(() => day_of(ann, hunt) != sent_by)
   standings = ann.get_json<Standings>("/hunts/{hunt}/standings").standings
-  if standings != [Standing { points, solved: 3 }] { panic("the standings are {standings}") }
+  if standings != [Standing { points, solved: 3, read: 1 }] {
+    panic("the standings are {standings}")
+  }
 
   if exec.stop(server, :term, 10s) is not :exited(0) { panic("the server didn't stop cleanly") }
 }
