@@ -237,7 +237,7 @@ pub fn solution_keeps_secrets(
 
   first = response(() => results.solution_of(a, caller, hunt))
   second = response(() => results.solution_of(b, caller, hunt))
-  prove (first is :replied(_)) == (second is :replied(_))
+  prove (first is :replied(_)) == (second is :replied(_))  // The hunt is over in both or neither.
   proof_only(identical(first, second))
 }
 
@@ -348,17 +348,6 @@ pub fn save_reading_keeps_secrets(
   first = response(() => restoration.save_reading(edit a, tx, caller, hunt, day, events))
   second = response(() => restoration.save_reading(edit b, tx, caller, hunt, day, events))
   prove (first is :replied(_)) == (second is :replied(_))
-  prove if first is :refused(_) { identical(first, second) }
-  proof if first is :replied(x)
-      and second is :replied(y)
-      and a.puzzles.row(hunt) is some(p)
-      and b.puzzles.row(hunt) is some(q)
-      and access.fragment_in(a, hunt, day) is some(f)
-      and access.fragment_in(b, hunt, day) is some(g) {
-    spec left = access.own_reading(a, caller.id, hunt, day)
-    prove left == access.own_reading(b, caller.id, hunt, day)
-    fragment_views_agree(x, y, p, q, f, g, left, a.day_of(hunt))
-  }
 
   proof_only(identical(first, second))
 }

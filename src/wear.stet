@@ -107,7 +107,6 @@ fn fillings(language: Language, worn: [u8], separator: Str) -> List<List<Word>> 
       }
     }
 
-    prove spelling == language.draft.spelling(word)
     rest = skip_over(worn, spelling) else continue
     if rest.is_empty() {
       found.push([word])
@@ -119,7 +118,6 @@ fn fillings(language: Language, worn: [u8], separator: Str) -> List<List<Word>> 
         }
       } by {
         prove splits_into(language, later, separator, words[1..])
-        prove words == [word] + words[1..]
       }
 
       found.append(longer)

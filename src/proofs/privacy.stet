@@ -64,9 +64,6 @@ proof fn scores_agree(
   require access.are_totals(x, a, hunt, today), access.are_totals(y, b, hunt, today)
   require identical(a.teams, b.teams), have_the_same_totals(a, b, hunt, today)
   claim x == y
-
-  prove x.size == y.size
-  prove every at in 0..x.size { x[at] == y[at] }
 }
 
 proof fn fragment_lists_agree(
@@ -92,6 +89,7 @@ proof fn fragment_lists_agree(
 
   claim x == y
 
+  // The lists have the same days, so they can be compared a fragment at a time.
   prove every at, day in first.keys() { x.fragments[at] == y.fragments[at] } by {
     spec left = access.visible_reading(a, member, hunt, day)
     spec today = a.day_of(hunt)

@@ -22,7 +22,6 @@ proof fn joined_words_split(language: Language, worn: [u8], separator: [u8], wor
   claim worn.size > 0
 
   spec first = language.draft.spelling(words[0])
-  prove first.size > 0
   if words.size > 1 {
     spec spellings = words.map(word => language.draft.spelling(word))
     join_from_the_left(spellings, separator)
