@@ -8,6 +8,12 @@ An HTTP service that runs decipherment hunts. A host picks a seed, and the servi
 
 Each day also brings three challenges, such as "one camel watches one soldier". A team writes a request to the storehouse keeper, who acts overnight. In the morning they see what he arranged, and they score if it's the scene that was asked for.
 
+From day 5, each day also brings a worn fragment, with no scene:
+
+    r?sh?ha d?ro? ne?ek?e.
+
+A team has one chance to say what it means. This one was "rashkha deroz nerekhe", or "one soldier watches one camel".
+
 No word of a new language contains one of 14 English obscenities and slurs. Only that short list is kept out, so a word may still offend. A host who wants to be sure can rehearse the seed with short days.
 
 ## Running it
@@ -15,7 +21,7 @@ No word of a new language contains one of 14 English obscenities and slurs. Only
     stet build
     tmp/main
 
-It listens on `HOST` and `PORT` (127.0.0.1 and 8080), and keeps its data in the folder `DATA` (data). Puzzles and requests are in the store's disk tables, which hold up to 350 MB in reserve. `SEND_BURST` (1000) is how many requests a member can send the keeper at once. Take a backup before an upgrade, since an older build may not open the data afterward. With curl and jq:
+It listens on `HOST` and `PORT` (127.0.0.1 and 8080), and keeps its data in the folder `DATA` (data). Puzzles, requests and readings are in the store's disk tables, which hold up to 350 MB in reserve. `SEND_BURST` (1000) is how many sends a member has at once. Leaving a request, leaving or taking back a reading, asking for a new code and joining by a code each take one. Take a backup before an upgrade, since an older build may not open the data afterward. With curl and jq:
 
 ```sh
 api() { token=$1 path=$2; shift 2; curl -s "127.0.0.1:8080$path" --oauth2-bearer "$token" "$@"; }
@@ -32,6 +38,15 @@ api $ANN $HUNT/challenges/1/request -X PUT --json '{"text":"your words here"}' |
 sleep 6
 api $ANN $HUNT/challenges/1 | jq .reports
 api $ANN $HUNT/standings | jq .
+
+# The first fragment comes on day 5.
+sleep 15
+api $ANN $HUNT/fragments/5 | jq .text
+api $ANN $HUNT/fragments/5/reading -X PUT --json '{"events":[{
+  "agent":{"noun":"soldier","count":"one"},"action":"watch","object":{"noun":"camel","count":"one"}
+}]}' | jq .reading.caption
+sleep 5
+api $ANN $HUNT/fragments/5 | jq .status
 ```
 
 Anyone who can reach the server can sign up and host, and with many accounts could fill the disk or a hunt. So a public server needs its own limit on who can reach it.
@@ -43,7 +58,11 @@ Anyone who can reach the server can sign up and host, and with many accounts cou
 - A report's verdict is `as_requested`, `other_scene` or `not_understood`. If he doesn't understand a sentence he does nothing, and the report says which it was, and its first unknown word if it has one.
 - A challenge is open for three nights, or until the hunt ends. A team has one request a night for each, which any member can replace until dawn.
 - A right request earns 3 points for each event on the first night, 2 on the second and 1 on the third. A wrong one costs nothing, so a spare night can test a theory.
-- If your team's code leaks, ask for a new one, and remove anyone who shouldn't be there. Every member who's left can see the new code, so check the list of members afterward.
+- A fragment has one sentence, two from day 10, and three from day 20, when the spaces between its words go too. A third of each sentence's letters are lost, and each shows as `?`, so a lost "sh" is `??`. From day 18, one of its verbs is follow, flee, receive, buy or borrow.
+- A reading is one to three events, written as a scene's are. So "the goat follows the child" has the child as its `agent`, and `lead` as its `action`. Just give, sell, lend and show have a `recipient`. You may try a guess on the keeper first.
+- A fragment is open for three nights, or until the hunt ends, but a team has only one reading judged. Any member can replace it or take it back until dawn. The status then goes from `open` to `read` if it has just the fragment's events, in any order, and otherwise to `misread`. With no reading, it ends as `closed`.
+- A right reading earns what a request does, and a wrong one nothing. Everyone gets the `restored` text and its `scene` after the fragment's last night. A perfect month is 603 points.
+- If your team's code leaks, ask for a new one, and remove anyone who shouldn't be there. Every member who's left can see the new code, so check the list of members afterward. Removal is never limited, but takes one member at a time. So a rival who joined with two accounts can read the new code with the second, and bring the first back before the second is removed. Each return takes one of that account's sends.
 - A new team's name has to differ from the others by more than capitals, invisible characters, or the kind and number of its spaces. Look-alike letters, such as a Cyrillic "о" for a Latin "o", aren't caught.
 
 ## Routes
@@ -63,7 +82,10 @@ Anyone who can reach the server can sign up and host, and with many accounts cou
 | `GET /hunts/:hunt/tablets`, `…/tablets/:day` | players, host | The inscriptions so far |
 | `GET /hunts/:hunt/challenges`, `…/challenges/:number` | players, host | The challenges so far, with your team's requests and reports |
 | `PUT /hunts/:hunt/challenges/:number/request` | players | Leaves `text` for the keeper |
-| `GET /hunts/:hunt/standings` | players, host | Each team's points as of this morning |
+| `GET /hunts/:hunt/fragments`, `…/fragments/:day` | players, host | The fragments so far, with your team's readings |
+| `PUT /hunts/:hunt/fragments/:day/reading` | players | Leaves `events` as your team's reading |
+| `DELETE /hunts/:hunt/fragments/:day/reading` | players | Takes back tonight's reading, if there is one |
+| `GET /hunts/:hunt/standings` | players, host | Each team's `points`, challenges `solved` and fragments `read`, as of this morning |
 | `GET /hunts/:hunt/solution` | players, host | The grammar, dictionary and answers, once the hunt is over |
 | `GET /healthz` | anyone | Says that the server is up |
 
@@ -85,17 +107,17 @@ The numbers are those of the rules in NOTES.md. The proofs trust sign-in and the
    - Proved: a player's request that's within their rate limit is taken just when the challenge is open and their team hasn't solved it, and its text is saved as tonight's. No route or job saves a request on another night, or on one whose dawn has come, or with any verdict but the keeper's for that text and challenge. That rule came after the first release, and doesn't look back at the nights before it.
    - Only tested: the rate limit lets a busy player through, the grammar has the word order that it names, each verb means what it does in English ("flee" mirrors "chase", and so on), and a report words the verdict rightly. So is the solution: a test writes every tablet and wins every challenge from it alone.
 4. **Nothing early.**
-   - Proved, in src/privacy.stet: no reply or refusal about tablets, challenges, requests, standings or the solution depends on a later tablet or challenge, on what the keeper will do tonight, or, until the end, on the answers or on any more of the language than the tablets and reports have shown. That holds for a team's own members, and for the host. The compiler checks that no other route calls the methods that give out a puzzle's contents or a team's requests.
-   - Proved: tablets, challenges, standings and the solution go just to a hunt's players and its host. No route or job lets anyone join a team in their own hunt, or after the last dawn.
+   - Proved, in src/privacy.stet: no reply or refusal about tablets, challenges, requests, standings or the solution depends on a later tablet or challenge, on what the keeper will do tonight, or, until the end, on the answers or on any more of the language than the tablets, fragments and reports have shown. That holds for a team's own members, and for the host. The compiler checks that no other route calls the methods that give out a puzzle's contents or a team's requests.
+   - Proved: tablets, challenges, fragments, standings and the solution go just to a hunt's players and its host. No route or job lets anyone join a team in their own hunt, or after the last dawn.
    - Proved: the list of challenges has every one that has been set, with all of the team's past reports, and a day comes just at its dawn, by the time that the calendar is given.
    - Only tested: each handler adds nothing to the reply that's proved, the job that turns the days runs on time, and no route shows the seed or the host's id.
    - Not kept: the time that a reply takes can show whether a request is grammatical. On the server's own machine, that takes a few hundred sends. And a refusal just after dawn can say that a challenge is solved before the new day is saved, so a clock that's set back at that moment reopens the night.
 5. **Scoring once.**
    - Proved: a team has at most one right request for a challenge, and it earns 3, 2 or 1 points for each event, by the night. No route or job changes a past night or a puzzle, or turns the day back.
-   - Proved: a team's standing adds up its wins as of this morning, and its rank is one more than the number of teams with more points. That every team is listed is only tested.
+   - Proved: a team's standing adds up its wins, for challenges and fragments, as of this morning, and its rank is one more than the number of teams with more points. That every team is listed is only tested.
 6. **Private requests.**
    - Proved: apart from the standings and the store's rules, a team's requests are only opened for its members. No route or job lets anyone else change them.
-   - Proved: the replies of rule 4 depend on a rival's requests only through its points and the number of challenges that it has solved.
+   - Proved: the replies of rules 4 and 14 depend on a rival's requests and readings only through its `points`, `solved` and `read`.
    - Only tested: the same of the other routes.
 7. **No banned words.**
    - Proved: no word that a new hunt's language can spell, with any of its endings, contains a string on the list.
@@ -108,11 +130,27 @@ The numbers are those of the rules in NOTES.md. The proofs trust sign-in and the
    - Proved: nobody with a removal on record enters another team in that hunt. That the record is kept is only tested.
    - Only tested: a removed member can't get an old reply by repeating a request, the route does remove the later teammate that it's asked to, and no earlier code comes back.
 10. **Saved hunts.**
-    - Only tested: the server starts on data from an earlier release, in src/old_release, and shows the same tablets, team, reports and standings.
+    - Only tested: the server starts on data from an earlier release, in src/old_release, and shows the same tablets, team, reports and points, and no fragments.
+11. **One meaning.**
+    - Proved: each sentence of a new hunt's fragments has lost as many characters as a third of its letters, and any grammatical sentence that fits what's left says the event that scores. From day 20, that covers any way of splitting it into words.
+    - Only tested: a space is never lost, and the gaps vary. A test also fills every gap from the solution alone, for 50 seeds.
+12. **Fair fragments.**
+    - Proved: a new hunt has a fragment for each day from 5 to 30, with that day's number of sentences, and a mirror verb from day 18. Each of its stems and endings is on a tablet of that day or an earlier one.
+    - Checked as each fragment is made: it shows no banned string, even across a space or a full stop.
+    - Only tested: the routes show its worn text from its day on, and its events come up nowhere else. They're drawn as the tablets' are, so that they make sense.
+13. **Private and final readings.**
+    - Proved: apart from the standings and the store's rules, a team's readings are only opened for its members. No route or job lets anyone else change one, changes one after its dawn, or saves one that isn't for tonight and for a fragment within its three nights.
+    - Proved: a player's reading that's within their rate limit is saved, or taken back, just when the fragment is `open` for their team. After dawn it's `read` just if it has the fragment's events and no others, and earns 3, 2 or 1 points for each sentence, by the night.
+    - Only tested: which bodies get 400, and what takes a send.
+14. **No early verdict.**
+    - Proved, in src/privacy.stet: no reply or refusal about fragments, readings or the things in rule 4 depends on a later fragment, or on whether tonight's reading is right. Until a fragment's last night has passed, they depend on what it says only through its worn text and past nights' verdicts. The compiler checks that no other route calls the methods that give out a fragment or a reading.
+    - Only tested: a 409 that gives the verdict saves the new day first, so that setting the clock back afterward gives no second chance.
+15. **The same seeds.**
+    - Only tested: a hundred seeds give the languages, tablets and challenges that they gave before there were fragments, and a seed keeps its fragments.
 
 The store also checks its proved rules on every change. The quotas on hunts, teams and members are only checked there, at run time.
 
-Tests also play a whole month, send requests at the same time, and simulate crashes, power cuts and full disks. test/run.stet plays against the built server.
+Tests also play a whole month, send requests and readings at the same time, and simulate crashes, power cuts and full disks. test/run.stet plays against the built server.
 
 slow/memory.stet gives the server more data than its memory could hold. `stet test` leaves it out, so run it after a change to what's stored:
 
