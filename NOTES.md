@@ -1,7 +1,7 @@
 # Notes
 
 ## Open questions
-- Is it enough that a gap breaks up a banned string that would run across a fragment's words? Here it is, so "sh?t" can show, and a restored text can have "shi t", as a tablet can. In a few languages every sentence with a mirror verb has such a string, so ruling those out would refuse seeds that work today.
+- Is it all right that a search matches a fragment by its worn text until its last night has passed? You asked for the restored text, but a team could then spell out an open fragment by searching a letter at a time, which breaks rules 4 and 14. Until then, a lost letter or space does hide a word, and from day 20 a match may run across two words, and so go once the fragment is restored.
 
 ## Rules that must always hold
 1. I can answer every challenge with words and endings that my inscriptions have already shown.
@@ -19,6 +19,8 @@
 13. Readings are as private and final as requests, and my team has only one judged for each fragment.
 14. Nothing tells anyone before dawn whether a reading is right. Nobody gets a fragment's restored text or scene until its last night has passed.
 15. Fragments change no seed's language, tablets or challenges, and a host's seed always gives the same fragments.
+16. Every text that a search lists really contains what I searched for.
+17. A search changes nothing, and takes none of my sends.
 
 ## Other rules
 - Anyone may sign up, 600 an hour from one address, and host. The quotas are for each account.
@@ -46,9 +48,12 @@
 - While the disk is full, days don't turn, and new requests and readings are refused. Those nights aren't given back.
 - A request may use words that no tablet has shown yet.
 - A gap in a fragment stands for exactly one letter. Spaces and full stops aren't letters.
+- A gap is enough to break up a banned string across a fragment's words. So "sh?t" can show, and a restored text can have "shi t", as a tablet can.
 - Any of a fragment's sentences may be the one with the mirror verb.
 - A reading is shown as any scene is, with a caption and each event once. Repeats count toward the three events that can be sent.
 - The host sees a fragment as a team with no reading does.
+- A search matches a fragment by its restored text once its last night has passed. Until then it goes by the worn text, even for the host or a team that has read it, and nothing matches a gap, not even "?".
+- A search with a bad `q` gets 400 before any 403 or 404.
 - Deleting an account takes the member off their teams. Their hunts, teams, requests and readings stay.
 - A session lasts 90 days.
 - Quotas: a member hosts 100 hunts and plays in 100, a hunt has 500 teams, and a team has 50 members. A title or a team's name has 200 bytes, and a request 1,000.
