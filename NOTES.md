@@ -53,7 +53,7 @@
 - A reading is shown as any scene is, with a caption and each event once. Repeats count toward the three events that can be sent.
 - The host sees a fragment as a team with no reading does.
 - A search matches a fragment by its restored text once its last night has passed. Until then it goes by the worn text, even for the host or a team that has read it, and nothing matches a gap, not even "?".
-- A search with a bad `q` gets 400 before any 403 or 404.
+- A search with a bad `q` gets 400 before any 403 or 404. Only the first `q` counts, and bytes that aren't UTF-8 count as U+FFFD.
 - Deleting an account takes the member off their teams. Their hunts, teams, requests and readings stay.
 - A session lasts 90 days.
 - Quotas: a member hosts 100 hunts and plays in 100, a hunt has 500 teams, and a team has 50 members. A title or a team's name has 200 bytes, and a request 1,000.

@@ -20,6 +20,7 @@ import ./puzzle { Puzzle }
 import ./requests
 import ./restoration
 import ./results
+import ./search
 import ./sends
 import ./state { database }
 import ./tablets
@@ -96,6 +97,7 @@ fn add_routes(edit router: http.Router<Text>) {
   tablets.add_routes(edit router)
   requests.add_routes(edit router)
   restoration.add_routes(edit router)
+  search.add_routes(edit router)
   results.add_routes(edit router)
   router.health("/healthz", () => true)
 }

@@ -6,7 +6,8 @@ import server/scenarios { day, move_clock, wait }
 import server/two_worlds
 import ./playing {
   answers, start_game, found_team, host_hunt, join_team, log_in, pass_nights, rehearse,
-  remove_teammate, send, send_reading, sign_up, silly_event, with_many_sends, with_server,
+  remove_teammate, search_for, send, send_reading, sign_up, silly_event, with_many_sends,
+  with_server,
 }
 import ./scenes
 
@@ -25,6 +26,7 @@ fn set_up_customer(name: Str) -> Customer {
   // The test can't make up an event with a recipient, and would search for minutes.
   gift = scenes.Event { ..silly_event, action: :give, recipient: silly_event.agent }
   for event in [silly_event, gift] { _ = send_reading(founder, hunt, 5, [event]) }
+  _ = search_for(founder, hunt, ".")
 
   // The test copies this removal, so the guest comes back, and someone else is the leaver.
   (guest, spy) = (sign_up("{name}guest"), sign_up("{name}spy"))
@@ -79,6 +81,7 @@ test "until morning, nobody else can tell a team's right request from a wrong on
       () => send(ann, hunt, 1, right[0]),
       () => send(ann, hunt, 1, right[1]),
     )
+    worlds.also_get(["{hunt}/search?q=."])
     for outsider in [bo, hal] { _ = join_team(outsider, hunt, "a guess") }
   })
 }
@@ -110,6 +113,7 @@ test "after the morning, others learn nothing of a team's requests but its total
     pass_nights(nights)
     expect bo.get("{hunt}/standings").int_at("standings.1.points") == 3
     worlds.also_get(["{hunt}/challenges/1", "{hunt}/challenges/2", "{hunt}/challenges/3"])
+    worlds.also_get(["{hunt}/search?q=."])
     for outsider in [bo, hal] { _ = join_team(outsider, hunt, "a guess") }
   })
 }

@@ -109,3 +109,7 @@ pub fn send_reading(player: TestClient, hunt: Str, fragment: Int, events: [Event
 pub fn take_back(player: TestClient, hunt: Str, fragment: Int) -> Reply {
   player.delete("{hunt}/fragments/{fragment}/reading")
 }
+
+pub fn search_for(client: TestClient, hunt: Str, phrase: Str) -> Reply {
+  client.get("{hunt}/search?q={phrase.percent_encode()}")
+}

@@ -200,6 +200,8 @@ test "not even a team's own members can tell its verdict, or anything that's sti
       "{hunt}/challenges/{at + 1}",
       "{hunt}/challenges/4",
       "{hunt}/challenges/90",
+      "{hunt}/search?q=.",
+      "{hunt}/search?q=x",
     ])
   })
 }

@@ -228,6 +228,7 @@ test "others can't tell a wrong reading from a right one until dawn, or ever fro
     )
 
     pass_nights(nights)
+    worlds.also_get(["{hunt}/search?q=."])
     for outsider in [eve, hal] {
       _ = take_back(outsider, hunt, 5 + nights)
       _ = send_reading(outsider, hunt, 5 + nights, right[5])

@@ -1,0 +1,45 @@
+// The route for searching the texts. It only sifts what the other routes show its caller, so a
+// match can't give anything away.
+import error
+import json { Json }
+import url
+import server/http { Request, SignedIn }
+import server/verbs { Verbs }
+import ./scenes { SceneView }
+import ./state { database, State }
+import ./tablets { DayView }
+
+pub fn add_routes(edit router: http.Router<Text>) { router.read("GET /hunts/:hunt/search", search) }
+
+type Phrase = Text where 1 <= it.size <= 100
+
+pub data DatedInscription { day: Int, text: Text, scene: SceneView }
+pub data Matches is Json { inscriptions: List<DatedInscription> }
+
+fn search(caller: SignedIn<Text>, request: Request, hunt: Str) -> Matches {
+  phrase = error.check_field("q", phrase_in(request), "must have 1 to 100 bytes")
+  database.read(request, state => texts_with(state, caller, hunt, phrase))
+}
+
+// If `q` were in an `http.Query`, a test of two worlds would try every pair of words as the hunt
+// and the phrase, which is more than a run can hold.
+fn phrase_in(request: Request) -> Phrase? {
+  (_, query) = request.target().cut('?')
+  Phrase.of(try url.find_param(try query, "q"))
+}
+
+pub fn texts_with(state: State, caller: SignedIn<Text>, hunt: Str, phrase: Str) -> Matches {
+  days = tablets.all_days(state, caller, hunt).days
+  sought = phrase.lower_ascii()  // No text has a capital.
+  Matches { inscriptions: inscriptions_of(days).filter(it => it.text.contains(sought)) }
+}
+
+fn inscriptions_of(days: [DayView]) -> List<DatedInscription> {
+  days.flat_map(shown => {
+    shown.inscriptions.map(it => DatedInscription {
+      day: shown.day,
+      text: it.text,
+      scene: it.scene,
+    })
+  })
+}
