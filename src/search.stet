@@ -5,6 +5,7 @@ import json { Json }
 import url
 import server/http { Request, SignedIn }
 import server/verbs { Verbs }
+import ./restoration { FragmentView }
 import ./scenes { SceneView }
 import ./state { database, State }
 import ./tablets { DayView }
@@ -14,7 +15,7 @@ pub fn add_routes(edit router: http.Router<Text>) { router.read("GET /hunts/:hun
 type Phrase = Text where 1 <= it.size <= 100
 
 pub data DatedInscription { day: Int, text: Text, scene: SceneView }
-pub data Matches is Json { inscriptions: List<DatedInscription> }
+pub data Matches is Json { inscriptions: List<DatedInscription>, fragments: List<FragmentView> }
 
 fn search(caller: SignedIn<Text>, request: Request, hunt: Str) -> Matches {
   phrase = error.check_field("q", phrase_in(request), "must have 1 to 100 bytes")
@@ -30,8 +31,21 @@ fn phrase_in(request: Request) -> Phrase? {
 
 pub fn texts_with(state: State, caller: SignedIn<Text>, hunt: Str, phrase: Str) -> Matches {
   days = tablets.all_days(state, caller, hunt).days
+  fragments = restoration.all_fragments(state, caller, hunt).fragments
   sought = phrase.lower_ascii()  // No text has a capital.
-  Matches { inscriptions: inscriptions_of(days).filter(it => it.text.contains(sought)) }
+  Matches {
+    inscriptions: inscriptions_of(days).filter(it => it.text.contains(sought)),
+    fragments: fragments.filter(fragment => is_in_fragment(sought, fragment)),
+  }
+}
+
+// Until a fragment is restored, only what's left of it can match. Otherwise a team could spell it
+// out, a search at a time.
+fn is_in_fragment(sought: Str, fragment: FragmentView) -> Bool {
+  match fragment.restored {
+    some(restored) => restored.contains(sought)
+    none => fragment.text.contains(sought) and not sought.has('?')
+  }
 }
 
 fn inscriptions_of(days: [DayView]) -> List<DatedInscription> {

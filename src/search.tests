@@ -1,10 +1,10 @@
 import server/scenarios { Reply, TestClient, anonymous }
 import ./playing {
-  found_team, host_hunt_tomorrow, join_team, pass_nights, refusal, remove_teammate, search_for,
-  sign_up, start_game, with_server,
+  found_team, host_hunt_tomorrow, join_team, pass_nights, refusal, remove_teammate, rehearse,
+  right_readings, search_for, send_reading, sign_up, start_game, with_server,
 }
 
-const no_matches = `{"inscriptions":[]}`
+const no_matches = `{"inscriptions":[],"fragments":[]}`
 
 fn matches_in(reply: Reply) -> Matches {
   expect reply.status() == 200
@@ -33,7 +33,7 @@ test "a full stop finds every inscription so far, once each and in order" with s
 
     pass_nights(3)
     reply = search_for(ann, hunt, ".")
-    expect matches_in(reply) == Matches { inscriptions: comb_tablets(ann, hunt, "") }
+    expect matches_in(reply) == Matches { inscriptions: comb_tablets(ann, hunt, ""), fragments: [] }
     expect matches_in(reply).inscriptions.last()?.day == 3
     expect search_for(hal, hunt, ".").body == reply.body
   })
@@ -110,5 +110,83 @@ test "only players and the host can search" with scenarios {
     expect search_for(cy, hunt, "").status() == 400
     expect search_for(anonymous(), hunt, ".").status() == 401
     expect search_for(ann, "/hunts/nowhere", ".").status() == 404
+  })
+}
+
+fn days_found(reply: Reply) -> List<Int> { matches_in(reply).fragments.map(it => it.day) }
+
+test "each team finds a restored fragment as its own route shows it to them" with scenarios {
+  with_server(() => {
+    (hal, ann, hunt) = start_game()
+    eve = sign_up("eve")
+    _ = found_team(eve, hunt, "Larks")
+    pass_nights(4)
+    right = right_readings()[5]
+    _ = send_reading(ann, hunt, 5, right)
+    pass_nights(3)
+
+    restored = ann.get("{hunt}/fragments/5").text_at("restored")
+    outlines = [ann, eve, hal].map(client => {
+      reply = search_for(client, hunt, restored)
+      expect reply.json_at("fragments") == "[{client.get("{hunt}/fragments/5").body}]"
+      found = matches_in(reply).fragments[0]
+      (found.status, found.points, copy found.reading?.events)
+    })
+
+    expect outlines == [(:read, 3, right), (:closed, 0, none), (:closed, 0, none)]
+  })
+}
+
+test "once the hunt is over, lost letters and spaces hide nothing" with scenarios {
+  with_server(() => {
+    (_, ann, hunt) = start_game()
+    pass_nights(30)
+    reply = search_for(ann, hunt, ".")
+    expect matches_in(reply).inscriptions == comb_tablets(ann, hunt, "")
+    expect days_found(reply) == List.filled_by(26, at => at + 5)
+    expect reply.json_at("fragments") == ann.get("{hunt}/fragments").json_at("fragments")
+
+    fragment = ann.get("{hunt}/fragments/20")
+    opening = fragment.text_at("restored").words().list()[..2].join(" ")
+    expect not fragment.text_at("text").contains(opening)
+    for phrase in [opening, opening.upper_ascii()] {
+      expect days_found(search_for(ann, hunt, phrase)).has(20)
+    }
+
+    for phrase in ["?", opening.replace(" ", "")] {
+      expect search_for(ann, hunt, phrase).body == no_matches
+    }
+  })
+}
+
+// Hal's rehearsal has the same fragments, so the test can search for every short piece of one.
+test "until its last night has passed, a search finds only what's left of a fragment"
+    with scenarios {
+  day = each(5, 20, 30)
+  with_server(() => {
+    (hal, ann, hunt) = start_game()
+    rehearsed = hal.get("{rehearse(hal)}/fragments/{day}")
+    (worn, restored) = (rehearsed.text_at("text"), rehearsed.text_at("restored"))
+    pieces = List.filled_by(restored.size, at => copy restored[at..].first_bytes(3))
+    expect pieces.any(piece => worn.contains(piece))
+      and pieces.any(piece => not worn.contains(piece))
+
+    pass_nights(day - 1)
+    expect send_reading(ann, hunt, day, right_readings()[day]).status() == 200
+    for _ in day..=rehearsed.int_at("last_day") {
+      for client in [ann, hal] {
+        for piece in pieces {
+          expect days_found(search_for(client, hunt, piece)).has(day) == worn.contains(piece)
+        }
+
+        for phrase in ["?", worn.first_bytes(100), restored.first_bytes(100)] {
+          expect days_found(search_for(client, hunt, phrase)) == []
+        }
+      }
+
+      pass_nights(1)
+    }
+
+    for piece in pieces { expect days_found(search_for(ann, hunt, piece)).has(day) }
   })
 }

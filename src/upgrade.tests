@@ -4,13 +4,16 @@
 //
 // Hal's hunt is on its second day, and has a banned string on a tablet. Ann and Bob are the "Owls",
 // who have points, reports and a request waiting. Cy is on "Owls\u{200b}", and Di on "a\nb".
+import json
 import server/scenarios
 import ./banned { banned_in }
 import ./main
 import ./playing {
-  found_team, join_team, log_in, new_code, refusal, remove_teammate, pass_nights, send_reading,
-  sign_up, silly_event,
+  found_team, join_team, log_in, new_code, refusal, remove_teammate, pass_nights, search_for,
+  send_reading, sign_up, silly_event,
 }
+import ./search { Matches }
+import ./tablets { DayList }
 
 const saved_files = embed "old_release/data/"
 const old_replies = embed "old_release/replies/"
@@ -74,6 +77,20 @@ test "a saved hunt never has a fragment" with scenarios {
       expect ann.get("{hunt}/fragments/5").status() == 404
       expect send_reading(ann, hunt, 5, [silly_event]).status() == 404
       expect ann.get("{hunt}/standings").body.count(`"read":0`) == 3
+    }
+  })
+}
+
+test "a saved hunt's inscriptions can be searched" with scenarios {
+  with_old_data(() => {
+    ann = log_in("ann")
+    for nights in [0, 6, 23] {
+      pass_nights(nights)
+      days = json.decode<DayList>(ann.get("{hunt}/tablets").body).days
+      found = json.decode<Matches>(search_for(ann, hunt, ".").body)
+      expect found.inscriptions.map(it => (it.day, it.text, it.scene))
+        == days.flat_map(shown => shown.inscriptions.map(it => (shown.day, it.text, it.scene)))
+      expect found.fragments == []
     }
   })
 }
