@@ -15,6 +15,7 @@ import ./readings { Events, Reading }
 import ./requests
 import ./restoration { FragmentList, FragmentView }
 import ./results
+import ./search
 import ./state { State }
 import ./tablets
 
@@ -349,5 +350,22 @@ pub fn save_reading_keeps_secrets(
   second = response(() => restoration.save_reading(edit b, tx, caller, hunt, day, events))
   prove (first is :replied(_)) == (second is :replied(_))
 
+  proof_only(identical(first, second))
+}
+
+pub fn search_keeps_secrets(
+  a: State,
+  b: State,
+  caller: SignedIn<Text>,
+  hunt: Str,
+  phrase: Str,
+) -> ProofOnly<Bool> fails nothing {
+  proved require look_alike(a, b, caller.id, hunt)
+  claim result
+
+  _ = all_days_keeps_secrets(a, b, caller, hunt)
+  _ = all_fragments_keeps_secrets(a, b, caller, hunt)
+  first = response(() => search.texts_with(a, caller, hunt, phrase))
+  second = response(() => search.texts_with(b, caller, hunt, phrase))
   proof_only(identical(first, second))
 }

@@ -4,7 +4,9 @@ import error
 import json { Json }
 import url
 import server/http { Request, SignedIn }
+import server/rate
 import server/verbs { Verbs }
+import ./access
 import ./restoration { FragmentView }
 import ./scenes { SceneView }
 import ./state { database, State }
@@ -18,6 +20,8 @@ pub data DatedInscription { day: Int, text: Text, scene: SceneView }
 pub data Matches is Json { inscriptions: List<DatedInscription>, fragments: List<FragmentView> }
 
 fn search(caller: SignedIn<Text>, request: Request, hunt: Str) -> Matches {
+  claim never uses rate.enforce
+
   phrase = error.check_field("q", phrase_in(request), "must have 1 to 100 bytes")
   database.read(request, state => texts_with(state, caller, hunt, phrase))
 }
@@ -30,6 +34,37 @@ fn phrase_in(request: Request) -> Phrase? {
 }
 
 pub fn texts_with(state: State, caller: SignedIn<Text>, hunt: Str, phrase: Str) -> Matches {
+  claim succeeds == access.takes_part(state, caller.id, hunt)
+  claim if succeeds {
+    sought = phrase.lower_ascii()
+    (every listed in result.inscriptions { listed.text.contains(sought) })
+      and every listed in result.fragments { (listed.restored else listed.text).contains(sought) }
+  }
+
+  // No inscription so far is missed, and no restored fragment.
+  claim if succeeds and state.puzzles.row(hunt) is some(puzzle) {
+    every day in 1..=30 {
+      if puzzle.inscriptions(day, state.day_of(hunt)) is some(found) {
+        every inscription in found {
+          if inscription.text.contains(phrase.lower_ascii()) {
+            any listed in result.inscriptions {
+              listed.day == day and listed.text == inscription.text
+            }
+          }
+        }
+      }
+    }
+  }
+
+  claim if succeeds and state.puzzles.row(hunt) is some(puzzle) {
+    today = state.day_of(hunt)
+    every day, fragment in puzzle.fragments_by_day(today) {
+      if puzzle.restore(fragment, today) is some(text) and text.contains(phrase.lower_ascii()) {
+        any listed in result.fragments { listed.day == day }
+      }
+    }
+  }
+
   days = tablets.all_days(state, caller, hunt).days
   fragments = restoration.all_fragments(state, caller, hunt).fragments
   sought = phrase.lower_ascii()  // No text has a capital.
@@ -49,6 +84,12 @@ fn is_in_fragment(sought: Str, fragment: FragmentView) -> Bool {
 }
 
 fn inscriptions_of(days: [DayView]) -> List<DatedInscription> {
+  claim every shown in days {
+    every it in shown.inscriptions {
+      result.has(DatedInscription { day: shown.day, text: it.text, scene: it.scene })
+    }
+  }
+
   days.flat_map(shown => {
     shown.inscriptions.map(it => DatedInscription {
       day: shown.day,

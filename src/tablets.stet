@@ -31,6 +31,15 @@ fn list_tablets(caller: SignedIn<Text>, request: Request, hunt: Str) -> DayList 
 pub fn all_days(state: State, caller: SignedIn<Text>, hunt: Str) -> DayList {
   claim succeeds == access.takes_part(state, caller.id, hunt)
   claim if succeeds { result.days.size == min(state.day_of(hunt), 30) }
+  claim if succeeds and state.puzzles.row(hunt) is some(puzzle) {
+    every day in 1..=result.days.size {
+      shown = result.days[day - 1]
+      shown.day == day
+        and puzzle.inscriptions(day, state.day_of(hunt)) is some(found)
+        and shown.inscriptions.size == found.size
+        and every at, inscription in found { shown.inscriptions[at].text == inscription.text }
+    }
+  }
 
   view_days(access.puzzle_for(state, caller, hunt), state.today_in(hunt))
 }
