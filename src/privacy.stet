@@ -363,9 +363,13 @@ pub fn search_keeps_secrets(
   proved require look_alike(a, b, caller.id, hunt)
   claim result
 
+  // A search is made from these two replies alone.
   _ = all_days_keeps_secrets(a, b, caller, hunt)
   _ = all_fragments_keeps_secrets(a, b, caller, hunt)
   first = response(() => search.texts_with(a, caller, hunt, phrase))
   second = response(() => search.texts_with(b, caller, hunt, phrase))
+  prove (first is :replied(_)) == (second is :replied(_))
+  prove if first is :replied(x) and second is :replied(y) { x.fragments == y.fragments }
+  prove if first is :replied(x) and second is :replied(y) { x.inscriptions == y.inscriptions }
   proof_only(identical(first, second))
 }
