@@ -15,12 +15,14 @@ data Answer { number: Int, text: Text }
 data Solution is Json { answers: List<Answer> }
 data Scene is Json { events: List<json.RawJson> }
 data Fragment is Json { scene: Scene }
+data Matches is Json { inscriptions: List<json.RawJson>, fragments: List<json.RawJson> }
 data Sent is Json { worth_tonight: Int }
 data Standing { points: Int, solved: Int, read: Int }
 data Standings is Json { standings: List<Standing> }
 
 const longest_name = 200
 const longest_request = 1_000
+const longest_search = 100
 
 // Starts the server, and waits until it says that it's ready.
 fn start() -> exec.Child {
@@ -74,12 +76,22 @@ fn send_reading(player: web.Client, hunt: Str, scene: Scene) -> Int {
   json.decode<Sent>(player.request("/hunts/{hunt}/fragments/5/reading", call).body).worth_tonight
 }
 
+// Asks for the largest reply, and sends the longest search, in a hunt that's over.
+fn check_searches(client: web.Client, hunt: Str) {
+  all = client.get_json<Matches>("/hunts/{hunt}/search?q=.")
+  if all.inscriptions.size < 180 or all.fragments.size != 26 { panic("a search missed some texts") }
+
+  found = client.get_json<Matches>("/hunts/{hunt}/search?q={"a".repeat(longest_search)}")
+  if found.inscriptions.size + found.fragments.size > 0 { panic("a search listed too much") }
+}
+
 fn main() {
   var server = start()
   (hal, ann, eve) = (sign_up("hal"), sign_up("ann"), sign_up("eve"))
   rehearsal = host_hunt(hal, day_seconds: 1)
   wait_until(() => day_of(hal, rehearsal) is none)
   answers = hal.get_json<Solution>("/hunts/{rehearsal}/solution").answers
+  check_searches(hal, rehearsal)
 
   hunt = host_hunt(hal, day_seconds: 5)
   team = json.object().put("name", "n".repeat(longest_name)).finish()
