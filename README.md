@@ -47,6 +47,10 @@ api $ANN $HUNT/fragments/5/reading -X PUT --json '{"events":[{
 }]}' | jq .reading.caption
 sleep 5
 api $ANN $HUNT/fragments/5 | jq .status
+
+# Every text so far that has the first inscription's last two letters before a full stop.
+ENDING=$(api $ANN $HUNT/tablets/1 | jq -r '.inscriptions[0].text[-3:]')
+api $ANN "$HUNT/search?q=$ENDING" | jq -r '.inscriptions[], .fragments[] | .text + "  " + .scene.caption'
 ```
 
 Anyone who can reach the server can sign up and host, and with many accounts could fill the disk or a hunt. So a public server needs its own limit on who can reach it.
@@ -62,6 +66,8 @@ Anyone who can reach the server can sign up and host, and with many accounts cou
 - A reading is one to three events, written as a scene's are. So "the goat follows the child" has the child as its `agent`, and `lead` as its `action`. Just give, sell, lend and show have a `recipient`. You may try a guess on the keeper first.
 - A fragment is open for three nights, or until the hunt ends, but a team has only one reading judged. Any member can replace it or take it back until dawn. The status then goes from `open` to `read` if it has just the fragment's events, in any order, and otherwise to `misread`. With no reading, it ends as `closed`.
 - A right reading earns what a request does, and a wrong one nothing. Everyone gets the `restored` text and its `scene` after the fragment's last night. A perfect month is 603 points.
+- To test a theory about a stem or an ending, search for it. `q=khe` finds it anywhere in a text, `q=khe+` before a space, and `q=khe.` at a sentence's end. The capitals A to Z count as small letters, no character is a wildcard, and captions aren't searched.
+- A search matches a fragment by its `restored` text once that's shown. Until then it matches only what's left of the worn `text`, and never a gap, so that nobody can spell a fragment out by searching.
 - If your team's code leaks, ask for a new one, and remove anyone who shouldn't be there. Every member who's left can see the new code, so check the list of members afterward. Removal is never limited, but takes one member at a time. So a rival who joined with two accounts can read the new code with the second, and bring the first back before the second is removed. Each return takes one of that account's sends.
 - A new team's name has to differ from the others by more than capitals, invisible characters, or the kind and number of its spaces. Look-alike letters, such as a Cyrillic "о" for a Latin "o", aren't caught.
 
@@ -85,6 +91,7 @@ Anyone who can reach the server can sign up and host, and with many accounts cou
 | `GET /hunts/:hunt/fragments`, `…/fragments/:day` | players, host | The fragments so far, with your team's readings |
 | `PUT /hunts/:hunt/fragments/:day/reading` | players | Leaves `events` as your team's reading |
 | `DELETE /hunts/:hunt/fragments/:day/reading` | players | Takes back tonight's reading, if there is one |
+| `GET /hunts/:hunt/search?q=khe` | players, host | The `inscriptions` and `fragments` so far that contain `q`, which has 1 to 100 bytes |
 | `GET /hunts/:hunt/standings` | players, host | Each team's `points`, challenges `solved` and fragments `read`, as of this morning |
 | `GET /hunts/:hunt/solution` | players, host | The grammar, dictionary and answers, once the hunt is over |
 | `GET /healthz` | anyone | Says that the server is up |
@@ -107,8 +114,8 @@ The numbers are those of the rules in NOTES.md. The proofs trust sign-in and the
    - Proved: a player's request that's within their rate limit is taken just when the challenge is open and their team hasn't solved it, and its text is saved as tonight's. No route or job saves a request on another night, or on one whose dawn has come, or with any verdict but the keeper's for that text and challenge. That rule came after the first release, and doesn't look back at the nights before it.
    - Only tested: the rate limit lets a busy player through, the grammar has the word order that it names, each verb means what it does in English ("flee" mirrors "chase", and so on), and a report words the verdict rightly. So is the solution: a test writes every tablet and wins every challenge from it alone.
 4. **Nothing early.**
-   - Proved, in src/privacy.stet: no reply or refusal about tablets, challenges, requests, standings or the solution depends on a later tablet or challenge, on what the keeper will do tonight, or, until the end, on the answers or on any more of the language than the tablets, fragments and reports have shown. That holds for a team's own members, and for the host. The compiler checks that no other route calls the methods that give out a puzzle's contents or a team's requests.
-   - Proved: tablets, challenges, fragments, standings and the solution go just to a hunt's players and its host. No route or job lets anyone join a team in their own hunt, or after the last dawn.
+   - Proved, in src/privacy.stet: no reply or refusal about tablets, searches, challenges, requests, standings or the solution depends on a later tablet or challenge, on what the keeper will do tonight, or, until the end, on the answers or on any more of the language than the tablets, fragments and reports have shown. That holds for a team's own members, and for the host. The compiler checks that no other route calls the methods that give out a puzzle's contents or a team's requests.
+   - Proved: tablets, challenges, fragments, searches, standings and the solution go just to a hunt's players and its host. No route or job lets anyone join a team in their own hunt, or after the last dawn.
    - Proved: the list of challenges has every one that has been set, with all of the team's past reports, and a day comes just at its dawn, by the time that the calendar is given.
    - Only tested: each handler adds nothing to the reply that's proved, the job that turns the days runs on time, and no route shows the seed or the host's id.
    - Not kept: the time that a reply takes can show whether a request is grammatical. On the server's own machine, that takes a few hundred sends. And a refusal just after dawn can say that a challenge is solved before the new day is saved, so a clock that's set back at that moment reopens the night.
@@ -147,6 +154,12 @@ The numbers are those of the rules in NOTES.md. The proofs trust sign-in and the
     - Only tested: a 409 that gives the verdict saves the new day first, so that setting the clock back afterward gives no second chance.
 15. **The same seeds.**
     - Only tested: a hundred seeds give the languages, tablets and challenges that they gave before there were fragments, and a seed keeps its fragments.
+16. **True matches.**
+    - Proved: every text that a search lists contains what was searched for, in small letters. For a fragment, that's its restored text if that's shown, and otherwise its worn text.
+    - Proved: a search misses no inscription so far, and no restored fragment, that contains it.
+    - Only tested: how `q` is read and which get 400, which worn texts are found, and that each text is listed once, in order, and as its own route shows it.
+17. **Free searches.**
+    - Checked by the compiler: the route saves nothing, and never calls the limit on sends.
 
 The store also checks its proved rules on every change. The quotas on hunts, teams and members are only checked there, at run time.
 
