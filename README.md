@@ -102,6 +102,8 @@ An error is JSON, with a code in `error` and a sentence in `message`. NOTES.md h
 
 The numbers are those of the rules in NOTES.md. The proofs trust sign-in and the store, are about calls that don't panic, and stop before a reply is turned into JSON.
 
+A proof that says "no route or job" covers the whole server. A proof of what a route accepts or replies covers the function that does its work. It's only tested that the route reads its input rightly, passes it to that function, and adds nothing to the reply. So a call can still be refused for a bad body, the limit on sends or a full disk.
+
 1. **Fair challenges.**
    - Proved: a new hunt has three challenges a day, of one to three events, and each stem and ending in a challenge's answer is on a tablet of that day or an earlier one.
    - Proved: making a hunt ends. It could end by refusing the seed, and it's only tested that seeds give a hunt.
@@ -111,14 +113,17 @@ The numbers are those of the rules in NOTES.md. The proofs trust sign-in and the
    - Only tested: the English captions, for every noun and verb, and that the routes show each text beside its own scene.
 3. **Any right request.**
    - Proved: the keeper accepts a request just when it spells grammatical sentences whose events are the challenge's, with any white space between the words.
-   - Proved: a player's request that's within their rate limit is taken just when the challenge is open and their team hasn't solved it, and its text is saved as tonight's. No route or job saves a request on another night, or on one whose dawn has come, or with any verdict but the keeper's for that text and challenge. That rule came after the first release, and doesn't look back at the nights before it.
-   - Only tested: the rate limit lets a busy player through, the grammar has the word order that it names, each verb means what it does in English ("flee" mirrors "chase", and so on), and a report words the verdict rightly. So is the solution: a test writes every tablet and wins every challenge from it alone.
+   - Proved: a player's request is taken just when the challenge is open and their team hasn't solved it, and its text is saved as tonight's.
+   - Proved: no route or job saves a request for any night but tonight, or with any verdict but the keeper's. The nights that the first release saved aren't checked again.
+   - Only tested: the limit on sends lets a busy player through, the grammar has the word order that it names, each verb means what it does in English ("flee" mirrors "chase", and so on), and a report words the verdict rightly. The solution is only tested too: a test writes every tablet and wins every challenge from it alone.
 4. **Nothing early.**
    - Proved, in src/privacy.stet: no reply or refusal about tablets, searches, challenges, requests, standings or the solution depends on a later tablet or challenge, on what the keeper will do tonight, or, until the end, on the answers or on any more of the language than the tablets, fragments and reports have shown. That holds for a team's own members, and for the host. The compiler checks that no other route calls the methods that give out a puzzle's contents or a team's requests.
    - Proved: tablets, challenges, fragments, searches, standings and the solution go just to a hunt's players and its host. No route or job lets anyone join a team in their own hunt, or after the last dawn.
-   - Proved: the list of challenges has every one that has been set, with all of the team's past reports, and a day comes just at its dawn, by the time that the calendar is given.
-   - Only tested: each handler adds nothing to the reply that's proved, the job that turns the days runs on time, and no route shows the seed or the host's id.
-   - Not kept: the time that a reply takes can show whether a request is grammatical. On the server's own machine, that takes a few hundred sends. And a refusal just after dawn can say that a challenge is solved before the new day is saved, so a clock that's set back at that moment reopens the night.
+   - Proved: the list of challenges has every one that has been set, with all of the team's past reports.
+   - Proved: no day comes before its dawn, by the server's clock, and turning the day catches up with every dawn that has passed.
+   - Only tested: the job that turns the days runs on time, and no route shows the seed or the host's id.
+   - Known gap: the time that a reply takes can show whether a request is grammatical. On the server's own machine, that takes a few hundred sends.
+   - Known gap: just after dawn, a refusal can say that a challenge is solved or closed before the new day is saved. If the clock is set back at that moment, the night reopens, and a team that has learned that it was wrong can try again.
 5. **Scoring once.**
    - Proved: a team has at most one right request for a challenge, and it earns 3, 2 or 1 points for each event, by the night. No route or job changes a past night or a puzzle, or turns the day back.
    - Proved: a team's standing adds up its wins, for challenges and fragments, as of this morning, and its rank is one more than the number of teams with more points. That every team is listed is only tested.
@@ -127,27 +132,29 @@ The numbers are those of the rules in NOTES.md. The proofs trust sign-in and the
    - Proved: the replies of rules 4 and 14 depend on a rival's requests and readings only through its `points`, `solved` and `read`.
    - Only tested: the same of the other routes.
 7. **No banned words.**
-   - Proved: no word that a new hunt's language can spell, with any of its endings, contains a string on the list.
+   - Proved: no word that a new hunt's language can spell, with any of its endings, contains a string on the list. Two words side by side can still spell one, on a tablet or in a restored fragment.
 8. **Distinct names.**
    - Proved: no route or job saves a new team whose name counts as the same as another's in its hunt, or a new name or title that counts as illegible.
    - Only tested: which names count as the same, and which as illegible, and that other names are accepted.
 9. **Removal.**
-   - Proved: no route or job lets anyone but an earlier teammate remove a member, or removes one without changing the team's code, unless they've deleted their own account. That a fresh code differs from the last is checked each time. Only a team's members can change its code, and whoever joins is its newest member.
-   - Proved: whoever has lost their place is shut out, by rules 4 and 6. Only they can put themselves on a team again, and the route for joining takes that team's current code, which it compares by hash.
-   - Proved: nobody with a removal on record enters another team in that hunt. That the record is kept is only tested.
-   - Only tested: a removed member can't get an old reply by repeating a request, the route does remove the later teammate that it's asked to, and no earlier code comes back.
+   - Proved: no route or job lets anyone remove another member, unless they're a teammate who joined earlier, and the team's code changes too. That the new code differs from the last is checked each time.
+   - Proved: no route or job lets an outsider change a team's code, or lets anyone put someone else on a team. Whoever joins is the team's newest member, and the route for joining takes only its current code.
+   - Proved: a removed member is shut out as any outsider is, by rules 4, 6 and 13. While their removal is on record, they can't enter another team in that hunt.
+   - Only tested: that record is kept, and nobody can leave a team by themselves except by deleting their account.
+   - Only tested: a removed member can't see who's on the team or get an old reply by repeating a request, the route removes the teammate that it's asked to, and no earlier code comes back.
 10. **Saved hunts.**
     - Only tested: the server starts on data from an earlier release, in src/old_release, and shows the same tablets, team, reports and points, and no fragments.
 11. **One meaning.**
-    - Proved: each sentence of a new hunt's fragments has lost as many characters as a third of its letters, and any grammatical sentence that fits what's left says the event that scores. From day 20, that covers any way of splitting it into words.
+    - Proved: each sentence of a new hunt's fragments has lost as many characters as a third of its letters, and any grammatical sentence that fits what's left says the same event as the original. From day 20, that covers any way of splitting it into words.
+    - Only tested: the scene that a reading has to match, and the restored text, are made of just those original sentences.
     - Only tested: a space is never lost, and the gaps vary. A test also fills every gap from the solution alone, for 50 seeds.
 12. **Fair fragments.**
     - Proved: a new hunt has a fragment for each day from 5 to 30, with that day's number of sentences, and a mirror verb from day 18. Each of its stems and endings is on a tablet of that day or an earlier one.
-    - Checked as each fragment is made: it shows no banned string, even across a space or a full stop.
+    - Checked as each fragment is made: its worn text shows no banned string, even across a space or a full stop. A gap is enough to break one up.
     - Only tested: the routes show its worn text from its day on, and its events come up nowhere else. They're drawn as the tablets' are, so that they make sense.
 13. **Private and final readings.**
-    - Proved: apart from the standings and the store's rules, a team's readings are only opened for its members. No route or job lets anyone else change one, changes one after its dawn, or saves one that isn't for tonight and for a fragment within its three nights.
-    - Proved: a player's reading that's within their rate limit is saved, or taken back, just when the fragment is `open` for their team. After dawn it's `read` just if it has the fragment's events and no others, and earns 3, 2 or 1 points for each sentence, by the night.
+    - Proved: apart from the standings and the store's rules, a team's readings are only opened for its members. No route or job lets anyone else change one, or changes one after its dawn. One can be saved only for tonight, and only during the fragment's three nights.
+    - Proved: a player's reading is saved, or taken back, just when the fragment is `open` for their team. After dawn it's `read` just if it has the fragment's events and no others, and earns 3, 2 or 1 points for each sentence, by the night.
     - Only tested: which bodies get 400, and what takes a send.
 14. **No early verdict.**
     - Proved, in src/privacy.stet: no reply or refusal about fragments, readings or the things in rule 4 depends on a later fragment, or on whether tonight's reading is right. Until a fragment's last night has passed, they depend on what it says only through its worn text and past nights' verdicts. The compiler checks that no other route calls the methods that give out a fragment or a reading.
