@@ -195,6 +195,20 @@ fn Game.remove_the_last_reader(self) {
   expect @standings()[0] == "Owls: 16 points, 3 read, 0 solved"
 }
 
+test "a reading's refusal says which actions have a recipient" with scenarios {
+  with_server(() => {
+    Game { hunt, ann, .. } = game_on_day_five()
+    for action in [`"give"`, `"watch","recipient":{"noun":"queen","count":"one"}`] {
+      event = json.encode(silly_event).replace(`"watch"`, action)
+      reply = ann.put("{hunt}/fragments/5/reading", "\{\"events\":[{event}]\}")
+      expect refusal(reply) == "400 bad_request"
+      for word in ["recipient", "give", "sell", "lend", "show"] {
+        expect reply.text_at("message").contains(word)
+      }
+    }
+  })
+}
+
 test "a refusal that gives the verdict is final, even if the clock is then set back"
     with scenarios {
   with_server(() => {
