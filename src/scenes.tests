@@ -18,6 +18,22 @@ test "scenes are the same if they have the same events, in any order" {
   expect not scene.is_same_as(Scene { events: [chase, sale, turned] })
 }
 
+test "an event with a missing or a spare recipient is told just which actions have one" {
+  (action, is_given) = (each(Action.all), each(true, false))
+  sent = if is_given { sale } else { chase }
+  text = json.encode(sent).replace(sent.action.name, action.name)
+  _ = json.decode<Event>(text) catch refusal {
+    expect is_given != action.has_recipient
+    for other in Action.all {
+      expect "{refusal}".contains(other.name) == other.has_recipient
+    }
+
+    return
+  }
+
+  expect is_given == action.has_recipient
+}
+
 // The captions are all that players have to go on, so the English is written out again here.
 test "every noun has its English singular and plural" {
   captions = Noun.all.map(noun => Count.all.map(count => Group { noun, count }.caption()))
