@@ -55,7 +55,8 @@ pub table Action | has_recipient: Bool | singular: Str {
 }
 
 pub data Event { agent: Group, action: Action, object: Group, recipient: Group? = none }
-  where (recipient is not none) == action.has_recipient
+  where (recipient is not none) == action.has_recipient,
+    "give, sell, lend and show need a recipient, and no other action has one"
 
 pub Event is Json
 
