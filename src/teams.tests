@@ -94,10 +94,32 @@ test "a team can't pass for another by its spacing or invisible characters" with
   })
 }
 
+test "the blank Braille pattern counts as a space in a team's name" with scenarios {
+  with_server(() => {
+    (_, _, hunt) = start_game()
+    (bo, braille) = (sign_up("bo"), "\u{2815}\u{2800}\u{283a}")
+    _ = found_team(sign_up("di"), hunt, "Night Owls")
+    for name in ["Owls\u{2800}", "Night\u{2800}Owls"] {
+      reply = found_team(bo, hunt, name)
+      expect reply.status() == 409 and reply.text_at("error") == "name_taken"
+    }
+
+    founded = found_team(bo, hunt, braille)
+    expect founded.status() == 201 and founded.text_at("name") == braille
+  })
+}
+
 test "a name or a title that has controls, or shows nothing, is refused" with scenarios {
   with_server(() => {
     (hunt, ann) = (host_hunt(sign_up("hal")), sign_up("ann"))
-    for name in ["a\nb\u{1b}[2J", "\u{202e}slwO", "\u{3164}", " "] {
+    for name in [
+      "a\nb\u{1b}[2J",
+      "\u{202e}slwO",
+      "\u{3164}",
+      " ",
+      "\u{2800}",
+      " \u{2800}\u{200b}",
+    ] {
       hosting = ann.post("/hunts", json.object().put("title", name).put("seed", 1).finish())
       for (field, reply) in [("name", found_team(ann, hunt, name)), ("title", hosting)] {
         expect reply.status() == 400 and reply.text_at("error") == "bad_request"
