@@ -18,7 +18,7 @@ test "just the listed characters spoil a name" {
 const invisibles = "\u{ad}\u{34f}\u{61c}\u{115f}\u{180e}\u{200b}\u{200d}\u{200e}\u{2060}\u{3164}"
   + "\u{fe0f}\u{feff}\u{ffa0}\u{1d173}\u{e0041}\u{e0100}"
 
-const spaces = " \u{a0}\u{1680}\u{2000}\u{2009}\u{202f}\u{205f}\u{3000}"
+const spaces = " \u{a0}\u{1680}\u{2000}\u{2009}\u{202f}\u{205f}\u{2800}\u{3000}"
 
 // Each puts a character at a place in the name. A space only goes at an end, or beside another.
 type Disguise = invisible(at: u8, kind: u8) | space(at: u8, kind: u8)
@@ -37,6 +37,11 @@ test "no disguise changes a name's key" (disguises: List<Disguise>) {
   }
 
   expect key(name.map(c => "{c}").join("")) == key("Café Owls")
+}
+
+test "no mix of spaces and invisible characters is legible" (picks: List<u8>) {
+  blanks = (spaces + invisibles).char_list()
+  expect not is_legible(picks.map(pick => "{choose(blanks, pick)}").join(""))
 }
 
 fn choose<T: Copy>(choices: [T], pick: u8) -> T { choices[Int(pick) % choices.size] }
