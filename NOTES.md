@@ -39,6 +39,7 @@
 - A reply with a team's code isn't sent again for a repeated idempotency key. The repeat gets 409 `already_done`, even from a member who has since been removed.
 - A removed member can come back by the team's current code, as its newest member, until the hunt is over. They can't found or join another team in that hunt.
 - A new team name or hunt title is refused with 400 if it has a control character (category Cc), U+2028 to U+202E or U+2066 to U+2069, or nothing but white space and invisible characters (Unicode's default ignorable ones).
+- In names and titles, the blank Braille pattern U+2800 counts as white space.
 - A name is shown as it was typed. Saved names stay, even those that would now clash or be refused.
 - The standings show everyone in a hunt each team's points, how many challenges it has solved, and how many fragments it has read. Teams with equal points share a rank.
 - Days are counted from the hunt's start, which is now or within ten years. A day lasts from 1 second to 24 hours, and days pass while the server is down.

@@ -69,7 +69,7 @@ Anyone who can reach the server can sign up and host, and with many accounts cou
 - To test a theory about a stem or an ending, search for it. `q=khe` finds it anywhere in a text, `q=khe+` before a space, and `q=khe.` at a sentence's end. The capitals A to Z count as small letters, no character is a wildcard, and captions aren't searched.
 - A search matches a fragment by its `restored` text once that's shown. Until then it matches only what's left of the worn `text`, and never a gap, so that nobody can spell a fragment out by searching.
 - If your team's code leaks, ask for a new one, and remove anyone who shouldn't be there. Every member who's left can see the new code, so check the list of members afterward. Removal is never limited, but takes one member at a time. So a rival who joined with two accounts can read the new code with the second, and bring the first back before the second is removed. Each return takes one of that account's sends.
-- A new team's name has to differ from the others by more than capitals, invisible characters, or the kind and number of its spaces. Look-alike letters, such as a Cyrillic "о" for a Latin "o", aren't caught.
+- A new team's name has to differ from the others by more than capitals, invisible characters, or the kind and number of its spaces. The blank Braille pattern, U+2800, counts as a space. Other characters that look blank aren't caught, and nor are look-alike letters, such as a Cyrillic "о" for a Latin "o".
 
 ## Routes
 

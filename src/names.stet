@@ -3,9 +3,12 @@ import unicode
 
 // Whether the name shows something, and has nothing that could break or reorder the text around it.
 pub fn is_legible(name: Str) -> Bool {
-  name.chars.any(c => not c.is_space() and not unicode.is_default_ignorable(c))
+  name.chars.any(c => not is_space(c) and not unicode.is_default_ignorable(c))
     and not name.chars.any(is_control)
 }
+
+// The blank Braille pattern looks like a space, though Unicode doesn't count it as one.
+fn is_space(c: Char) -> Bool { c.is_space() or c == '\u{2800}' }
 
 // Besides category Cc, these are the separators of lines and paragraphs, and the controls of
 // direction.
@@ -19,7 +22,9 @@ fn is_control(c: Char) -> Bool {
 pub fn key(name: Str) -> Text {
   var visible = ""
   for c in name.chars {
-    if not unicode.is_default_ignorable(c) { visible.push_char(c) }
+    if not unicode.is_default_ignorable(c) {
+      visible.push_char(if is_space(c) { ' ' } else { c })
+    }
   }
 
   unicode.name_key(unicode.words(visible).join(" "))

@@ -4,6 +4,9 @@
 //
 // Hal's hunt is on its second day, and has a banned string on a tablet. Ann and Bob are the "Owls",
 // who have points, reports and a request waiting. Cy is on "Owls\u{200b}", and Di on "a\nb".
+//
+// old_release/braille is from a later release, which took U+2800 for a visible character. Ann, Bob
+// and Cy are on "Owls", "Owls\u{2800}" and "\u{2800}".
 import json
 import server/scenarios
 import ./banned { banned_in }
@@ -19,9 +22,11 @@ const saved_files = embed "old_release/data/"
 const old_replies = embed "old_release/replies/"
 const hunt = "/hunts/0668a13e0a1f10fa944092d33d0a52ff"
 
-fn with_old_data(scene: fn()) {
+fn with_old_data(scene: fn()) { with_data(saved_files, scene) }
+
+fn with_data(files: [(Str, [u8])], scene: fn()) {
   scenarios.run(main.main, autostart: false, () => {
-    for (name, contents) in saved_files { scenarios.write_file("data/{name}", contents) }
+    for (name, contents) in files { scenarios.write_file("data/{name}", contents) }
     scenarios.move_clock(25h)
     scenarios.start([])
     scene()
@@ -65,6 +70,21 @@ test "saved members can't remove each other, but can remove a newcomer" with sce
 test "a saved team can change its code, though its name would now be refused" with scenarios {
   with_old_data(() => {
     for name in ["cy", "di"] { expect new_code(log_in(name), hunt).status() == 200 }
+  })
+}
+
+const braille_files = embed "old_release/braille/data/"
+const braille_standings: [u8] = embed "old_release/braille/standings.json"
+
+test "teams saved with a blank Braille pattern keep their standings, and can change their codes"
+    with scenarios {
+  with_data(braille_files, () => {
+    for name in ["ann", "bob", "cy"] {
+      player = log_in(name)
+      path = "/hunts/{player.get("/hunts").text_at("playing.0.id")}"
+      expect player.get("{path}/standings").body.bytes == braille_standings
+      expect new_code(player, path).status() == 200
+    }
   })
 }
 
