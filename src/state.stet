@@ -96,6 +96,12 @@ pub fn State.places_on(self, hunt_id: Str, team: Str) -> List<Place> {
   @players.all_with_key(it => it.team, (hunt_id, team)).values()
 }
 
+// Whether there's such a hunt, and its day has been turned for every dawn so far.
+pub fn State.is_on_time(self, tx: Tx, hunt_id: Str) -> Bool {
+  hunt = @hunts.get(hunt_id) else return false
+  hunt.calendar.advanced_to(tx.now).today == hunt.calendar.today
+}
+
 // Brings a hunt's day up to date, if there's such a hunt.
 pub fn State.pass_nights(edit self, edit tx: Tx, hunt_id: Str) {
   _ = @hunts.update(hunt_id, hunt => { hunt.calendar = hunt.calendar.advanced_to(tx.now) })
@@ -217,13 +223,14 @@ pub State is saved_state.Stored {
     kept_own_team = tx.keeps_rule("only a team's members change its requests", own_team)
     proved require kept_own_team
 
-    // The rules below go by the saved day, and the job that turns it may be running late.
-    on_time = after.attempts.all_changes(before.attempts, ((id, _, _), _, _) => {
-      hunt = after.hunts.get(id) else return false
-      hunt.calendar.advanced_to(tx.now).today == hunt.calendar.today
-    })
+    // The rules below go by the saved day, and the job that turns it may be running late. Nor may
+    // this change turn it, since a refusal would then give a verdict and undo the day.
+    on_time = after.attempts.all_changes(
+      before.attempts,
+      (key, _, _) => before.is_on_time(tx, key.0),
+    ) and after.readings.all_changes(before.readings, (key, _, _) => before.is_on_time(tx, key.0))
 
-    kept_on_time = tx.keeps_rule("no request is for a night whose dawn has come", on_time)
+    kept_on_time = tx.keeps_rule("a request or a reading waits until today is saved", on_time)
     proved require kept_on_time
 
     past_is_fixed = after.attempts.all_changes(

@@ -291,3 +291,11 @@ test "a reading is for tonight, and an open fragment" {
     == (night == 8 and 6 <= fragment <= 8)
   expect not is_allowed_at(dawn_of(9), before, "ann", state => put_reading(edit state, fragment, 8))
 }
+
+test "the change that turns the day leaves no request or reading" {
+  (saved_day, is_reading) = (each(4, 5), each(false, true))
+  expect (saved_day == 5) == is_allowed_at(dawn_of(5), with_ann_on_day(saved_day), "ann", state => {
+    set_day(edit state, 5)
+    if is_reading { put_reading(edit state, 5, 5) } else { put_request(edit state, 5, 13) }
+  })
+}
