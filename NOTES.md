@@ -21,6 +21,7 @@
 15. Fragments change no seed's language, tablets or challenges, and a host's seed always gives the same fragments.
 16. Every text that a search lists really contains what I searched for.
 17. A search changes nothing, and takes none of my sends.
+18. Once any reply has shown a night's verdict, that night never reopens.
 
 ## Other rules
 - Anyone may sign up, 600 an hour from one address, and host. The quotas are for each account.
@@ -46,7 +47,7 @@
 - Any Unicode white space in a request counts as a space. A zero-width character doesn't.
 - A member has 1,000 sends at once, unless `SEND_BURST` says otherwise, and gets 100 back each hour. More get 429. Leaving a request, leaving or taking back a reading, asking for a new code and joining by a code each take one, even if they then get 403, 404 or 409.
 - Removal is never limited, and takes one member at a time.
-- While the disk is full, days don't turn, and new requests and readings are refused. Those nights aren't given back.
+- While the disk is full, days don't turn, and new requests and readings are refused. Once a dawn is overdue they get 507, whatever the verdict would be. Those nights aren't given back.
 - A request may use words that no tablet has shown yet.
 - A gap in a fragment stands for exactly one letter. Spaces and full stops aren't letters.
 - A gap is enough to break up a banned string across a fragment's words. So "sh?t" can show, and a restored text can have "shi t", as a tablet can.

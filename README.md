@@ -123,7 +123,6 @@ A proof that says "no route or job" covers the whole server. A proof of what a r
    - Proved: no day comes before its dawn, by the server's clock, and turning the day catches up with every dawn that has passed.
    - Only tested: the job that turns the days runs on time, and no route shows the seed or the host's id.
    - Known gap: the time that a reply takes can show whether a request is grammatical. On the server's own machine, that takes a few hundred sends.
-   - Known gap: just after dawn, a refusal can say that a challenge is solved or closed before the new day is saved. If the clock is set back at that moment, the night reopens, and a team that has learned that it was wrong can try again.
 5. **Scoring once.**
    - Proved: a team has at most one right request for a challenge, and it earns 3, 2 or 1 points for each event, by the night. No route or job changes a past night or a puzzle, or turns the day back.
    - Proved: a team's standing adds up its wins, for challenges and fragments, as of this morning, and its rank is one more than the number of teams with more points. That every team is listed is only tested.
@@ -158,7 +157,6 @@ A proof that says "no route or job" covers the whole server. A proof of what a r
     - Only tested: which bodies get 400, and what takes a send.
 14. **No early verdict.**
     - Proved, in src/privacy.stet: no reply or refusal about fragments, readings or the things in rule 4 depends on a later fragment, or on whether tonight's reading is right. Until a fragment's last night has passed, they depend on what it says only through its worn text and past nights' verdicts. The compiler checks that no other route calls the methods that give out a fragment or a reading.
-    - Only tested: a 409 that gives the verdict saves the new day first, so that setting the clock back afterward gives no second chance.
 15. **The same seeds.**
     - Only tested: a hundred seeds give the languages, tablets and challenges that they gave before there were fragments, and a seed keeps its fragments.
 16. **True matches.**
@@ -167,6 +165,9 @@ A proof that says "no route or job" covers the whole server. A proof of what a r
     - Only tested: how `q` is read and which get 400, which worn texts are found, and that each text is listed once, in order, and as its own route shows it.
 17. **Free searches.**
     - Checked by the compiler: the route saves nothing, and never calls the limit on sends.
+18. **Final nights.**
+    - Proved: by rules 4, 5 and 14, a verdict is shown only once the day has turned, and the day never goes back. No route or job turns the day in the same change as it saves a request or a reading, where a refusal would undo it.
+    - Only tested: no refusal gives a verdict before the new day is saved, even with a full disk, a crash or a clock that goes back in mid-call.
 
 The store also checks its proved rules on every change. The quotas on hunts, teams and members are only checked there, at run time.
 

@@ -10,8 +10,8 @@ import ./calendar { Today }
 import ./challenges { Challenge }
 import ./keeper { Confusion }
 import ./scenes { SceneView }
-import ./sends
 import ./state { database, is_judged_fairly, State }
+import ./tonight
 
 pub fn add_routes(edit router: http.Router<Text>) {
   router.read("GET /hunts/:hunt/challenges", list)
@@ -179,13 +179,7 @@ fn leave_request(
   number: Int,
   new: NewRequest,
 ) -> Response {
-  sends.spend(caller)
-
-  // A retry gets its first reply without running the change, so a member who has since been removed
-  // has to be refused here.
-  _ = access.player_for(database.state(), caller, hunt)
-  database.write(request, caller, (state, tx) => {
-    state.pass_nights(edit tx, hunt)  // The job that does this may be running late.
+  tonight.write(caller, request, hunt, (state, tx) => {
     http.json_of(200, save_request(edit state, tx, caller, hunt, number, new.text))
   })
 }

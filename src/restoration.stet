@@ -10,8 +10,8 @@ import ./fragments { Fragment }
 import ./puzzle { Puzzle }
 import ./readings { Events, Reading, Status, status_of, win_for }
 import ./scenes { SceneView }
-import ./sends
 import ./state { database, State }
+import ./tonight
 
 pub fn add_routes(edit router: http.Router<Text>) {
   router.read("GET /hunts/:hunt/fragments", list)
@@ -162,23 +162,9 @@ fn change_reading(
   day: Int,
   events: Events?,
 ) -> Response {
-  sends.spend(caller)
-
-  // A retry gets its first reply without running the change, so a member who has since been removed
-  // has to be refused here.
-  _ = access.player_for(database.state(), caller, hunt)
-  database.write(request, caller, (state, tx) => {
-    state.pass_nights(edit tx, hunt)  // The job that does this may be running late.
+  tonight.write(caller, request, hunt, (state, tx) => {
     http.json_of(200, save_reading(edit state, tx, caller, hunt, day, events))
-  }) catch refusal {
-    // A refusal saves nothing, but this one gives the verdict, so the new day has to be saved too.
-    // Otherwise a clock that was set back would give the team a second chance.
-    if refusal.status == 409 {
-      database.change(caller, (state, tx) => state.pass_nights(edit tx, hunt))
-    }
-
-    fail refusal
-  }
+  })
 }
 
 // Makes these events the team's reading for tonight, or with none, takes that back.

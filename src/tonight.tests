@@ -58,3 +58,18 @@ test "whenever the clock goes back during a call, a verdict's night stays passed
     }
   })
 }
+
+test "calls that race to turn the day get no verdict unless it's saved" with scenarios {
+  fault = each(scenarios.DiskFault.ok, :full, :error)
+  with_server(() => {
+    (ann, hunt) = await_verdicts()
+    scenarios.set_disk_fault(fault)
+    replies = simulate(only: [], () => {
+      move_clock(24h)
+      tasks.map_index(6, i => Call.all[i % 3].make(ann, hunt))
+    })
+
+    for reply in replies { expect (reply.end is :status(409)) == (fault is :ok) }
+    scenarios.set_disk_fault(:ok)
+  })
+}
