@@ -307,6 +307,34 @@ test "whatever fails, a member is removed just if the code changes" with scenari
   })
 }
 
+test "a rival who deletes his account is left with no code that works" with scenarios {
+  (pause, is_killed) = each((0s, false), (1m, false), (0s, true))
+  with_server(() => {
+    (hal, ann, hunt) = start_game()
+    other_hunt = host_hunt(hal)
+    (mal, cy) = (invite(ann, hunt, "mal"), found_larks(hunt))
+    _ = join_team(mal, other_hunt, found_team(cy, other_hunt, "Rooks").text_at("code"))
+    _ = new_code(ann, hunt)
+    (owls, rooks, larks) = (code_of(mal, hunt), code_of(mal, other_hunt), code_of(cy, hunt))
+    expect mal.delete("/me").status() == 204
+    if is_killed {
+      kill()
+      start([])
+    }
+
+    wait(pause)
+    again = sign_up("mal")
+    expect join_team(again, hunt, owls).status() == 404
+    expect join_team(again, other_hunt, rooks).status() == 404
+
+    wait(1m)
+    team = ann.get("{hunt}/team")
+    expect team.json_at("members") == `["ann"]` and team.text_at("code") != owls
+    _ = invite(ann, hunt, "bob")
+    expect code_of(cy, hunt) == larks
+  })
+}
+
 type Person = ann | bob | eve
 
 // A member joins by the code of another's team, or by the last code that they were shown.
