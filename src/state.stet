@@ -208,12 +208,12 @@ pub State is saved_state.Stored {
 
     shut_out = after.players.all_changes(before.players, ((member, hunt), old_place, _) => {
       team = old_place?.team else return true
-      if member == tx.user_id { return true }
       after.teams.get((hunt, team))?.code != before.teams.get((hunt, team))?.code
-        and after.removals.get((member, hunt)) == team
+        and (member == tx.user_id or after.removals.get((member, hunt)) == team)
     })
 
-    kept_shut_out = tx.keeps_rule("a removal changes the code, and is recorded", shut_out)
+    kept_shut_out =
+      tx.keeps_rule("whoever goes, the code changes, and a removal is recorded", shut_out)
     proved require kept_shut_out
 
     own_team = after.attempts.all_changes(before.attempts, ((hunt, team, _), _, row) => {

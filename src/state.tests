@@ -152,6 +152,13 @@ test "a removal changes the code, and is recorded" {
   expect not is_allowed(before, "ann", state => remove_bo(edit state, recorded_team: "larks"))
 }
 
+test "the code changes even if a member goes by themselves" {
+  var before = with_ann_on_owls()
+  before.players.put(("bo", "h"), owl(2))
+  code = each("new code", "code owls")
+  expect is_allowed(before, "bo", state => remove_bo(edit state, code)) == (code == "new code")
+}
+
 test "a removed member can only go back to the same team" {
   var before = with_ann_on_owls()
   former = each("owls", "larks")

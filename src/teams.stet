@@ -71,6 +71,15 @@ fn join_by_code(edit state: State, edit tx: Tx, hunt: Str, code: Str) -> TeamVie
         .has((hunt, place.team))
   }
 
+  // Everyone who could have read the code is still on that team's list.
+  claim if succeeds and state.players.row((tx.user_id, hunt)) is some(place) {
+    every member: Text {
+      if (old state.players).row((member, hunt))?.team == place.team {
+        (old tx.members).get(member) is not none
+      }
+    }
+  }
+
   check_can_enter(edit state, edit tx, hunt)
   ((_, id), _) = error.found(state.teams.find(it => it.code, (hunt, code_hash(code))))
   access.check_not_switching(state, tx, hunt, id)

@@ -335,10 +335,29 @@ test "a rival who deletes his account is left with no code that works" with scen
   })
 }
 
+test "whatever fails, a code stops working as soon as the list stops showing its reader"
+    with scenarios {
+  with_server(() => {
+    (_, ann, hunt) = start_game()
+    (mal, twin) = (invite(ann, hunt, "mal"), sign_up("twin"))
+    known = code_of(mal, hunt)
+    (team, joined) = simulate(() => {
+      _ = mal.delete("/me")
+      (ann.get("{hunt}/team"), join_team(twin, hunt, known))
+    })
+
+    if team.end is :status(200) and team.json_at("members") == `["ann"]` {
+      expect joined.end is not :status(200) and join_team(twin, hunt, known).status() == 404
+      expect scenarios.becomes_true(1m, () => code_of(ann, hunt) != known)
+    }
+  })
+}
+
 type Person = ann | bob | eve
 
-// A member joins by the code of another's team, or by the last code that they were shown.
-type Move = found | join_with(Person) | join_by_last_code | new_code | remove(Person)
+// A member joins by the code of another's team, or by the last code that they were shown. To
+// start afresh, they delete their account and sign up again.
+type Move = found | join_with(Person) | join_by_last_code | new_code | remove(Person) | start_afresh
 type Moves = List<(Person, Move)> where it.size <= 20
 
 // The members are in the order that they joined.
@@ -370,6 +389,19 @@ fn play_in_model(edit teams: List<ModelTeam>, person: Person, move: Move, code: 
       team.members.remove(at)
       team.code = ""
     }
+    :start_afresh => {
+      for edit team in teams {
+        team.members.retain(member => member != person)
+        team.ever_in.retain(member => member != person)
+      }
+
+      // Nobody can learn an empty team's code.
+      if own is some(at) {
+        teams[at].code = if teams[at].members.is_empty() { "lost" } else { "" }
+      }
+
+      return 204
+    }
   }
 
   200
@@ -380,7 +412,7 @@ test "teams agree with a plain list of their members" (moves: Moves) with scenar
   opening: List<(Person, Move)> = [(:ann, :found), (:bob, :join_with(:ann))]
   with_server(() => {
     hunt = host_hunt(sign_up("hal"))
-    clients = Person.all.map(person => sign_up(person.name))
+    var clients = Person.all.map(person => sign_up(person.name))
     var teams = List<ModelTeam>(), codes = Set<Text>(), last_codes = Map<Person, Text>()
     for (person, move) in opening + moves {
       client = clients[Int(person)]
@@ -390,15 +422,26 @@ test "teams agree with a plain list of their members" (moves: Moves) with scenar
       }
 
       reply = match move {
-        :found => found_team(client, hunt, person.name)
+        :found => found_team(client, hunt, "Team {teams.size}")
         :join_with(_) | :join_by_last_code => join_team(client, hunt, code)
         :new_code => new_code(client, hunt)
         :remove(other) => remove_teammate(client, hunt, other.name)
+        :start_afresh => client.delete("/me")
       }
 
       expect reply.status() == play_in_model(edit teams, person, move, code)
+      if move is :start_afresh {
+        clients[Int(person)] = sign_up(person.name)
+        wait(5s)
+      }
+
       if edit teams.first_where(team => team.code == "") is some(team) {
-        team.code = reply.text_at("code")
+        team.code = if move is :start_afresh {
+          code_of(clients[Int(team.members[0])], hunt)
+        } else {
+          reply.text_at("code")
+        }
+
         expect codes.add(team.code)
       }
 
