@@ -179,8 +179,8 @@ fn leave_request(
   number: Int,
   new: NewRequest,
 ) -> Response {
-  tonight.write(caller, request, hunt, (state, tx) => {
-    http.json_of(200, save_request(edit state, tx, caller, hunt, number, new.text))
+  tonight.write(caller, request, hunt, (state, tx, id) => {
+    http.json_of(200, save_request(edit state, tx, caller, id, number, new.text))
   })
 }
 

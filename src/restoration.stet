@@ -162,8 +162,8 @@ fn change_reading(
   day: Int,
   events: Events?,
 ) -> Response {
-  tonight.write(caller, request, hunt, (state, tx) => {
-    http.json_of(200, save_reading(edit state, tx, caller, hunt, day, events))
+  tonight.write(caller, request, hunt, (state, tx, id) => {
+    http.json_of(200, save_reading(edit state, tx, caller, id, day, events))
   })
 }
 

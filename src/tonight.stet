@@ -1,7 +1,8 @@
 // The way that a route changes what a team has left for tonight.
 import error
 import server/http { Request, Response, SignedIn }
-import server/saved_state
+import server/marks
+import server/saved_state { Tx }
 import ./access
 import ./sends
 import ./state { database, State }
@@ -9,11 +10,14 @@ import ./state { database, State }
 // Takes a send, and makes the change on a day that's both up to date and saved. A refusal may give
 // last night's verdict, and saves nothing, so the day is turned by a change of its own. Otherwise a
 // clock that was set back would give the team a second chance.
-pub inline fn write(
+//
+// `change` is passed the hunt's id, so that the proofs of the store's rules know it's the same
+// hunt.
+pub fn write(
   caller: SignedIn<Text>,
   request: Request,
   hunt: Str,
-  change: saved_state.Edit<State, Response>,
+  change: pure fn(edit State, Tx, Str) -> Response fails error.Error allowing marks.Rows,
 ) -> Response {
   sends.spend(caller)
 
@@ -27,7 +31,7 @@ pub inline fn write(
         fail error.conflict(code: "day_not_turned")
       }
 
-      change(edit state, edit tx)
+      change(edit state, tx, hunt)
     }) catch refusal {
       if refusal.code != "day_not_turned" { fail refusal }
       database.change(caller, (state, tx) => state.pass_nights(edit tx, hunt))
