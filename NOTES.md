@@ -12,7 +12,7 @@
 6. Only my team can read or change my team's requests.
 7. No word of a new hunt, with any of its endings, contains a banned string. The list is in src/language.stet.
 8. A new team's name differs from the others in its hunt by more than case, invisible characters, the spaces around it, or the kind and length of a run of white space.
-9. Once someone is removed from my team, they can't read or change anything of ours unless we give them the code again.
+9. Once someone is off my team, however they went, they can't get back in, or read or change anything of ours, unless we give them the code again.
 10. Saved hunts keep their tablets, teams, reports and points. They get no fragments, even if they haven't started.
 11. Each worn sentence has exactly one meaning. However I fill its gaps to make a grammatical sentence, even a silly one or with words not yet shown, it says the event that scores.
 12. A fragment uses only stems and endings that the tablets have shown by its day, and none of its events comes up anywhere else in the hunt. It shows no banned string, even across words.
@@ -56,6 +56,6 @@
 - The host sees a fragment as a team with no reading does.
 - A search matches a fragment by its restored text once its last night has passed. Until then it goes by the worn text, even for the host or a team that has read it, and nothing matches a gap, not even "?".
 - A search with a bad `q` gets 400 before any 403 or 404. Only the first `q` counts, and bytes that aren't UTF-8 count as U+FFFD.
-- Deleting an account takes the member off their teams. Their hunts, teams, requests and readings stay.
+- Deleting an account takes the member off their teams, and changes those teams' codes. The old code is unknown at once, and the new one shows within seconds. Their hunts, teams, requests and readings stay, and so does the standing of a team with nobody left.
 - A session lasts 90 days.
 - Quotas: a member hosts 100 hunts and plays in 100, a hunt has 500 teams, and a team has 50 members. A title or a team's name has 200 bytes, and a request 1,000.

@@ -1,4 +1,5 @@
 // The stored data, and the rules that every change to it has to pass.
+import codec
 import error
 import sha256
 import server/private_rows { Private }
@@ -46,6 +47,8 @@ pub TeamIndexes is store.Indexes<(Text, Text), Team> {
 
 // Any module can read an index, so it doesn't hold the code itself.
 pub fn code_hash(code: Str) -> [u8; 32] { sha256.sha256(code) }
+
+pub fn draw_code(team: Str) -> Private<Text> { Private(team, codec.hex(Random.bytes(16))) }
 
 // A member's place on a team. Of two teammates, the one who joined later has the higher `arrival`.
 pub data Place { team: Text, arrival: Int }
@@ -107,13 +110,40 @@ pub fn State.pass_nights(edit self, edit tx: Tx, hunt_id: Str) {
   _ = @hunts.update(hunt_id, hunt => { hunt.calendar = hunt.calendar.advanced_to(tx.now) })
 }
 
+pub fn State.replace_code(edit self, team_key: (Text, Text)) {
+  team = @teams.get(team_key) else panic("a player's team exists")
+  code = draw_code(team_key.1)
+  if code == team.code { panic("16 random bytes don't repeat") }
+  @teams.put(team_key, Team { ..team, code })
+}
+
 // Forgets a member who has deleted their account. Their hunts and teams go on, since other people
-// are playing in them.
+// are playing in them, but each team gets a code that they haven't seen.
 pub fn State.remove_member(edit self, edit tx: Tx, _member_id: Str) {
   // A new table won't compile until it's listed here.
   State { hunts: _, puzzles: _, teams: _, players: _, removals: _, attempts: _, readings: _ } = self
+  keys = @players.keys_in(:under(tx.user_id))
+  for done, key in keys {
+    invariant every id: (Text, Text) {
+      own = (tx.user_id, id.0)
+      if keys[..done].has(own) and @players.row(own)?.team == id.1 {
+        (old @teams).row(id) is some(team)
+          and @teams.row(id) is some(changed)
+          and changed.name == team.name
+          and changed.code != team.code
+          and changed.code.owner == id.1
+      } else {
+        identical(@teams.row(id), (old @teams).row(id))
+      }
+    }
+
+    place = @players.get(key) else panic("it was just listed")
+    @replace_code((key.1, place.team))
+  }
+
   _ = @players.remove_range(:under(tx.user_id))
   _ = @removals.remove_range(:under(tx.user_id))
+  tx.allow_when_full()  // Nobody can join those teams until this is saved.
 }
 
 pub State is saved_state.Stored {

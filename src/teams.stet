@@ -1,17 +1,15 @@
 // The routes for founding a team, joining one, changing its code and removing a member.
-import codec
 import error
 import json { Json }
 import server/http { Created, Reply, Request, Response, SignedIn }
 import server/members { Members }
-import server/private_rows { Private }
 import server/saved_state { Tx }
 import server/verbs { Verbs }
 import ./access { Player }
 import ./calendar { phase_of }
 import ./names
 import ./sends
-import ./state { code_hash, database, NewName, Place, State, Team }
+import ./state { code_hash, database, draw_code, NewName, Place, State, Team }
 
 pub fn add_routes(edit router: http.Router<Text>) {
   router.write("POST /hunts/:hunt/teams", found)
@@ -82,6 +80,12 @@ fn join_by_code(edit state: State, edit tx: Tx, hunt: Str, code: Str) -> TeamVie
 
   check_can_enter(edit state, edit tx, hunt)
   ((_, id), _) = error.found(state.teams.find(it => it.code, (hunt, code_hash(code))))
+
+  // A deleted account's code stops working at once, before `State.remove_member` has replaced it.
+  for (member, _) in state.players.all_with_key(it => it.team, (hunt, id)).keys() {
+    if tx.members.get(member) is none { fail error.not_found() }
+  }
+
   access.check_not_switching(state, tx, hunt, id)
   enter(edit state, edit tx, hunt, id)
 }
@@ -103,7 +107,7 @@ fn enter(edit state: State, edit tx: Tx, hunt: Str, team: Str) -> TeamView {
 fn change_code(caller: SignedIn<Text>, request: Request, hunt: Str) -> Response {
   sends.spend(caller)
   database.write(request, caller, (state, tx) => {
-    replace_code(edit state, access.player_in(state, tx, hunt))
+    state.replace_code(access.player_in(state, tx, hunt).team_key())
     http.json_of(200, view_after_change(state, edit tx, hunt))
   })
 }
@@ -117,21 +121,11 @@ fn remove(caller: SignedIn<Text>, request: Request, hunt: Str, removal: Removal)
     member = access.junior_named(state, tx, hunt, removal.name)
     state.players.remove((member, hunt))
     state.removals.put((member, hunt), player.team_key().1)
-    replace_code(edit state, player)
+    state.replace_code(player.team_key())
     tx.allow_when_full()  // Otherwise they could go on reading until there was room.
     http.json_of(200, view_after_change(state, edit tx, hunt))
   })
 }
-
-fn replace_code(edit state: State, player: Player) {
-  key = player.team_key()
-  team = state.teams.get(key) else panic("a player's team exists")
-  code = draw_code(key.1)
-  if code == team.code { panic("16 random bytes don't repeat") }
-  state.teams.put(key, Team { ..team, code })
-}
-
-fn draw_code(team: Str) -> Private<Text> { Private(team, codec.hex(Random.bytes(16))) }
 
 fn view_after_change(state: State, edit tx: Tx, hunt: Str) -> TeamView {
   tx.mark_response_secret()  // It has the team's code.

@@ -2,7 +2,7 @@ import json
 import tasks
 import server/scenarios { TestClient, day, kill, move_clock, start, wait }
 import ./playing {
-  new_code, found_team, host_hunt, host_hunt_tomorrow, join_team, pass_nights, refusal,
+  new_code, found_team, host_hunt, host_hunt_tomorrow, join_team, log_in, pass_nights, refusal,
   remove_teammate, send, answers, sign_up, start_game, with_server,
 }
 
@@ -37,7 +37,7 @@ test "a deleted account frees its place in a full team" with scenarios {
 
     expect ann.delete("/me").status() == 204
     wait(10s)
-    expect join_team(bo, hunt, code).int_at("members.size") == 50
+    expect join_team(bo, hunt, code_of(log_in("friend0"), hunt)).int_at("members.size") == 50
   })
 }
 
@@ -260,14 +260,18 @@ test "a removed member can't see the team's reports by repeating a request" with
   })
 }
 
+fn fill_disk(player: TestClient, hunt: Str) {
+  // `set_disk_fault(:full)` would also fail the writes to the store's reserve.
+  scenarios.main_host().edit_disk(disk => { disk.free_bytes = 0 })
+  expect List.filled_by(900, i => send(player, hunt, 1, "{i}".pad_end(1_000)).status()).last()
+    == 507
+}
+
 test "a member can be removed while the disk is full" with scenarios {
   with_server(() => {
     (_, ann, hunt) = start_game()
     eve = invite(ann, hunt, "eve")
-
-    // `set_disk_fault(:full)` would also fail the writes to the store's reserve.
-    scenarios.main_host().edit_disk(disk => { disk.free_bytes = 0 })
-    expect List.filled_by(900, i => send(ann, hunt, 1, "{i}".pad_end(1_000)).status()).last() == 507
+    fill_disk(ann, hunt)
     expect remove_teammate(ann, hunt, "eve").status() == 200
     expect refusal(eve.get("{hunt}/challenges")) == "403 no_team"
   })
@@ -350,6 +354,31 @@ test "whatever fails, a code stops working as soon as the list stops showing its
       expect joined.end is not :status(200) and join_team(twin, hunt, known).status() == 404
       expect scenarios.becomes_true(1m, () => code_of(ann, hunt) != known)
     }
+  })
+}
+
+test "a deleted account's code is replaced while the disk is full" with scenarios {
+  with_server(() => {
+    (_, ann, hunt) = start_game()
+    mal = invite(ann, hunt, "mal")
+    known = code_of(mal, hunt)
+    fill_disk(ann, hunt)
+    expect mal.delete("/me").status() == 204
+    wait(10s)
+    expect code_of(ann, hunt) != known
+  })
+}
+
+test "a team with nobody left keeps its standing, and can't be joined" with scenarios {
+  with_server(() => {
+    (hal, ann, hunt) = start_game()
+    known = code_of(ann, hunt)
+    _ = send(ann, hunt, 1, answers()[0])
+    expect ann.delete("/me").status() == 204
+    pass_nights(1)
+    expect join_team(sign_up("ann"), hunt, known).status() == 404
+    expect hal.get("{hunt}/standings").json_at("standings")
+      == `[{"rank":1,"team":"Owls","points":3,"solved":1,"read":0}]`
   })
 }
 
