@@ -68,6 +68,10 @@ pub fn remove_teammate(player: TestClient, hunt: Str, name: Str) -> Reply {
   player.post("{hunt}/team/remove", json.object().put("name", name).finish())
 }
 
+pub fn remove_all_but(player: TestClient, hunt: Str, names: [Text]) -> Reply {
+  player.post("{hunt}/team/remove", "\{\"all_but\":{json.encode(names)}\}")
+}
+
 pub fn refusal(reply: Reply) -> Text { "{reply.status()} {reply.text_at("error")}" }
 
 // Returns Hal, who hosts a hunt, Ann, who has founded the Owls in it, and its path.

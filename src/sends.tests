@@ -2,7 +2,7 @@ import server/scenarios
 import ./main
 import ./playing {
   join_team, new_code, pass_nights, remove_teammate, send, send_reading, sign_up, silly_event,
-  take_back, found_team, host_hunt, search_for, start_game,
+  take_back, found_team, host_hunt, search_for, start_game, remove_all_but,
 }
 
 fn with_three_sends(scene: fn()) { scenarios.run(main.main, settings: ["SEND_BURST=3"], scene) }
@@ -39,6 +39,7 @@ test "readings share the limit, and a removal needs no send" with scenarios {
 
     expect send_reading(ann, hunt, 5, [silly_event]).status() == 429
     expect take_back(ann, hunt, 5).status() == 429 and new_code(ann, hunt).status() == 429
+    expect remove_all_but(ann, hunt, ["bob"]).status() == 200
     expect remove_teammate(ann, hunt, "bob").status() == 200
   })
 }

@@ -3,7 +3,7 @@ import tasks
 import server/scenarios { TestClient, day, kill, move_clock, start, wait }
 import ./playing {
   new_code, found_team, host_hunt, host_hunt_tomorrow, join_team, log_in, pass_nights, refusal,
-  remove_teammate, send, answers, sign_up, start_game, with_server,
+  remove_all_but, remove_teammate, send, answers, sign_up, start_game, with_server,
 }
 
 test "a team's code lets a friend join it, until they delete their account" with scenarios {
@@ -308,6 +308,61 @@ test "whatever fails, a member is removed just if the code changes" with scenari
     is_removed = team.json_at("members") == `["ann"]`
     expect is_removed == (team.text_at("code") != known)
     if reply.end is :status(200) { expect is_removed }
+  })
+}
+
+test "all but the listed teammates are removed at once, even on a full disk" with scenarios {
+  is_full = each(false, true)
+  with_server(() => {
+    (_, ann, hunt) = start_game()
+    joiners = ["m1", "bob", "m2"].map(name => invite(ann, hunt, name))
+    known = [code_of(ann, hunt), new_code(ann, hunt).text_at("code")]
+    if is_full { fill_disk(ann, hunt) }
+
+    reply = remove_all_but(ann, hunt, ["BOB"])
+    expect reply.status() == 200 and reply.json_at("members") == `["ann","bob"]`
+    expect not known.has(reply.text_at("code"))
+    for rival in [joiners[0], joiners[2]] {
+      for page in ["team", "challenges"] {
+        expect refusal(rival.get("{hunt}/{page}")) == "403 no_team"
+      }
+
+      for code in known { expect join_team(rival, hunt, code).status() == 404 }
+      expect refusal(found_team(rival, hunt, "Larks")) == "409 already_playing"
+    }
+  })
+}
+
+test "removing all but some spares seniors, and a refusal changes nothing" with scenarios {
+  with_server(() => {
+    (hal, ann, hunt) = start_game()
+    joiners = ["m1", "bob", "m2"].map(name => invite(ann, hunt, name))
+    _ = found_larks(hunt)
+    before = ann.get("{hunt}/team").body
+    for name in ["bbo", "cy", "hal", ""] {
+      expect refusal(remove_all_but(ann, hunt, ["bob", name])) == "404 not_found"
+    }
+
+    for body in [
+      `{}`,
+      `{"name":"m1","all_but":[]}`,
+      `{"name":null,"all_but":[]}`,
+      `{"name":"m1","all_but":null}`,
+      `{"all_but":null}`,
+    ] {
+      expect refusal(ann.post("{hunt}/team/remove", body)) == "400 bad_request"
+    }
+
+    expect refusal(remove_all_but(ann, hunt, List<Text>.filled(51, "bob"))) == "400 bad_request"
+    expect refusal(remove_all_but(hal, hunt, [])) == "403 no_team"
+    expect ann.get("{hunt}/team").body == before
+
+    var codes = Set.of([code_of(ann, hunt)])
+    lists: List<List<Text>> = [[], [], ["ann", "bob"], List<Text>.filled(50, "m1")]
+    for names in lists {
+      reply = remove_all_but(joiners[1], hunt, names)
+      expect reply.json_at("members") == `["ann","bob","m1"]` and codes.add(reply.text_at("code"))
+    }
   })
 }
 
