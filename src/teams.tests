@@ -366,6 +366,25 @@ test "removing all but some spares seniors, and a refusal changes nothing" with 
   })
 }
 
+test "two accounts that race their removal can't bring each other back" with scenarios {
+  with_server(() => {
+    (_, ann, hunt) = start_game()
+    twins = ["m1", "m2"].map(name => invite(ann, hunt, name))
+    replies = simulate(only: [], () => tasks.map_index(3, i => {
+      if i == 2 { return remove_all_but(ann, hunt, []) }
+      seen = twins[i].get("{hunt}/team")
+      if seen.status() == 200 { _ = join_team(twins[1 - i], hunt, seen.text_at("code")) }
+      seen
+    }))
+
+    for seen in replies[..2].filter(reply => reply.status() == 200) {
+      expect join_team(twins[0], hunt, seen.text_at("code")).status() == 404
+    }
+
+    expect ann.get("{hunt}/team").json_at("members") == `["ann"]`
+  })
+}
+
 test "a rival who deletes his account is left with no code that works" with scenarios {
   (pause, is_killed) = each((0s, false), (1m, false), (0s, true))
   with_server(() => {
@@ -441,7 +460,16 @@ type Person = ann | bob | eve
 
 // A member joins by the code of another's team, or by the last code that they were shown. To
 // start afresh, they delete their account and sign up again.
-type Move = found | join_with(Person) | join_by_last_code | new_code | remove(Person) | start_afresh
+type Move =
+  | found
+  | join_with(Person)
+  | join_by_last_code
+  | new_code
+  | remove(Person)
+  | remove_all_but(Kept)
+  | start_afresh
+
+type Kept = List<Person> where it.size <= 3
 type Moves = List<(Person, Move)> where it.size <= 20
 
 // The members are in the order that they joined.
@@ -471,6 +499,14 @@ fn play_in_model(edit teams: List<ModelTeam>, person: Person, move: Move, code: 
       at = team.members.find(other) else return 404
       if not team.members[..at].has(person) { return 403 }
       team.members.remove(at)
+      team.code = ""
+    }
+    :remove_all_but(kept) => {
+      edit team = teams[own else return 403]
+      if not kept.all(other => team.members.has(other)) { return 404 }
+      at = team.members.find(person) else panic("it's their team")
+      juniors = team.members.split_off(at + 1)
+      team.members += juniors.filter(junior => kept.has(junior))
       team.code = ""
     }
     :start_afresh => {
@@ -510,6 +546,7 @@ test "teams agree with a plain list of their members" (moves: Moves) with scenar
         :join_with(_) | :join_by_last_code => join_team(client, hunt, code)
         :new_code => new_code(client, hunt)
         :remove(other) => remove_teammate(client, hunt, other.name)
+        :remove_all_but(kept) => remove_all_but(client, hunt, kept.map(it => copy it.name))
         :start_afresh => client.delete("/me")
       }
 
