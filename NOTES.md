@@ -36,7 +36,7 @@
 - Any member can give their team a new code, in any phase. The old one is then unknown.
 - A member can remove a teammate who joined after them, in any phase, and that changes the code too. Those who joined before the order was kept count as having joined together, first.
 - A removed member is answered as an outsider is, and the hunt leaves their list and their quota. The team keeps its requests, readings and points.
-- The name of a member to remove may be in any case, as when they log in.
+- The name of a member to remove or keep may be in any case, as when they log in.
 - A reply with a team's code isn't sent again for a repeated idempotency key. The repeat gets 409 `already_done`, even from a member who has since been removed.
 - A removed member can come back by the team's current code, as its newest member, until the hunt is over. They can't found or join another team in that hunt.
 - A new team name or hunt title is refused with 400 if it has a control character (category Cc), U+2028 to U+202E or U+2066 to U+2069, or nothing but white space and invisible characters (Unicode's default ignorable ones).
@@ -46,7 +46,8 @@
 - Days are counted from the hunt's start, which is now or within ten years. A day lasts from 1 second to 24 hours, and days pass while the server is down.
 - Any Unicode white space in a request counts as a space. A zero-width character doesn't.
 - A member has 1,000 sends at once, unless `SEND_BURST` says otherwise, and gets 100 back each hour. More get 429. Leaving a request, leaving or taking back a reading, asking for a new code and joining by a code each take one, even if they then get 403, 404 or 409.
-- Removal is never limited, and takes one member at a time.
+- Removal is never limited. It takes a `name`, or `all_but`, a list of up to 50. Both, neither or a null is 400.
+- `all_but` removes every later teammate who isn't listed, in one step, and changes the code even if nobody goes. Listing yourself, a senior or a name twice is harmless. A name that isn't on the team is 404, and changes nothing.
 - While the disk is full, days don't turn, and new requests and readings are refused. Once a dawn is overdue they get 507, whatever the verdict would be. Those nights aren't given back.
 - A request may use words that no tablet has shown yet.
 - A gap in a fragment stands for exactly one letter. Spaces and full stops aren't letters.

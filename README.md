@@ -68,7 +68,7 @@ Anyone who can reach the server can sign up and host, and with many accounts cou
 - A right reading earns what a request does, and a wrong one nothing. Everyone gets the `restored` text and its `scene` after the fragment's last night. A perfect month is 603 points.
 - To test a theory about a stem or an ending, search for it. `q=khe` finds it anywhere in a text, `q=khe+` before a space, and `q=khe.` at a sentence's end. The capitals A to Z count as small letters, no character is a wildcard, and captions aren't searched.
 - A search matches a fragment by its `restored` text once that's shown. Until then it matches only what's left of the worn `text`, and never a gap, so that nobody can spell a fragment out by searching.
-- If your team's code leaks, ask for a new one, and remove anyone who shouldn't be there. Every member who's left can see the new code, so check the list of members afterward. Removal is never limited, but takes one member at a time. So a rival who joined with two accounts can read the new code with the second, and bring the first back before the second is removed. Each return takes one of that account's sends.
+- If your team's code leaks, have its earliest member send `{"all_but":["bob","cy"]}` to `…/team/remove`, with the names of everyone who belongs. In one step, that removes all the others who joined after the sender and changes the code, so a rival's second account can't read it. Removal takes no send, and works while the disk is full. The code also changes when a member deletes their account.
 - A new team's name has to differ from the others by more than capitals, invisible characters, or the kind and number of its spaces. The blank Braille pattern, U+2800, counts as a space. Other characters that look blank aren't caught, and nor are look-alike letters, such as a Cyrillic "о" for a Latin "o".
 
 ## Routes
@@ -84,7 +84,7 @@ Anyone who can reach the server can sign up and host, and with many accounts cou
 | `POST /hunts/:hunt/join` | members with a code | Joins the team that has that `code` |
 | `GET /hunts/:hunt/team` | players | Your team's name, code and members |
 | `POST /hunts/:hunt/team/code` | players | Gives your team a new code, so that the old one stops working |
-| `POST /hunts/:hunt/team/remove` | players | Removes the teammate called `name`, who has to have joined after you, and changes the code |
+| `POST /hunts/:hunt/team/remove` | players | Removes the teammate called `name`, who has to have joined after you, or every later one who isn't listed in `all_but`, and changes the code |
 | `GET /hunts/:hunt/tablets`, `…/tablets/:day` | players, host | The inscriptions so far |
 | `GET /hunts/:hunt/challenges`, `…/challenges/:number` | players, host | The challenges so far, with your team's requests and reports |
 | `PUT /hunts/:hunt/challenges/:number/request` | players | Leaves `text` for the keeper |
@@ -136,11 +136,13 @@ A proof that says "no route or job" covers the whole server. A proof of what a r
    - Proved: no route or job saves a new team whose name counts as the same as another's in its hunt, or a new name or title that counts as illegible.
    - Only tested: which names count as the same, and which as illegible, and that other names are accepted.
 9. **Removal.**
-   - Proved: no route or job lets anyone remove another member, unless they're a teammate who joined earlier, and the team's code changes too. That the new code differs from the last is checked each time.
+   - Proved: no route or job lets anyone remove another member, unless they're a teammate who joined earlier. None takes anyone off a team, even for a deleted account, without changing its code. That the new code differs from the last is checked each time.
+   - Proved: nobody can join a team while a deleted account still has a place on it. That the place is soon freed is only tested.
+   - Proved: `all_but` picks just the teammates who joined later and aren't listed.
    - Proved: no route or job lets an outsider change a team's code, or lets anyone put someone else on a team. Whoever joins is the team's newest member, and the route for joining takes only its current code.
    - Proved: a removed member is shut out as any outsider is, by rules 4, 6 and 13. While their removal is on record, they can't enter another team in that hunt.
    - Only tested: that record is kept, and nobody can leave a team by themselves except by deleting their account.
-   - Only tested: a removed member can't see who's on the team or get an old reply by repeating a request, the route removes the teammate that it's asked to, and no earlier code comes back.
+   - Only tested: a removed member can't see who's on the team or get an old reply by repeating a request, the route removes those that it has picked and refuses the right calls, and no earlier code comes back.
 10. **Saved hunts.**
     - Only tested: the server starts on data from an earlier release, in src/old_release, and shows the same tablets, team, reports and points, and no fragments.
 11. **One meaning.**

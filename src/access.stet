@@ -147,16 +147,66 @@ pub fn check_not_switching(state: State, tx: Tx, hunt: Str, team: Str) {
 // member.
 pub fn junior_named(state: State, tx: Tx, hunt: Str, name: Str) -> Text {
   own = place_of(state, tx.user_id, hunt)
-
-  // `by_name` would miss a member whose name looks like an email address.
-  member = error.found(tx.members.any_by_name(name)).id
-  place = error.found(state.players.get((member, hunt)))
-  if place.team != own.team { fail error.not_found() }
+  (member, place) = member_named(state, tx, hunt, own.team, name)
   if place.arrival <= own.arrival {
     fail error.forbidden("You can only remove someone who joined after you.", code: "not_senior")
   }
 
   member
+}
+
+// Returns the ids of the teammates who joined after the change's member, but for the named ones.
+// Fails unless those are all on the team.
+pub fn juniors_except(state: State, tx: Tx, hunt: Str, names: [Text]) -> List<Text> {
+  claim if succeeds and state.players.row((tx.user_id, hunt)) is some(senior) {
+    every member: Text {
+      result.has(member)
+        == (is_junior(state.players.row((member, hunt)), senior)
+          and every name in names { tx.members.any_by_name(name)?.id != member })
+    }
+  }
+
+  own = place_of(state, tx.user_id, hunt)
+  var kept = List<Text>()
+  for at, name in names {
+    invariant kept.size == at
+      and every i in 0..at { tx.members.any_by_name(names[i])?.id == kept[i] }
+
+    kept.push(member_named(state, tx, hunt, own.team, name).0)
+  }
+
+  juniors_of(state, hunt, own).filter(member => not kept.has(member))
+}
+
+fn juniors_of(state: State, hunt: Str, senior: Place) -> List<Text> {
+  claim every member: Text {
+    result.has(member) == is_junior(state.players.row((member, hunt)), senior)
+  }
+
+  var juniors = List<Text>()
+  for row in state.players.all_with_key(it => it.team, (hunt, senior.team)) {
+    invariant every member: Text {
+      key = (member, hunt)
+      juniors.has(member)
+        == (not _rest.rows_left().has(key) and is_junior(state.players.row(key), senior))
+    }
+
+    if row.value().arrival > senior.arrival { juniors.push(row.key().0) }
+  }
+
+  juniors
+}
+
+spec fn is_junior(row: Place?, senior: Place) -> Bool {
+  row is some(place) and place.team == senior.team and place.arrival > senior.arrival
+}
+
+fn member_named(state: State, tx: Tx, hunt: Str, team: Str, name: Str) -> (Text, Place) {
+  // `by_name` would miss a member whose name looks like an email address.
+  member = error.found(tx.members.any_by_name(name)).id
+  place = error.found(state.players.get((member, hunt)))
+  if place.team != team { fail error.not_found() }
+  (member, place)
 }
 
 pub fn puzzle_for(state: State, caller: SignedIn<Text>, hunt: Str) -> Puzzle {

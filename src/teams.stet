@@ -112,19 +112,42 @@ fn change_code(caller: SignedIn<Text>, request: Request, hunt: Str) -> Response 
   })
 }
 
-data Removal is Json { name: Text }
+type KeptNames = List<Text> where it.size <= 50
+
+data Removal { name: Text?, all_but: KeptNames? }
+  where (name is none) != (all_but is none), "must have either name or all_but, and not both"
+
+Removal is Json { null_is_none = false }
+
+fn Removal.members(self, state: State, tx: Tx, hunt: Str) -> List<Text> {
+  if @name is some(name) { return [access.junior_named(state, tx, hunt, name)] }
+  access.juniors_except(state, tx, hunt, @all_but else panic("a removal has one of the two"))
+}
 
 // This takes no send, so that a member who has none left can still shut a rival out.
 fn remove(caller: SignedIn<Text>, request: Request, hunt: Str, removal: Removal) -> Response {
   database.write(request, caller, (state, tx) => {
     player = access.player_in(state, tx, hunt)
-    member = access.junior_named(state, tx, hunt, removal.name)
-    state.players.remove((member, hunt))
-    state.removals.put((member, hunt), player.team_key().1)
+    take_off_team(edit state, hunt, player.team_key().1, removal.members(state, tx, hunt))
     state.replace_code(player.team_key())
     tx.allow_when_full()  // Otherwise they could go on reading until there was room.
     http.json_of(200, view_after_change(state, edit tx, hunt))
   })
+}
+
+fn take_off_team(edit state: State, hunt: Str, team: Str, going: [Text]) {
+  for done, member in going {
+    invariant every key: (Text, Text) {
+      if key.1 == hunt and going[..done].has(key.0) {
+        state.players.row(key) is none and state.removals.row(key) == team
+      } else {
+        identical(state.players.row(key), (old state.players).row(key))
+      }
+    }
+
+    state.players.remove((member, hunt))
+    state.removals.put((member, hunt), team)
+  }
 }
 
 fn view_after_change(state: State, edit tx: Tx, hunt: Str) -> TeamView {

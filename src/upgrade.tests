@@ -13,7 +13,7 @@ import ./banned { banned_in }
 import ./main
 import ./playing {
   found_team, join_team, log_in, new_code, refusal, remove_teammate, pass_nights, search_for,
-  send_reading, sign_up, silly_event,
+  send_reading, sign_up, silly_event, remove_all_but,
 }
 import ./search { Matches }
 import ./tablets { DayList }
@@ -64,6 +64,7 @@ test "saved members can't remove each other, but can remove a newcomer" with sce
     expect refusal(remove_teammate(player, hunt, peer)) == "403 not_senior"
     _ = join_team(sign_up("eve"), hunt, player.get("{hunt}/team").text_at("code"))
     expect remove_teammate(player, hunt, "eve").json_at("members") == `["ann","bob"]`
+    expect remove_all_but(player, hunt, []).json_at("members") == `["ann","bob"]`
   })
 }
 
