@@ -175,7 +175,7 @@ The store also checks its proved rules on every change. The quotas on hunts, tea
 
 Tests also play a whole month, send requests and readings at the same time, and simulate crashes, power cuts and full disks. test/run.stet plays against the built server.
 
-slow/memory.stet gives the server more data than its memory could hold. `stet test` leaves it out, so run it after a change to what's stored:
+slow/memory.stet gives the server more data than its memory could hold, and slow/standings.stet has a full hunt's 500 teams all ask at once. `stet test` leaves them out, so run each like this after a change to what's stored or how it's read:
 
     stet build
     (top=$PWD; cd "$(mktemp -d)" && PROGRAM=$top/tmp/main PORT=8099 URL=http://127.0.0.1:8099 stet run "$top/slow/memory.stet")
