@@ -1,6 +1,7 @@
 // Fills a hunt on the built server: 500 teams each leave the longest wrong request for every open
-// challenge on every night, and a reading of every fragment. They all ask for the standings at
-// once, after the last dawn and again after a restart, and have to get them within five seconds.
+// challenge on every night, and a reading of every fragment. Each morning they all ask for the
+// standings at once. At the end, and again after a restart, they do that with every page that a
+// team reads. Everyone has to be answered within five seconds.
 //
 // It runs in an empty folder, with the program's path in PROGRAM and its address in URL.
 import exec
@@ -58,16 +59,24 @@ fn wait_for_dawn(client: web.Client, hunt: Str, day: Int) {
   panic("day {day} didn't end")
 }
 
-fn ask_at_once(players: [web.Client], hunt: Str) {
+fn ask_at_once(players: [web.Client], hunt: Str, page: Str) {
   began = Clock.monotonic()
-  sizes = tasks.map_index(teams, max_tasks: teams, i => {
-    players[i].get_json<Standings>("/hunts/{hunt}/standings").standings.size
+  _ = tasks.map_index(teams, max_tasks: teams, i => {
+    _ = players[i].get("/hunts/{hunt}/{page}?q=.")
   })
 
   took = Clock.monotonic() - began
-  Console.print("The last team waited {took}.")
-  if sizes.any(size => size != teams) { panic("a team is missing from the standings") }
-  if took > 5s { panic("the standings are too slow") }
+  Console.print("{page}: the last team waited {took}")
+  if took > 5s { panic("that's too long") }
+}
+
+fn read_every_page(players: [web.Client], hunt: Str) {
+  for page in ["standings", "team", "tablets", "challenges", "fragments", "search", "solution"] {
+    ask_at_once(players, hunt, page)
+  }
+
+  listed = players[0].get_json<Standings>("/hunts/{hunt}/standings").standings
+  if listed.size != teams { panic("a team is missing from the standings") }
 }
 
 fn main() {
@@ -80,14 +89,15 @@ fn main() {
   })
 
   for day in 1..=30 {
+    ask_at_once(players, hunt, "standings")
     _ = tasks.map_index(teams, max_tasks: 64, i => play(players[i], hunt, day))
     wait_for_dawn(host, hunt, day)
   }
 
-  ask_at_once(players, hunt)
+  read_every_page(players, hunt)
   _ = exec.stop(server, :kill, 0s)
   server = start()
-  ask_at_once(players, hunt)
+  read_every_page(players, hunt)
 
   if exec.stop(server, :term, 30s) is not :exited(0) { panic("the server didn't stop cleanly") }
 }
