@@ -43,6 +43,7 @@
 - In names and titles, the blank Braille pattern U+2800 counts as white space.
 - A name is shown as it was typed. Saved names stay, even those that would now clash or be refused.
 - The standings show everyone in a hunt each team's points, how many challenges it has solved, and how many fragments it has read. Teams with equal points share a rank.
+- If a full hunt's 500 teams all ask for the standings at once, they get them within five seconds on four cores, however long their requests were.
 - Days are counted from the hunt's start, which is now or within ten years. A day lasts from 1 second to 24 hours, and days pass while the server is down.
 - Any Unicode white space in a request counts as a space. A zero-width character doesn't.
 - A member has 1,000 sends at once, unless `SEND_BURST` says otherwise, and gets 100 back each hour. More get 429. Leaving a request, leaving or taking back a reading, asking for a new code and joining by a code each take one, even if they then get 403, 404 or 409.

@@ -100,7 +100,7 @@ An error is JSON, with a code in `error` and a sentence in `message`. NOTES.md h
 
 ## What's proved and what's tested
 
-The numbers are those of the rules in NOTES.md. The proofs trust sign-in and the store, are about calls that don't panic, and stop before a reply is turned into JSON.
+The numbers are those of the rules in NOTES.md. The proofs trust sign-in, the store and the cache, are about calls that don't panic, and stop before a reply is turned into JSON.
 
 A proof that says "no route or job" covers the whole server. A proof of what a route accepts or replies covers the function that does its work. It's only tested that the route reads its input rightly, passes it to that function, and adds nothing to the reply. So a call can still be refused for a bad body, the limit on sends or a full disk.
 
@@ -126,6 +126,7 @@ A proof that says "no route or job" covers the whole server. A proof of what a r
 5. **Scoring once.**
    - Proved: a team has at most one right request for a challenge, and it earns 3, 2 or 1 points for each event, by the night. No route or job changes a past night or a puzzle, or turns the day back.
    - Proved: a team's standing adds up its wins, for challenges and fragments, as of this morning, and its rank is one more than the number of teams with more points. That every team is listed is only tested.
+   - Proved: no route or job changes a team's totals without turning the day. So they're worked out once a day and kept in memory. That the route keeps them under the right hunt and day is only tested.
 6. **Private requests.**
    - Proved: apart from the standings and the store's rules, a team's requests are only opened for its members. No route or job lets anyone else change them.
    - Proved: the replies of rules 4 and 14 depend on a rival's requests and readings only through its `points`, `solved` and `read`.

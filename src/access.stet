@@ -1,5 +1,6 @@
 // Who may do what. Handlers reach a team's secrets only through these functions.
 import error
+import json { Json }
 import server/http { SignedIn }
 import server/private_rows { Private, Reader }
 import server/saved_state { Tx }
@@ -220,14 +221,64 @@ pub fn puzzle_for(state: State, caller: SignedIn<Text>, hunt: Str) -> Puzzle {
   state.puzzles.get(hunt) else panic("every hunt has a puzzle")
 }
 
-pub data Score { team: Text, points: Int = 0, solved: Int = 0, read: Int = 0 }
-
-// This opens every team's attempts and readings, and lets out only their totals as of this morning.
-pub fn scores_for(state: State, caller: SignedIn<Text>, hunt: Str) -> List<Score> {
+pub fn today_for(state: State, caller: SignedIn<Text>, hunt: Str) -> Today {
   claim if fails error.Error(refusal) { identical(refusal, outsider_refusal(state, hunt)) }
   claim succeeds == takes_part(state, caller.id, hunt)
-  claim if succeeds and state.hunts.row(hunt) is some(found) {
-    are_totals(result, state, hunt, found.calendar.today)
+  claim if succeeds { result == state.day_of(hunt) }
+
+  check_takes_part(state, caller, hunt)
+  state.today_in(hunt)
+}
+
+pub data Score { team: Text, points: Int = 0, solved: Int = 0, read: Int = 0 }
+
+pub data Totals is Json { points: Int, solved: Int, read: Int }
+
+// Some teams' totals, by their ids.
+pub type Tally = Map<Text, Totals>
+
+// Whether each team in the tally has the totals that it had this morning.
+pub spec fn is_true_tally(tally: Tally, state: State, hunt: Str) -> Bool {
+  every team: Text {
+    if tally.get(team) is some(totals) {
+      totals.are_those_of(state, hunt, team, state.day_of(hunt))
+    }
+  }
+}
+
+// This reads every request and reading in the hunt, which can take a second.
+pub fn tally_for(state: State, caller: SignedIn<Text>, hunt: Str) -> Tally {
+  claim if fails error.Error(refusal) { identical(refusal, outsider_refusal(state, hunt)) }
+  claim succeeds == takes_part(state, caller.id, hunt)
+  claim if succeeds { is_true_tally(result, state, hunt) }
+  claim if succeeds {
+    every id: Text {
+      result.has(id) == any (key, _) in teams_in(state, hunt) { key.1 == id }
+    }
+  }
+
+  (puzzle, today) = (puzzle_for(state, caller, hunt), state.today_in(hunt))
+  found = puzzle.fragments_by_day(today)
+  var tally = Map<Text, Totals>()
+  teams = teams_in(state, hunt)
+  for at, (key, _) in teams {
+    invariant is_true_tally(tally, state, hunt)
+    invariant every id: Text {
+      tally.has(id) == any i in 0..at { teams[i].0.1 == id }
+    }
+
+    tally[key.1] = totals_of(state, hunt, key.1, found, today)
+  }
+
+  tally
+}
+
+// Lists every team, and works out the totals of any that the tally lacks.
+pub fn scores_for(state: State, caller: SignedIn<Text>, hunt: Str, tally: Tally) -> List<Score> {
+  claim if fails error.Error(refusal) { identical(refusal, outsider_refusal(state, hunt)) }
+  claim succeeds == takes_part(state, caller.id, hunt)
+  claim if succeeds and is_true_tally(tally, state, hunt) {
+    are_totals(result, state, hunt, state.day_of(hunt))
   }
 
   (puzzle, today) = (puzzle_for(state, caller, hunt), state.today_in(hunt))
@@ -235,45 +286,104 @@ pub fn scores_for(state: State, caller: SignedIn<Text>, hunt: Str) -> List<Score
   teams = teams_in(state, hunt)
   var scores = List<Score>()
   for at, (key, team) in teams {
-    invariant scores.size == at and every i in 0..at {
-      id = teams[i].0.1
-      scores[i].adds_up(
-        teams[i].1,
-        wins_of(state, hunt, id, today),
-        fragment_wins_of(state, hunt, id),
-      )
+    invariant scores.size == at
+    invariant if is_true_tally(tally, state, hunt) {
+      every i in 0..at {
+        scores[i].is_that_of(state, hunt, teams[i].0.1, teams[i].1, today)
+      }
     }
 
-    player = Player { hunt, reader: private_rows.read_as(key.1) }
-    (wins, fragment_wins) = (player.wins(state, today), player.fragment_wins(state, found, today))
+    totals = tally.get(key.1) else totals_of(state, hunt, key.1, found, today)
     scores.push(Score {
       team: team.name,
-      points: wins.sum(won => won else 0) + fragment_wins.sum(won => won else 0),
-      solved: wins.count(won => won is not none),
-      read: fragment_wins.count(won => won is not none),
+      points: totals.points,
+      solved: totals.solved,
+      read: totals.read,
     })
   }
 
   scores
 }
 
-// Whether there's a score for each team in order, which adds up its wins as of this morning.
-pub spec fn are_totals(scores: [Score], state: State, hunt: Str, today: Today) -> Bool {
-  teams = teams_in(state, hunt)
-  scores.size == teams.size and every at, (key, team) in teams {
-    scores[at].adds_up(
-      team,
-      wins_of(state, hunt, key.1, today),
-      fragment_wins_of(state, hunt, key.1),
-    )
+// This opens any team's attempts and readings, and lets out only its totals as of this morning.
+fn totals_of(
+  state: State,
+  hunt: Str,
+  team: Str,
+  found: Map<Int, Fragment>,
+  today: Today,
+) -> Totals {
+  proved require today == state.day_of(hunt)
+  proved require every day: Int { found.get(day) == fragment_in(state, hunt, day) }
+  claim result.are_those_of(state, hunt, team, today)
+
+  player = Player { hunt, reader: private_rows.read_as(team) }
+  (wins, fragment_wins) = (player.wins(state, today), player.fragment_wins(state, found, today))
+  Totals {
+    points: wins.sum(won => won else 0) + fragment_wins.sum(won => won else 0),
+    solved: wins.count(won => won is not none),
+    read: fragment_wins.count(won => won is not none),
   }
 }
 
-spec fn Score.adds_up(self, team: Team, wins: [Int?], fragment_wins: [Int?]) -> Bool {
-  @team == team.name
-    and @points == wins.sum(won => won else 0) + fragment_wins.sum(won => won else 0)
+// Whether there's a score for each team in order, which adds up its wins as of this morning.
+pub spec fn are_totals(scores: [Score], state: State, hunt: Str, today: Today) -> Bool {
+  teams = teams_in(state, hunt)
+  scores.size == teams.size
+    and every at, (key, team) in teams { scores[at].is_that_of(state, hunt, key.1, team, today) }
+}
+
+spec fn Score.is_that_of(self, state: State, hunt: Str, id: Str, team: Team, today: Today) -> Bool {
+  totals = Totals { points: @points, solved: @solved, read: @read }
+  @team == team.name and totals.are_those_of(state, hunt, id, today)
+}
+
+spec fn Totals.are_those_of(self, state: State, hunt: Str, team: Str, today: Today) -> Bool {
+  (wins, fragment_wins) = (wins_of(state, hunt, team, today), fragment_wins_of(state, hunt, team))
+  @points == wins.sum(won => won else 0) + fragment_wins.sum(won => won else 0)
     and @solved == wins.count(won => won is not none)
     and @read == fragment_wins.count(won => won is not none)
+}
+
+// Whether all that has been judged is the same, in each hunt whose day hasn't turned.
+pub spec fn keeps_wins(before: State, after: State) -> Bool {
+  every hunt: Text {
+    if before.hunts.row(hunt)?.calendar.today is some(today)
+        and after.hunts.row(hunt)?.calendar.today == today {
+      identical(before.puzzles.row(hunt), after.puzzles.row(hunt)) and every team: Text {
+        every number: Int {
+          key = (hunt, team, number)
+          win_in(before.attempts.row(key), today) == win_in(after.attempts.row(key), today)
+            and identical(
+              judged_in(before.readings.row(key), today),
+              judged_in(after.readings.row(key), today),
+            )
+        }
+      }
+    }
+  }
+}
+
+spec fn judged_in(row: Private<Reading>?, today: Today) -> Private<Reading>? {
+  stored = try row
+  reading = try stored.read(private_rows.read_as(stored.owner))
+  if reading.day < today { stored } else { none }
+}
+
+// `State.rules` proves `keeps_wins` of every change.
+pub proof fn a_tally_is_true_all_day(tally: Tally, before: State, after: State, hunt: Str) {
+  require keeps_wins(before, after)
+  require before.hunts.row(hunt) is not none, after.day_of(hunt) == before.day_of(hunt)
+  claim is_true_tally(tally, after, hunt) == is_true_tally(tally, before, hunt)
+
+  spec today = before.day_of(hunt)
+  prove every team: Text {
+    wins_of(before, hunt, team, today) == wins_of(after, hunt, team, today)
+  }
+
+  prove every team: Text {
+    fragment_wins_of(before, hunt, team) == fragment_wins_of(after, hunt, team)
+  }
 }
 
 fn teams_in(state: State, hunt: Str) -> List<((Text, Text), Team)> {
@@ -315,7 +425,7 @@ pub spec fn fragment_wins_of(state: State, hunt: Str, team: Str) -> [Int?] {
   range_list(0, days_in_hunt).map(at => fragment_win(state, hunt, team, at + 1))
 }
 
-spec fn fragment_win(state: State, hunt: Str, team: Str, day: Day) -> Int? {
+spec fn fragment_win(state: State, hunt: Str, team: Str, day: Int) -> Int? {
   fragment = try fragment_in(state, hunt, day)
   win_for(fragment, team_reading(state, hunt, team, day), state.day_of(hunt))
 }

@@ -31,7 +31,7 @@ import ./teams
 claim never uses private_rows.read_as except [
   access.player_for,
   access.player_in,
-  access.scores_for,
+  access.totals_of,
   state.State.rules,
 ]
 
@@ -67,6 +67,7 @@ claim never uses Attempts.winner except [
   requests.one_challenge,
   requests.save_request,
   results.standings_of,
+  access.tally_for,
 ]
 
 claim never uses Puzzle.restore except [
@@ -80,6 +81,7 @@ claim never uses Puzzle.fragments_by_day except [
   restoration.one_fragment,
   restoration.save_reading,
   results.standings_of,
+  access.tally_for,
   state.State.rules,
 ]
 
@@ -88,6 +90,7 @@ claim never uses access.Player.reading except [
   restoration.one_fragment,
   restoration.save_reading,
   results.standings_of,
+  access.tally_for,
 ]
 
 fn add_routes(edit router: http.Router<Text>) {

@@ -204,17 +204,31 @@ pub fn one_challenge_keeps_secrets(
   proof_only(identical(first, second))
 }
 
+pub fn tally_keeps_secrets(a: State, b: State, caller: SignedIn<Text>, hunt: Str) -> ProofOnly<Bool>
+    fails nothing {
+  proved require look_alike(a, b, caller.id, hunt)
+  claim result
+
+  first = response(() => access.tally_for(a, caller, hunt))
+  second = response(() => access.tally_for(b, caller, hunt))
+  if first is :replied(x) and second is :replied(y) { return proof_only(x == y) }
+  proof_only(identical(first, second))
+}
+
 pub fn standings_keep_secrets(
   a: State,
   b: State,
   caller: SignedIn<Text>,
   hunt: Str,
+  tally_a: access.Tally,
+  tally_b: access.Tally,
 ) -> ProofOnly<Bool> fails nothing {
   proved require look_alike(a, b, caller.id, hunt)
+  proved require access.is_true_tally(tally_a, a, hunt) and access.is_true_tally(tally_b, b, hunt)
   claim result
 
-  first = response(() => results.standings_of(a, caller, hunt))
-  second = response(() => results.standings_of(b, caller, hunt))
+  first = response(() => results.standings_of(a, caller, hunt, tally_a))
+  second = response(() => results.standings_of(b, caller, hunt, tally_b))
   spec today = a.day_of(hunt)
   prove every x: List<access.Score> {
     every y: List<access.Score> {

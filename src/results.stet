@@ -1,6 +1,7 @@
 // The routes for a hunt's standings, and for its solution once it's over.
 import error
 import json { Json }
+import server/cached
 import server/http { Request, SignedIn }
 import server/verbs { Verbs }
 import ./access
@@ -19,20 +20,34 @@ pub data Standing { rank: Int, team: Text, points: Int, solved: Int, read: Int }
 pub data Standings is Json { standings: List<Standing> }
 
 fn show_standings(caller: SignedIn<Text>, request: Request, hunt: Str) -> Standings {
-  database.read(request, state => standings_of(state, caller, hunt))
+  // These reads all have to be of the same day.
+  state = database.state()
+  today = database.read(request, _ => access.today_for(state, caller, hunt))
+
+  // A tally is true all day, and the same for everyone, so those who ask at once share one.
+  tally = cached.any_answer("tallies", 24h, (copy hunt, today), () => {
+    database.read(request, _ => access.tally_for(state, caller, hunt))
+  })
+
+  database.read(request, _ => standings_of(state, caller, hunt, tally))
 }
 
-pub fn standings_of(state: State, caller: SignedIn<Text>, hunt: Str) -> Standings {
+pub fn standings_of(
+  state: State,
+  caller: SignedIn<Text>,
+  hunt: Str,
+  tally: access.Tally,
+) -> Standings {
   claim succeeds == access.takes_part(state, caller.id, hunt)
   claim if fails error.Error(refusal) { identical(refusal, access.outsider_refusal(state, hunt)) }
-  claim if succeeds {
+  claim if succeeds and access.is_true_tally(tally, state, hunt) {
     any scores: List<access.Score> {
       access.are_totals(scores, state, hunt, state.day_of(hunt))
         and result.standings == rank(scores)
     }
   }
 
-  Standings { standings: rank(access.scores_for(state, caller, hunt)) }
+  Standings { standings: rank(access.scores_for(state, caller, hunt, tally)) }
 }
 
 // Teams with equal points share a rank.

@@ -1,3 +1,4 @@
+import tasks as racing
 import server/scenarios
 import ./student { Student }
 import ./playing {
@@ -32,6 +33,45 @@ test "points reach the standings in the morning" with scenarios {
       == `{"rank":1,"team":"Owls","points":3,"solved":1,"read":0}`
     expect standings.json_at("standings.1")
       == `{"rank":2,"team":"Larks","points":0,"solved":0,"read":0}`
+  })
+}
+
+fn outline(reply: scenarios.Reply) -> Text {
+  json.decode<Standings>(reply.body).standings.map(it => "{it.team} {it.points}").join(", ")
+}
+
+test "a day's tally hides no new team, and reaches no outsider, other hunt or other day"
+    with scenarios {
+  with_server(() => {
+    (hal, ann, hunt) = start_game()
+    (bo, other_hunt, right) = (sign_up("bo"), host_hunt(hal), answers())
+    _ = found_team(ann, other_hunt, "Owls")
+    _ = send(ann, hunt, 1, right[0])
+    pass_nights(1)
+    expect outline(ann.get("{hunt}/standings")) == "Owls 3"
+    expect outline(ann.get("{other_hunt}/standings")) == "Owls 0"
+    expect bo.get("{hunt}/standings").status() == 403
+
+    _ = found_team(bo, hunt, "Larks")
+    for number in [4, 5] { _ = send(bo, hunt, number, right[number - 1]) }
+    expect outline(ann.get("{hunt}/standings")) == "Owls 3, Larks 0"
+
+    // This dawn comes well before the tally would expire.
+    scenarios.move_clock(24h)
+    _ = send(ann, hunt, 4, "guess")
+    expect outline(ann.get("{hunt}/standings")) == "Larks 6, Owls 3"
+  })
+}
+
+test "those who ask for the standings at once each get their own answer" with scenarios {
+  with_server(() => {
+    (hal, ann, hunt) = start_game()
+    clients = [sign_up("bo"), ann, hal]
+    _ = send(ann, hunt, 1, answers()[0])
+    pass_nights(1)
+    replies = simulate(only: [], () => racing.map_index(3, i => clients[i].get("{hunt}/standings")))
+    expect replies[0].status() == 403
+    for reply in replies[1..] { expect outline(reply) == "Owls 3" }
   })
 }
 

@@ -5,6 +5,7 @@ import sha256
 import server/private_rows { Private }
 import server/saved_state { Tx }
 import server/store
+import ./access
 import ./attempts { Attempt, Attempts, worth }
 import ./calendar { Calendar, Today, days_in_hunt, phase_of }
 import ./challenges { Challenge }
@@ -315,6 +316,11 @@ pub State is saved_state.Stored {
 
     kept_while_open = tx.keeps_rule("a reading is for tonight, and an open fragment", while_open)
     proved require kept_while_open
+
+    // The standings keep a hunt's tally for the whole day. This is proved, and never runs.
+    if not tx.skips_proof {
+      proved require access.keeps_wins(before, after)
+    }
   }
 }
 
