@@ -23,6 +23,7 @@ data Standings is Json { standings: List<Standing> }
 const longest_name = 200
 const longest_request = 1_000
 const longest_search = 100
+const most_kept = 50
 
 // Starts the server, and waits until it says that it's ready.
 fn start() -> exec.Child {
@@ -104,8 +105,13 @@ fn main() {
   sent_by = day_of(ann, hunt)
 
   _ = eve.post_json<Team>("/hunts/{hunt}/join", json.object().put("code", code).finish())
+  kept = json.object().put("all_but", List<Text>.filled(most_kept, "eve")).finish()
+  with_eve = ann.post_json<Team>("/hunts/{hunt}/team/remove", kept)
+  if with_eve.members != ["ann", "eve"] or with_eve.code == code { panic("Eve wasn't kept") }
   without_eve = ann.post_json<Team>("/hunts/{hunt}/team/remove", `{"name":"eve"}`)
-  if without_eve.members != ["ann"] or without_eve.code == code { panic("Eve wasn't shut out") }
+  if without_eve.members != ["ann"] or [code, with_eve.code].has(without_eve.code) {
+    panic("Eve wasn't shut out")
+  }
 
   // The requests, the reading and the removal are really on the disk.
   _ = exec.stop(server, :kill, 0s)
