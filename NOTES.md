@@ -1,7 +1,7 @@
 # Notes
 
 ## Open questions
-- Is it all right that a search matches a fragment by its worn text until its last night has passed? You asked for the restored text, but a team could then spell out an open fragment by searching a letter at a time, which breaks rules 4 and 14. Until then, a lost letter or space does hide a word, and from day 20 a match may run across two words, and so go once the fragment is restored.
+- Should an `all_but` that removes nobody take a send? Like any removal it takes none, so a member can use it to change their code without limit, and each call's idempotency key may be kept for a day.
 
 ## Rules that must always hold
 1. I can answer every challenge with words and endings that my inscriptions have already shown.

@@ -71,6 +71,13 @@ Anyone who can reach the server can sign up and host, and with many accounts cou
 - If your team's code leaks, have its earliest member send `{"all_but":["bob","cy"]}` to `…/team/remove`, with the names of everyone who belongs. In one step, that removes all the others who joined after the sender and changes the code, so a rival's second account can't read it. Removal takes no send, and works while the disk is full. The code also changes when a member deletes their account.
 - A new team's name has to differ from the others by more than capitals, invisible characters, or the kind and number of its spaces. The blank Braille pattern, U+2800, counts as a space. Other characters that look blank aren't caught, and nor are look-alike letters, such as a Cyrillic "о" for a Latin "o".
 
+## Known limits
+
+- A clock that's ahead passes nights for good. Putting it right doesn't give them back, even if they ended the hunt.
+- Those who joined a team before removal existed can't remove each other.
+- Case is ignored in Unicode's standard way, not the Turkish one, so "IŞIK" and "Işık" are different names.
+- Earlier releases kept a team's code when a member deleted their account. A team that lost a rival that way should ask for a new one.
+
 ## Routes
 
 | Route | For | What it does |
