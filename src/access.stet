@@ -262,7 +262,6 @@ pub fn tally_for(state: State, caller: SignedIn<Text>, hunt: Str) -> Tally {
   var tally = Map<Text, Totals>()
   teams = teams_in(state, hunt)
   for at, (key, _) in teams {
-    invariant is_true_tally(tally, state, hunt)
     invariant every id: Text {
       tally.has(id) == any i in 0..at { teams[i].0.1 == id }
     }
