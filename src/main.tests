@@ -6,8 +6,8 @@ import server/scenarios { day, move_clock, wait }
 import server/two_worlds
 import ./playing {
   answers, start_game, found_team, host_hunt, join_team, log_in, pass_nights, rehearse,
-  remove_teammate, search_for, send, send_reading, sign_up, silly_event, with_many_sends,
-  with_server,
+  remove_all_but, remove_teammate, search_for, send, send_reading, sign_up, silly_event,
+  with_many_sends, with_server,
 }
 import ./scenes
 
@@ -27,6 +27,8 @@ fn set_up_customer(name: Str) -> Customer {
   gift = scenes.Event { ..silly_event, action: :give, recipient: silly_event.agent }
   for event in [silly_event, gift] { _ = send_reading(founder, hunt, 5, [event]) }
   _ = search_for(founder, hunt, ".")
+
+  expect remove_all_but(founder, hunt, ["{name}friend"]).status() == 200
 
   // The test copies this removal, so the guest comes back, and someone else is the leaver.
   (guest, spy) = (sign_up("{name}guest"), sign_up("{name}spy"))
@@ -82,7 +84,10 @@ test "until morning, nobody else can tell a team's right request from a wrong on
       () => send(ann, hunt, 1, right[1]),
     )
     worlds.also_get(["{hunt}/search?q=."])
-    for outsider in [bo, hal] { _ = join_team(outsider, hunt, "a guess") }
+    for outsider in [bo, hal] {
+      _ = join_team(outsider, hunt, "a guess")
+      _ = remove_teammate(outsider, hunt, "nobody")
+    }
   })
 }
 
@@ -114,7 +119,10 @@ test "after the morning, others learn nothing of a team's requests but its total
     expect bo.get("{hunt}/standings").int_at("standings.1.points") == 3
     worlds.also_get(["{hunt}/challenges/1", "{hunt}/challenges/2", "{hunt}/challenges/3"])
     worlds.also_get(["{hunt}/search?q=."])
-    for outsider in [bo, hal] { _ = join_team(outsider, hunt, "a guess") }
+    for outsider in [bo, hal] {
+      _ = join_team(outsider, hunt, "a guess")
+      _ = remove_teammate(outsider, hunt, "nobody")
+    }
   })
 }
 

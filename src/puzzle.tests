@@ -8,7 +8,7 @@ import ./calendar { Calendar }
 import ./banned { banned_in }
 import ./grammar { Morpheme, Role, Verb, Word }
 import ./main
-import ./playing { found_team, id_of, join_team, many_sends, send, sign_up }
+import ./playing { found_team, id_of, join_team, remove_teammate, many_sends, send, sign_up }
 import ./scenes { Count, Group, Noun }
 import ./state { database, Hunt }
 
@@ -193,6 +193,7 @@ test "not even a team's own members can tell its verdict, or anything that's sti
     _ = join_team(bo, hunt, found_team(ann, hunt, "Owls").text_at("code"))
     for member in [ann, bo] { expect send(member, hunt, at + 1, request).status() == 200 }
     for number in [4, 90] { expect send(ann, hunt, number, request).status() == 404 }
+    for outsider in [ann, bo, hal] { _ = remove_teammate(outsider, hunt, "nobody") }
     worlds.also_get([
       "/hunts/rehearsal/solution",
       "{hunt}/tablets/1",

@@ -247,6 +247,7 @@ test "others can't tell a wrong reading from a right one until dawn, or ever fro
       _ = take_back(outsider, hunt, 5 + nights)
       _ = send_reading(outsider, hunt, 5 + nights, right[5])
       _ = join_team(outsider, hunt, "a guess")
+      _ = remove_teammate(outsider, hunt, "nobody")
     }
   })
 }
