@@ -145,7 +145,7 @@ A proof that says "no route or job" covers the whole server. A proof of what a r
    - Only tested: which names count as the same, and which as illegible, and that other names are accepted.
 9. **Removal.**
    - Proved: no route or job lets anyone remove another member, unless they're a teammate who joined earlier. None takes anyone off a team, even for a deleted account, without changing its code. That the new code differs from the last is checked each time.
-   - Proved: nobody can join a team while a deleted account still has a place on it. That the place is soon freed is only tested.
+   - Proved: the route for joining refuses a team's code while a deleted account still has a place on that team. That the place is soon freed is only tested.
    - Proved: `all_but` picks just the teammates who joined later and aren't listed.
    - Proved: no route or job lets an outsider change a team's code, or lets anyone put someone else on a team. Whoever joins is the team's newest member, and the route for joining takes only its current code.
    - Proved: a removed member is shut out as any outsider is, by rules 4, 6 and 13. While their removal is on record, they can't enter another team in that hunt.
