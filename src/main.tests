@@ -121,7 +121,9 @@ test "after the morning, others learn nothing of a team's requests but its total
     worlds.also_get(["{hunt}/search?q=."])
     for outsider in [bo, hal] {
       _ = join_team(outsider, hunt, "a guess")
-      _ = remove_teammate(outsider, hunt, "nobody")
+
+      // After a month, a run has no room for this route's calls either.
+      if nights == 1 { _ = remove_teammate(outsider, hunt, "nobody") }
     }
   })
 }
