@@ -1,8 +1,5 @@
 # Notes
 
-## Open questions
-- Should an `all_but` that removes nobody take a send? Like any removal it takes none, so a member can use it to change their code without limit, and each call's idempotency key may be kept for a day.
-
 ## Rules that must always hold
 1. I can answer every challenge with words and endings that my inscriptions have already shown.
 2. Every inscription says exactly the scene that comes with it.

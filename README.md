@@ -74,6 +74,7 @@ Anyone who can reach the server can sign up and host, and with many accounts cou
 ## Known limits
 
 - A clock that's ahead passes nights for good. Putting it right doesn't give them back, even if they ended the hunt.
+- An `all_but` that removes nobody still changes the team's code, and takes no send. So a member can repeat it without limit, and the idempotency keys of those calls take room on the disk for up to a day.
 - Those who joined a team before removal existed can't remove each other.
 - Case is ignored in Unicode's standard way, not the Turkish one, so "IŞIK" and "Işık" are different names.
 - Earlier releases kept a team's code when a member deleted their account. A team that lost a rival that way should ask for a new one.
