@@ -68,7 +68,7 @@ test "no route shows a player the seed or the host's id" with scenarios {
     var replies: List<scenarios.Reply> = [found_team(ann, hunt, "Owls"), send(ann, hunt, 1, "a")]
 
     // They also meet as teammates, in someone else's hunt.
-    other = host_hunt(sign_up("bo"))
+    other = host_hunt(sign_up("bob"))
     _ = join_team(hal, other, found_team(ann, other, "Owls").text_at("code"))
 
     for nights in [1, 29] {

@@ -75,16 +75,16 @@ test "until morning, nobody else can tell a team's right request from a wrong on
   set_time_limit(120s)
   two_worlds.run(with_many_sends, worlds => {
     (hal, ann, hunt) = start_game()
-    (bo, right) = (sign_up("bo"), answers())
-    _ = found_team(bo, hunt, "Larks")
+    (bob, right) = (sign_up("bob"), answers())
+    _ = found_team(bob, hunt, "Larks")
     _ = worlds.secretly_either(
       owner: ann,
-      outsiders: [bo, hal, scenarios.anonymous()],
+      outsiders: [bob, hal, scenarios.anonymous()],
       () => send(ann, hunt, 1, right[0]),
       () => send(ann, hunt, 1, right[1]),
     )
     worlds.also_get(["{hunt}/search?q=."])
-    for outsider in [bo, hal] {
+    for outsider in [bob, hal] {
       _ = join_team(outsider, hunt, "a guess")
       _ = remove_teammate(outsider, hunt, "nobody")
     }
@@ -100,10 +100,10 @@ test "after the morning, others learn nothing of a team's requests but its total
   (nights, watcher) = (each(1, 30), each(0..3))
   two_worlds.run(with_many_sends, worlds => {
     (hal, ann, hunt) = start_game()
-    (bo, right) = (sign_up("bo"), answers())
-    _ = found_team(bo, hunt, "Larks")
-    _ = send(bo, hunt, 1, right[0])
-    outsiders = [bo, hal, scenarios.anonymous()]
+    (bob, right) = (sign_up("bob"), answers())
+    _ = found_team(bob, hunt, "Larks")
+    _ = send(bob, hunt, 1, right[0])
+    outsiders = [bob, hal, scenarios.anonymous()]
     _ = worlds.secretly_either(
       owner: ann,
       outsiders: [outsiders[watcher]],
@@ -116,10 +116,10 @@ test "after the morning, others learn nothing of a team's requests but its total
     )
 
     pass_nights(nights)
-    expect bo.get("{hunt}/standings").int_at("standings.1.points") == 3
+    expect bob.get("{hunt}/standings").int_at("standings.1.points") == 3
     worlds.also_get(["{hunt}/challenges/1", "{hunt}/challenges/2", "{hunt}/challenges/3"])
     worlds.also_get(["{hunt}/search?q=."])
-    for outsider in [bo, hal] {
+    for outsider in [bob, hal] {
       _ = join_team(outsider, hunt, "a guess")
 
       // After a month, a run has no room for this route's calls either.

@@ -180,20 +180,20 @@ test "not even a team's own members can tell its verdict, or anything that's sti
   // The calls of all three outsiders are more than one run can hold.
   is_team = each(true, false)
   two_worlds.run(with_planter, worlds => {
-    (hal, ann, bo, cy) = (sign_up("hal"), sign_up("ann"), sign_up("bo"), sign_up("cy"))
+    (hal, ann, bob, cy) = (sign_up("hal"), sign_up("ann"), sign_up("bob"), sign_up("cy"))
     hosts = "{id_of("hal")} {id_of("cy")}"
     _ = worlds.secretly_either(
       owner: cy,
-      outsiders: if is_team { [ann, bo] } else { [hal] },
+      outsiders: if is_team { [ann, bob] } else { [hal] },
       () => plant("own {hosts}", cy),
       () => plant("other {hosts}", cy),
     )
 
     hunt = "/hunts/clay"
-    _ = join_team(bo, hunt, found_team(ann, hunt, "Owls").text_at("code"))
-    for member in [ann, bo] { expect send(member, hunt, at + 1, request).status() == 200 }
+    _ = join_team(bob, hunt, found_team(ann, hunt, "Owls").text_at("code"))
+    for member in [ann, bob] { expect send(member, hunt, at + 1, request).status() == 200 }
     for number in [4, 90] { expect send(ann, hunt, number, request).status() == 404 }
-    for outsider in [ann, bo, hal] { _ = remove_teammate(outsider, hunt, "nobody") }
+    for outsider in [ann, bob, hal] { _ = remove_teammate(outsider, hunt, "nobody") }
     worlds.also_get([
       "/hunts/rehearsal/solution",
       "{hunt}/tablets/1",

@@ -59,11 +59,11 @@ test "a member can send all that they could use in a day, but can't send without
   set_time_limit(120s)
   with_server(() => {
     (_, ann, hunt) = start_game()
-    bo = sign_up("bo")
-    _ = join_team(bo, hunt, ann.get("{hunt}/team").text_at("code"))
+    bob = sign_up("bob")
+    _ = join_team(bob, hunt, ann.get("{hunt}/team").text_at("code"))
     statuses = List.filled_by(1_010, _ => send(ann, hunt, 1, "guess").status())
     expect statuses.count(it => it == 200) == 1_000 and statuses.last() == 429
-    expect send(bo, hunt, 1, "guess").status() == 200
+    expect send(bob, hunt, 1, "guess").status() == 200
 
     // The busiest player has nine open challenges in each of 100 hunts.
     wait(24h)
@@ -121,10 +121,10 @@ test "no refusal gives a verdict while the new day can't be saved" with scenario
 test "teammates who send at once leave one request, which rivals don't see" with scenarios {
   with_server(() => {
     (hal, ann, hunt) = start_game()
-    (bo, cy) = (sign_up("bo"), sign_up("cy"))
-    _ = join_team(bo, hunt, ann.get("{hunt}/team").text_at("code"))
+    (bob, cy) = (sign_up("bob"), sign_up("cy"))
+    _ = join_team(bob, hunt, ann.get("{hunt}/team").text_at("code"))
     _ = found_team(cy, hunt, "Larks")
-    players = [ann, bo, cy]
+    players = [ann, bob, cy]
     replies =
       simulate(only: [], () => tasks.map_index(3, i => send(players[i], hunt, 1, "try {i}")))
     expect replies.all(reply => reply.status() == 200)

@@ -20,15 +20,15 @@ test "teams with equal points share a rank" {
 test "points reach the standings in the morning" with scenarios {
   with_server(() => {
     (hal, ann, hunt) = start_game()
-    bo = sign_up("bo")
-    expect bo.get("{hunt}/standings").status() == 403
-    _ = found_team(bo, hunt, "Larks")
+    bob = sign_up("bob")
+    expect bob.get("{hunt}/standings").status() == 403
+    _ = found_team(bob, hunt, "Larks")
     _ = send(ann, hunt, 1, answers()[0])
-    _ = send(bo, hunt, 1, "wrong")
+    _ = send(bob, hunt, 1, "wrong")
     expect hal.get("{hunt}/standings").int_at("standings.0.points") == 0
 
     pass_nights(1)
-    standings = bo.get("{hunt}/standings")
+    standings = bob.get("{hunt}/standings")
     expect standings.json_at("standings.0")
       == `{"rank":1,"team":"Owls","points":3,"solved":1,"read":0}`
     expect standings.json_at("standings.1")
@@ -44,16 +44,16 @@ test "a day's tally hides no new team, and reaches no outsider, other hunt or ot
     with scenarios {
   with_server(() => {
     (hal, ann, hunt) = start_game()
-    (bo, other_hunt, right) = (sign_up("bo"), host_hunt(hal), answers())
+    (bob, other_hunt, right) = (sign_up("bob"), host_hunt(hal), answers())
     _ = found_team(ann, other_hunt, "Owls")
     _ = send(ann, hunt, 1, right[0])
     pass_nights(1)
     expect outline(ann.get("{hunt}/standings")) == "Owls 3"
     expect outline(ann.get("{other_hunt}/standings")) == "Owls 0"
-    expect bo.get("{hunt}/standings").status() == 403
+    expect bob.get("{hunt}/standings").status() == 403
 
-    _ = found_team(bo, hunt, "Larks")
-    for number in [4, 5] { _ = send(bo, hunt, number, right[number - 1]) }
+    _ = found_team(bob, hunt, "Larks")
+    for number in [4, 5] { _ = send(bob, hunt, number, right[number - 1]) }
     expect outline(ann.get("{hunt}/standings")) == "Owls 3, Larks 0"
 
     // This dawn comes well before the tally would expire.
@@ -66,7 +66,7 @@ test "a day's tally hides no new team, and reaches no outsider, other hunt or ot
 test "those who ask for the standings at once each get their own answer" with scenarios {
   with_server(() => {
     (hal, ann, hunt) = start_game()
-    clients = [sign_up("bo"), ann, hal]
+    clients = [sign_up("bob"), ann, hal]
     _ = send(ann, hunt, 1, answers()[0])
     pass_nights(1)
     replies = simulate(only: [], () => racing.map_index(3, i => clients[i].get("{hunt}/standings")))
@@ -157,19 +157,19 @@ test "the solution is enough to write every tablet and every answer" with scenar
 test "requests written from the solution win every challenge, with either verb" with scenarios {
   set_time_limit(120s)
   with_server(() => {
-    (hal, ann, bo) = (sign_up("hal"), sign_up("ann"), sign_up("bo"))
+    (hal, ann, bob) = (sign_up("hal"), sign_up("ann"), sign_up("bob"))
     rehearsal = rehearse(hal)
     writer = json.decode<Student>(hal.get("{rehearsal}/solution").body)
     tasks = json.decode<Tasks>(hal.get("{rehearsal}/challenges").body).challenges
 
     hunt = host_hunt(hal)
     _ = found_team(ann, hunt, "Plain")
-    _ = found_team(bo, hunt, "Mirrored")
+    _ = found_team(bob, hunt, "Mirrored")
     for today in tasks.chunks(3) {
       for task in today {
         ways = task.scene.events.map(event => writer.ways_to_say(event))
         _ = send(ann, hunt, task.number, ways.map(it => copy it[0]).join("."))
-        _ = send(bo, hunt, task.number, ways.map(it => copy it[it.size - 1]).reversed().join("."))
+        _ = send(bob, hunt, task.number, ways.map(it => copy it[it.size - 1]).reversed().join("."))
       }
 
       pass_nights(1)

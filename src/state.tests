@@ -98,13 +98,13 @@ test "a new team can't pass for another" {
     ("another", "Team owls", true),
   )
   expect is_fine
-    == is_allowed(with_ann_on_owls(), "bo", state => add_team_called(edit state, hunt, name))
+    == is_allowed(with_ann_on_owls(), "bob", state => add_team_called(edit state, hunt, name))
 }
 
 test "a member picks their own team, and never switches" {
   before = with_ann_on_owls()
-  expect is_allowed(before, "bo", state => state.players.put(("bo", "h"), owl(2)))
-  expect not is_allowed(before, "ann", state => state.players.put(("bo", "h"), owl(2)))
+  expect is_allowed(before, "bob", state => state.players.put(("bob", "h"), owl(2)))
+  expect not is_allowed(before, "ann", state => state.players.put(("bob", "h"), owl(2)))
   expect not is_allowed(before, "ann", state => state.players.put(("ann", "h"), Place {
     team: "larks",
     arrival: 1,
@@ -113,9 +113,9 @@ test "a member picks their own team, and never switches" {
 
 test "nobody enters their own hunt, or one that's over" {
   (member, now, may_enter) = each(
-    ("bo", dawn_of(0), true),
-    ("bo", dawn_of(31) - 1ms, true),
-    ("bo", dawn_of(31), false),
+    ("bob", dawn_of(0), true),
+    ("bob", dawn_of(31) - 1ms, true),
+    ("bob", dawn_of(31), false),
     ("hal", dawn_of(1), false),
   )
   expect may_enter == is_allowed_at(now, with_ann_on_owls(), member, state => {
@@ -126,63 +126,63 @@ test "nobody enters their own hunt, or one that's over" {
 test "whoever joins a team is its newest member" {
   arrival = each(0, 1, 2)
   expect (arrival == 2)
-    == is_allowed(with_ann_on_owls(), "bo", state => state.players.put(("bo", "h"), owl(arrival)))
+    == is_allowed(with_ann_on_owls(), "bob", state => state.players.put(("bob", "h"), owl(arrival)))
 }
 
-// Takes Bo off the Owls.
-fn remove_bo(edit state: State, code: Str = "new code", recorded_team: Str = "owls") {
-  state.players.remove(("bo", "h"))
-  state.removals.put(("bo", "h"), recorded_team)
+// Takes Bob off the Owls.
+fn remove_bob(edit state: State, code: Str = "new code", recorded_team: Str = "owls") {
+  state.players.remove(("bob", "h"))
+  state.removals.put(("bob", "h"), recorded_team)
   expect state.teams.update(("h", "owls"), team => { team.code = Private("owls", code) })
 }
 
 test "only an earlier teammate removes a member" {
   var before = with_ann_on_owls()
   arrival = each(0, 1, 2)
-  before.players.put(("bo", "h"), owl(arrival))
+  before.players.put(("bob", "h"), owl(arrival))
   before.players.put(("cy", "h"), Place { team: "larks", arrival: 0 })
-  expect is_allowed(before, "ann", state => remove_bo(edit state)) == (arrival == 2)
-  expect not is_allowed(before, each("cy", "hal", ""), state => remove_bo(edit state))
+  expect is_allowed(before, "ann", state => remove_bob(edit state)) == (arrival == 2)
+  expect not is_allowed(before, each("cy", "hal", ""), state => remove_bob(edit state))
 }
 
 test "a removal changes the code, and is recorded" {
   var before = with_ann_on_owls()
-  before.players.put(("bo", "h"), owl(2))
-  expect not is_allowed(before, "ann", state => remove_bo(edit state, code: "code owls"))
-  expect not is_allowed(before, "ann", state => remove_bo(edit state, recorded_team: "larks"))
+  before.players.put(("bob", "h"), owl(2))
+  expect not is_allowed(before, "ann", state => remove_bob(edit state, code: "code owls"))
+  expect not is_allowed(before, "ann", state => remove_bob(edit state, recorded_team: "larks"))
 }
 
 test "the code changes even if a member goes by themselves" {
   var before = with_ann_on_owls()
-  before.players.put(("bo", "h"), owl(2))
+  before.players.put(("bob", "h"), owl(2))
   code = each("new code", "code owls")
-  expect is_allowed(before, "bo", state => remove_bo(edit state, code)) == (code == "new code")
+  expect is_allowed(before, "bob", state => remove_bob(edit state, code)) == (code == "new code")
 }
 
 test "a removed member can only go back to the same team" {
   var before = with_ann_on_owls()
   former = each("owls", "larks")
-  before.removals.put(("bo", "h"), former)
+  before.removals.put(("bob", "h"), former)
   expect (former == "owls")
-    == is_allowed(before, "bo", state => state.players.put(("bo", "h"), owl(2)))
+    == is_allowed(before, "bob", state => state.players.put(("bob", "h"), owl(2)))
 }
 
 test "teams, their members and a member's hunts have quotas" {
   extra = each(0, 1)
   fits = extra == 0
-  expect fits == is_allowed(State {}, "bo", state => {
+  expect fits == is_allowed(State {}, "bob", state => {
     for i in 0..500 + extra { add_team(edit state, "{i}") }
   })
 
   var before = State {}
   for i in 0..100 + extra { add_hunt(edit before, "{i}") }
-  expect fits == is_allowed(before, "bo", state => {
-    for i in 0..100 + extra { state.players.put(("bo", "{i}"), owl(2)) }
+  expect fits == is_allowed(before, "bob", state => {
+    for i in 0..100 + extra { state.players.put(("bob", "{i}"), owl(2)) }
   })
 
   add_hunt(edit before, "h")
   for i in 0..49 + extra { before.players.put(("{i}", "h"), owl(1)) }
-  expect fits == is_allowed(before, "bo", state => state.players.put(("bo", "h"), owl(2)))
+  expect fits == is_allowed(before, "bob", state => state.players.put(("bob", "h"), owl(2)))
 }
 
 fn challenge_number(number: Int) -> Challenge {
@@ -209,7 +209,7 @@ test "only a team's members change its requests" {
   expect is_allowed(with_ann_on_owls(), "ann", state => put_request(edit state, 1))
   expect not is_allowed(
     with_ann_on_owls(),
-    each("bo", "hal", ""),
+    each("bob", "hal", ""),
     state => put_request(edit state, 1),
   )
 }
@@ -272,10 +272,10 @@ fn take_back(edit state: State) { state.readings.remove(("h", "owls", 5)) }
 
 test "only a team's members change its readings" {
   var before = with_ann_on_day(5)
-  before.players.put(("bo", "h"), Place { team: "larks", arrival: 1 })
+  before.players.put(("bob", "h"), Place { team: "larks", arrival: 1 })
   expect not is_allowed(before, "ann", state => put_reading(edit state, 5, 5, owner: "larks"))
 
-  member = each("ann", "bo", "hal", "")
+  member = each("ann", "bob", "hal", "")
   expect is_allowed(before, member, state => put_reading(edit state, 5, 5)) == (member == "ann")
   put_reading(edit before, 5, 5)
   expect is_allowed(before, member, take_back) == (member == "ann")

@@ -8,50 +8,50 @@ import ./playing {
 
 test "a team's code lets a friend join it, until they delete their account" with scenarios {
   with_server(() => {
-    (hal, ann, bo) = (sign_up("hal"), sign_up("ann"), sign_up("bo"))
+    (hal, ann, bob) = (sign_up("hal"), sign_up("ann"), sign_up("bob"))
     (hunt, other_hunt) = (host_hunt(hal), host_hunt(hal))
     code = found_team(ann, hunt, "Owls").text_at("code")
-    expect bo.get("{hunt}/team").text_at("error") == "no_team"
-    expect join_team(bo, hunt, "guess").status() == 404
-    expect join_team(bo, other_hunt, code).status() == 404
+    expect bob.get("{hunt}/team").text_at("error") == "no_team"
+    expect join_team(bob, hunt, "guess").status() == 404
+    expect join_team(bob, other_hunt, code).status() == 404
 
-    expect join_team(bo, hunt, code).text_at("name") == "Owls"
-    expect ann.get("{hunt}/team").json_at("members") == `["ann","bo"]`
-    expect "/hunts/{bo.get("/hunts").text_at("playing.0.id")}" == hunt
+    expect join_team(bob, hunt, code).text_at("name") == "Owls"
+    expect ann.get("{hunt}/team").json_at("members") == `["ann","bob"]`
+    expect "/hunts/{bob.get("/hunts").text_at("playing.0.id")}" == hunt
 
     expect ann.delete("/me").status() == 204 and hal.delete("/me").status() == 204
     wait(10s)
-    expect bo.get("{hunt}/team").json_at("members") == `["bo"]`
+    expect bob.get("{hunt}/team").json_at("members") == `["bob"]`
   })
 }
 
 test "a deleted account frees its place in a full team" with scenarios {
   with_server(() => {
-    (hunt, ann, bo) = (host_hunt(sign_up("hal")), sign_up("ann"), sign_up("bo"))
+    (hunt, ann, bob) = (host_hunt(sign_up("hal")), sign_up("ann"), sign_up("bob"))
     code = found_team(ann, hunt, "Owls").text_at("code")
     for i in 0..49 {
       expect join_team(sign_up("friend{i}"), hunt, code).status() == 200
     }
 
-    expect join_team(bo, hunt, code).text_at("message") == "This team already has 50 members."
+    expect join_team(bob, hunt, code).text_at("message") == "This team already has 50 members."
 
     expect ann.delete("/me").status() == 204
     wait(10s)
-    expect join_team(bo, hunt, code_of(log_in("friend0"), hunt)).int_at("members.size") == 50
+    expect join_team(bob, hunt, code_of(log_in("friend0"), hunt)).int_at("members.size") == 50
   })
 }
 
 test "nobody plays in their own hunt, on two teams, or after the end" with scenarios {
   with_server(() => {
-    (hal, ann, bo) = (sign_up("hal"), sign_up("ann"), sign_up("bo"))
+    (hal, ann, bob) = (sign_up("hal"), sign_up("ann"), sign_up("bob"))
     hunt = host_hunt(hal)
     code = found_team(ann, hunt, "Owls").text_at("code")
     expect found_team(hal, hunt, "Hosts").text_at("error") == "host_cannot_play"
     expect join_team(hal, hunt, code).text_at("error") == "host_cannot_play"
 
-    expect found_team(bo, hunt, " OWLS").text_at("error") == "name_taken"
-    expect found_team(bo, hunt, "Larks").status() == 201
-    expect join_team(bo, hunt, code).text_at("error") == "already_playing"
+    expect found_team(bob, hunt, " OWLS").text_at("error") == "name_taken"
+    expect found_team(bob, hunt, "Larks").status() == 201
+    expect join_team(bob, hunt, code).text_at("error") == "already_playing"
 
     pass_nights(30)
     expect join_team(sign_up("cy"), hunt, code).text_at("error") == "hunt_over"
@@ -61,10 +61,10 @@ test "nobody plays in their own hunt, on two teams, or after the end" with scena
 test "nobody enters after the last dawn, even before the job has ended the hunt" with scenarios {
   is_founder = each(true, false)
   with_server(() => {
-    (hunt, bo) = (host_hunt(sign_up("hal")), sign_up("bo"))
+    (hunt, bob) = (host_hunt(sign_up("hal")), sign_up("bob"))
     code = found_team(sign_up("ann"), hunt, "Owls").text_at("code")
     move_clock(day * 30)
-    reply = if is_founder { found_team(bo, hunt, "Larks") } else { join_team(bo, hunt, code) }
+    reply = if is_founder { found_team(bob, hunt, "Larks") } else { join_team(bob, hunt, code) }
     expect reply.status() == 409 and reply.text_at("error") == "hunt_over"
   })
 }
@@ -81,14 +81,14 @@ test "when a member founds two teams at once, only one is made" with scenarios {
 test "a team can't pass for another by its spacing or invisible characters" with scenarios {
   with_server(() => {
     (hal, _, hunt) = start_game()
-    (bo, cy, scientist) = (sign_up("bo"), sign_up("cy"), "\u{1f469}\u{200d}\u{1f52c}")
+    (bob, cy, scientist) = (sign_up("bob"), sign_up("cy"), "\u{1f469}\u{200d}\u{1f52c}")
     expect found_team(sign_up("di"), hunt, "Night Owls").status() == 201
     for name in ["Owls\u{200b}", "Ow\u{ad}ls", "Night  Owls", "night\u{a0}owls"] {
-      reply = found_team(bo, hunt, name)
+      reply = found_team(bob, hunt, name)
       expect reply.status() == 409 and reply.text_at("error") == "name_taken"
     }
 
-    expect found_team(bo, hunt, "NightOwls").status() == 201
+    expect found_team(bob, hunt, "NightOwls").status() == 201
     expect found_team(cy, hunt, scientist).status() == 201
     expect hal.get("{hunt}/standings").text_at("standings.3.team") == scientist
   })
@@ -97,14 +97,14 @@ test "a team can't pass for another by its spacing or invisible characters" with
 test "the blank Braille pattern counts as a space in a team's name" with scenarios {
   with_server(() => {
     (_, _, hunt) = start_game()
-    (bo, braille) = (sign_up("bo"), "\u{2815}\u{2800}\u{283a}")
+    (bob, braille) = (sign_up("bob"), "\u{2815}\u{2800}\u{283a}")
     _ = found_team(sign_up("di"), hunt, "Night Owls")
     for name in ["Owls\u{2800}", "Night\u{2800}Owls"] {
-      reply = found_team(bo, hunt, name)
+      reply = found_team(bob, hunt, name)
       expect reply.status() == 409 and reply.text_at("error") == "name_taken"
     }
 
-    founded = found_team(bo, hunt, braille)
+    founded = found_team(bob, hunt, braille)
     expect founded.status() == 201 and founded.text_at("name") == braille
   })
 }
