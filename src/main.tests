@@ -5,8 +5,8 @@ import server/request_search
 import server/scenarios { day, move_clock, wait }
 import server/two_worlds
 import ./playing {
-  answers, start_game, found_team, host_hunt, join_team, log_in, pass_nights, rehearse,
-  remove_all_but, remove_teammate, search_for, send, send_reading, sign_up, silly_event,
+  answers, code_of, found_team, host_hunt, join_team, log_in, pass_nights, rehearse, remove_all_but,
+  remove_teammate, search_for, send, send_reading, sign_up, silly_event, start_game,
   with_many_sends, with_server,
 }
 import ./scenes
@@ -32,7 +32,7 @@ fn set_up_customer(name: Str) -> Customer {
 
   // The test copies this removal, so the guest comes back, and someone else is the leaver.
   (guest, spy) = (sign_up("{name}guest"), sign_up("{name}spy"))
-  _ = join_team(guest, hunt, founder.get("{hunt}/team").text_at("code"))
+  _ = join_team(guest, hunt, code_of(founder, hunt))
   code = remove_teammate(founder, hunt, "{name}guest").text_at("code")
   for newcomer in [guest, spy] { _ = join_team(newcomer, hunt, code) }
   removal = json.object().put("name", "{name}spy").finish()

@@ -4,6 +4,7 @@ import json
 import server/scenarios { Reply, TestClient, anonymous, as_user, day, move_clock, wait }
 import ./main
 import ./puzzle { Puzzle }
+import ./results { Standings }
 import ./scenes { Event, Group }
 
 pub fn with_server(scenario: fn()) { scenarios.run(main.main, scenario) }
@@ -62,6 +63,22 @@ pub fn join_team(player: TestClient, hunt: Str, code: Str) -> Reply {
   player.post("{hunt}/join", json.object().put("code", code).finish())
 }
 
+pub fn code_of(player: TestClient, hunt: Str) -> Text { player.get("{hunt}/team").text_at("code") }
+
+// Signs someone up, and has them join the inviter's team.
+pub fn invite(inviter: TestClient, hunt: Str, name: Str) -> TestClient {
+  newcomer = sign_up(name)
+  expect join_team(newcomer, hunt, code_of(inviter, hunt)).status() == 200
+  newcomer
+}
+
+// Returns Cy, who has signed up and founded the Larks.
+pub fn found_larks(hunt: Str) -> TestClient {
+  cy = sign_up("cy")
+  expect found_team(cy, hunt, "Larks").status() == 201
+  cy
+}
+
 pub fn new_code(player: TestClient, hunt: Str) -> Reply { player.post("{hunt}/team/code", "") }
 
 pub fn remove_teammate(player: TestClient, hunt: Str, name: Str) -> Reply {
@@ -116,4 +133,21 @@ pub fn take_back(player: TestClient, hunt: Str, fragment: Int) -> Reply {
 
 pub fn search_for(client: TestClient, hunt: Str, phrase: Str) -> Reply {
   client.get("{hunt}/search?q={phrase.percent_encode()}")
+}
+
+pub fn standings_for(client: TestClient, hunt: Str) -> List<Text> {
+  standings_in(client.get("{hunt}/standings"))
+}
+
+// A line for each team in a reply from the standings, in order.
+pub fn standings_in(reply: Reply) -> List<Text> {
+  shown = json.decode<Standings>(reply.body).standings
+  shown.map(it => "{it.team}: {it.points} points, {it.read} read, {it.solved} solved")
+}
+
+pub fn fill_disk(player: TestClient, hunt: Str) {
+  // `set_disk_fault(:full)` would also fail the writes to the store's reserve.
+  scenarios.main_host().edit_disk(disk => { disk.free_bytes = 0 })
+  expect List.filled_by(900, i => send(player, hunt, 1, "{i}".pad_end(1_000)).status()).last()
+    == 507
 }

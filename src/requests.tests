@@ -1,7 +1,7 @@
 import tasks
 import server/scenarios { move_clock, set_disk_fault, wait }
 import ./playing {
-  answers, found_team, join_team, pass_nights, refusal, send, sign_up, start_game, with_server,
+  answers, found_larks, invite, pass_nights, refusal, send, start_game, with_server,
 }
 
 test "the keeper acts overnight, and a team learns from what he did" with scenarios {
@@ -59,8 +59,7 @@ test "a member can send all that they could use in a day, but can't send without
   set_time_limit(120s)
   with_server(() => {
     (_, ann, hunt) = start_game()
-    bob = sign_up("bob")
-    _ = join_team(bob, hunt, ann.get("{hunt}/team").text_at("code"))
+    bob = invite(ann, hunt, "bob")
     statuses = List.filled_by(1_010, _ => send(ann, hunt, 1, "guess").status())
     expect statuses.count(it => it == 200) == 1_000 and statuses.last() == 429
     expect send(bob, hunt, 1, "guess").status() == 200
@@ -121,10 +120,7 @@ test "no refusal gives a verdict while the new day can't be saved" with scenario
 test "teammates who send at once leave one request, which rivals don't see" with scenarios {
   with_server(() => {
     (hal, ann, hunt) = start_game()
-    (bob, cy) = (sign_up("bob"), sign_up("cy"))
-    _ = join_team(bob, hunt, ann.get("{hunt}/team").text_at("code"))
-    _ = found_team(cy, hunt, "Larks")
-    players = [ann, bob, cy]
+    players = [ann, invite(ann, hunt, "bob"), found_larks(hunt)]
     replies =
       simulate(only: [], () => tasks.map_index(3, i => send(players[i], hunt, 1, "try {i}")))
     expect replies.all(reply => reply.status() == 200)

@@ -3,16 +3,16 @@ import server/scenarios { TestClient, kill, move_clock, start, wait }
 import server/two_worlds
 import ./banned { banned_in }
 import ./playing {
-  found_team, join_team, pass_nights, refusal, rehearse, remove_teammate, right_readings,
-  send_reading, sign_up, silly_event, start_game, take_back, with_many_sends, with_server,
+  found_team, invite, join_team, pass_nights, refusal, rehearse, remove_teammate, right_readings,
+  send_reading, sign_up, silly_event, standings_for, start_game, take_back, with_many_sends,
+  with_server,
 }
-import ./results { Standings }
 import ./scenes { Event }
 import ./student { Student }
 
 fn has_field(reply: scenarios.Reply, name: Str) -> Bool { reply.body.contains("\"{name}\":") }
 
-fn outline(fragment: scenarios.Reply) -> Text {
+fn status_line(fragment: scenarios.Reply) -> Text {
   var text = "{fragment.text_at("status")}, {fragment.int_at("points")} points"
   if has_field(fragment, "worth_tonight") { text.add(", worth {fragment.int_at("worth_tonight")}") }
   text
@@ -40,7 +40,7 @@ test "the first fragment is found on day 5, and restored on day 8" with scenario
     pass_nights(1)
     found = ann.get("{hunt}/fragments/5")
     expect found.text_at("text").count(".") == 1 and found.int_at("last_day") == 7
-    expect outline(found) == "open, 0 points, worth 3"
+    expect status_line(found) == "open, 0 points, worth 3"
     expect refusal(send_reading(hal, hunt, 5, [silly_event])) == "403 no_team"
     expect hal.get("{hunt}/fragments").json_at("fragments") == "[{found.body}]"
     for day in [-1, 0, 4, 6, 31] { expect ann.get("{hunt}/fragments/{day}").status() == 404 }
@@ -71,8 +71,7 @@ data Game {
 
 fn game_on_day_five() -> Game {
   (hal, ann, hunt) = start_game()
-  (bob, eve) = (sign_up("bob"), sign_up("eve"))
-  _ = join_team(bob, hunt, ann.get("{hunt}/team").text_at("code"))
+  (bob, eve) = (invite(ann, hunt, "bob"), sign_up("eve"))
   _ = found_team(eve, hunt, "Larks")
   pass_nights(4)
   Game { hunt, hal, ann, bob, eve, right: right_readings() }
@@ -80,11 +79,6 @@ fn game_on_day_five() -> Game {
 
 fn Game.fragment(self, client: TestClient, day: Int) -> scenarios.Reply {
   client.get("{@hunt}/fragments/{day}")
-}
-
-fn Game.standings(self) -> List<Text> {
-  shown = json.decode<Standings>(@hal.get("{@hunt}/standings").body).standings
-  shown.map(it => "{it.team}: {it.points} points, {it.read} read, {it.solved} solved")
 }
 
 test "two teams read fragments for a month" with scenarios {
@@ -104,20 +98,22 @@ fn Game.judge_the_last_reading_at_dawn(self) {
   var miscounted = copy @right[5]
   miscounted[0].object.count = if miscounted[0].object.count is :one { :many } else { :one }
   for (player, events) in [(@ann, @right[6]), (@bob, @right[5]), (@eve, miscounted)] {
-    expect outline(send_reading(player, @hunt, 5, events)) == "open, 0 points, worth 3"
+    expect status_line(send_reading(player, @hunt, 5, events)) == "open, 0 points, worth 3"
   }
 
   for (player, events) in [(@ann, @right[5]), (@eve, miscounted)] {
-    expect outline(@fragment(player, 5)) == "open, 0 points, worth 3"
+    expect status_line(@fragment(player, 5)) == "open, 0 points, worth 3"
     expect @fragment(player, 5).json_at("reading.events") == json.encode(events)
   }
 
-  expect @standings() == ["Larks: 0 points, 0 read, 0 solved", "Owls: 0 points, 0 read, 0 solved"]
+  expect standings_for(@hal, @hunt)
+    == ["Larks: 0 points, 0 read, 0 solved", "Owls: 0 points, 0 read, 0 solved"]
 
   pass_nights(1)
-  expect @standings() == ["Owls: 3 points, 1 read, 0 solved", "Larks: 0 points, 0 read, 0 solved"]
-  expect outline(@fragment(@ann, 5)) == "read, 3 points"
-  expect outline(@fragment(@eve, 5)) == "misread, 0 points"
+  expect standings_for(@hal, @hunt)
+    == ["Owls: 3 points, 1 read, 0 solved", "Larks: 0 points, 0 read, 0 solved"]
+  expect status_line(@fragment(@ann, 5)) == "read, 3 points"
+  expect status_line(@fragment(@eve, 5)) == "misread, 0 points"
   expect refusal(send_reading(@eve, @hunt, 5, @right[5])) == "409 misread"
   expect refusal(take_back(@ann, @hunt, 5)) == "409 read"
 
@@ -134,11 +130,11 @@ fn Game.judge_the_last_reading_at_dawn(self) {
 fn Game.take_a_reading_back_and_restart(self) {
   expect send_reading(@ann, @hunt, 12, [silly_event]).status() == 200
   for _ in 0..2 {
-    expect outline(take_back(@bob, @hunt, 12)) == "open, 0 points, worth 6"
+    expect status_line(take_back(@bob, @hunt, 12)) == "open, 0 points, worth 6"
   }
 
   pass_nights(1)
-  expect outline(@fragment(@ann, 12)) == "open, 0 points, worth 4"
+  expect status_line(@fragment(@ann, 12)) == "open, 0 points, worth 4"
   expect not has_field(@fragment(@ann, 12), "reading")
   [first, second] = @right[12] else panic("it has two sentences")
   expect send_reading(@ann, @hunt, 12, [second, first, second]).int_at("reading.events.size") == 2
@@ -147,9 +143,10 @@ fn Game.take_a_reading_back_and_restart(self) {
   start([])
 
   pass_nights(1)
-  expect outline(@fragment(@bob, 12)) == "read, 4 points"
-  expect outline(@fragment(@eve, 12)) == "misread, 0 points"
-  expect @standings() == ["Owls: 7 points, 2 read, 0 solved", "Larks: 0 points, 0 read, 0 solved"]
+  expect status_line(@fragment(@bob, 12)) == "read, 4 points"
+  expect status_line(@fragment(@eve, 12)) == "misread, 0 points"
+  expect standings_for(@hal, @hunt)
+    == ["Owls: 7 points, 2 read, 0 solved", "Larks: 0 points, 0 read, 0 solved"]
 }
 
 // Days 14 to 18.
@@ -173,7 +170,7 @@ fn Game.refuse_bad_and_late_readings(self) {
     == "one jar watches one fig"
 
   pass_nights(4)
-  expect outline(@fragment(@ann, 15)) == "closed, 0 points"
+  expect status_line(@fragment(@ann, 15)) == "closed, 0 points"
   expect refusal(send_reading(@ann, @hunt, 15, @right[15])) == "409 closed"
   expect refusal(take_back(@ann, @hunt, 15)) == "409 closed"
 }
@@ -182,7 +179,7 @@ fn Game.refuse_bad_and_late_readings(self) {
 fn Game.remove_the_last_reader(self) {
   last = @fragment(@bob, 30)
   expect last.text_at("text").count(".") == 3 and last.text_at("text").count(" ") == 2
-  expect last.int_at("last_day") == 30 and outline(last) == "open, 0 points, worth 9"
+  expect last.int_at("last_day") == 30 and status_line(last) == "open, 0 points, worth 9"
 
   retrying = @bob.with_header("idempotency-key", "bob-sends-this-again")
   expect send_reading(retrying, @hunt, 30, @right[30]).status() == 200
@@ -191,8 +188,8 @@ fn Game.remove_the_last_reader(self) {
   expect refusal(send_reading(retrying, @hunt, 30, @right[30])) == "403 no_team"
 
   pass_nights(1)
-  expect outline(@fragment(@ann, 30)) == "read, 9 points"
-  expect @standings()[0] == "Owls: 16 points, 3 read, 0 solved"
+  expect status_line(@fragment(@ann, 30)) == "read, 9 points"
+  expect standings_for(@hal, @hunt)[0] == "Owls: 16 points, 3 read, 0 solved"
 }
 
 test "a reading's refusal says which actions have a recipient" with scenarios {
@@ -271,7 +268,7 @@ test "teammates who act at once leave one reading or none, and don't touch a riv
 
     pass_nights(1)
     expect game.fragment(ann, 5).text_at("status") == ["read", "misread", "open"][last]
-    expect outline(game.fragment(eve, 5)) == "read, 3 points"
+    expect status_line(game.fragment(eve, 5)) == "read, 3 points"
   })
 }
 
@@ -285,9 +282,12 @@ test "whatever fails, a reading stays left or taken back once that's acknowledge
     }))
 
     pass_nights(1)
-    if replies[0].end is :status(200) { expect outline(game.fragment(ann, 5)) == "read, 3 points" }
+    if replies[0].end is :status(200) {
+      expect status_line(game.fragment(ann, 5)) == "read, 3 points"
+    }
+
     if replies[1].end is :status(200) {
-      expect outline(game.fragment(eve, 5)) == "open, 0 points, worth 2"
+      expect status_line(game.fragment(eve, 5)) == "open, 0 points, worth 2"
     }
   })
 }

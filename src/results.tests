@@ -3,7 +3,7 @@ import server/scenarios
 import ./student { Student }
 import ./playing {
   answers, found_team, host_hunt, pass_nights, rehearse, right_readings, send, send_reading,
-  sign_up, start_game, with_server,
+  sign_up, standings_for, standings_in, start_game, with_server,
 }
 
 test "teams with equal points share a rank" {
@@ -36,10 +36,6 @@ test "points reach the standings in the morning" with scenarios {
   })
 }
 
-fn outline(reply: scenarios.Reply) -> Text {
-  json.decode<Standings>(reply.body).standings.map(it => "{it.team} {it.points}").join(", ")
-}
-
 test "a day's tally hides no new team, and reaches no outsider, other hunt or other day"
     with scenarios {
   with_server(() => {
@@ -48,18 +44,20 @@ test "a day's tally hides no new team, and reaches no outsider, other hunt or ot
     _ = found_team(ann, other_hunt, "Owls")
     _ = send(ann, hunt, 1, right[0])
     pass_nights(1)
-    expect outline(ann.get("{hunt}/standings")) == "Owls 3"
-    expect outline(ann.get("{other_hunt}/standings")) == "Owls 0"
+    expect standings_for(ann, hunt) == ["Owls: 3 points, 0 read, 1 solved"]
+    expect standings_for(ann, other_hunt) == ["Owls: 0 points, 0 read, 0 solved"]
     expect bob.get("{hunt}/standings").status() == 403
 
     _ = found_team(bob, hunt, "Larks")
     for number in [4, 5] { _ = send(bob, hunt, number, right[number - 1]) }
-    expect outline(ann.get("{hunt}/standings")) == "Owls 3, Larks 0"
+    expect standings_for(ann, hunt)
+      == ["Owls: 3 points, 0 read, 1 solved", "Larks: 0 points, 0 read, 0 solved"]
 
     // This dawn comes well before the tally would expire.
     scenarios.move_clock(24h)
     _ = send(ann, hunt, 4, "guess")
-    expect outline(ann.get("{hunt}/standings")) == "Larks 6, Owls 3"
+    expect standings_for(ann, hunt)
+      == ["Larks: 6 points, 0 read, 2 solved", "Owls: 3 points, 0 read, 1 solved"]
   })
 }
 
@@ -71,7 +69,9 @@ test "those who ask for the standings at once each get their own answer" with sc
     pass_nights(1)
     replies = simulate(only: [], () => racing.map_index(3, i => clients[i].get("{hunt}/standings")))
     expect replies[0].status() == 403
-    for reply in replies[1..] { expect outline(reply) == "Owls 3" }
+    for reply in replies[1..] {
+      expect standings_in(reply) == ["Owls: 3 points, 0 read, 1 solved"]
+    }
   })
 }
 

@@ -1,6 +1,6 @@
 import server/scenarios { Reply, TestClient, anonymous }
 import ./playing {
-  found_team, host_hunt_tomorrow, join_team, pass_nights, refusal, remove_teammate, rehearse,
+  found_team, host_hunt_tomorrow, invite, pass_nights, refusal, rehearse, remove_teammate,
   right_readings, search_for, send_reading, sign_up, start_game, with_server,
 }
 
@@ -98,8 +98,7 @@ test "a search has no wildcards, skips captions, and takes 1 to 100 bytes" with 
 test "only players and the host can search" with scenarios {
   with_server(() => {
     (_, ann, hunt) = start_game()
-    (bob, cy) = (sign_up("bob"), sign_up("cy"))
-    _ = join_team(bob, hunt, ann.get("{hunt}/team").text_at("code"))
+    (bob, cy) = (invite(ann, hunt, "bob"), sign_up("cy"))
     expect search_for(bob, hunt, ".").status() == 200
 
     _ = remove_teammate(ann, hunt, "bob")

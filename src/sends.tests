@@ -1,8 +1,8 @@
 import server/scenarios
 import ./main
 import ./playing {
-  join_team, new_code, pass_nights, remove_teammate, send, send_reading, sign_up, silly_event,
-  take_back, found_team, host_hunt, search_for, start_game, remove_all_but,
+  code_of, found_team, host_hunt, join_team, new_code, pass_nights, remove_all_but, remove_teammate,
+  search_for, send, send_reading, sign_up, silly_event, start_game, take_back,
 }
 
 fn with_three_sends(scene: fn()) { scenarios.run(main.main, settings: ["SEND_BURST=3"], scene) }
@@ -10,7 +10,7 @@ fn with_three_sends(scene: fn()) { scenarios.run(main.main, settings: ["SEND_BUR
 test "guessing a code, joining and asking for a new code all use up sends" with scenarios {
   with_three_sends(() => {
     (_, ann, hunt) = start_game()
-    (bob, code) = (sign_up("bob"), ann.get("{hunt}/team").text_at("code"))
+    (bob, code) = (sign_up("bob"), code_of(ann, hunt))
     expect join_team(bob, hunt, "guess").status() == 404
     expect join_team(bob, hunt, code).status() == 200
     changed = new_code(bob, hunt)

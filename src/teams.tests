@@ -2,8 +2,9 @@ import json
 import tasks
 import server/scenarios { TestClient, day, kill, move_clock, start, wait }
 import ./playing {
-  new_code, found_team, host_hunt, host_hunt_tomorrow, join_team, log_in, pass_nights, refusal,
-  remove_all_but, remove_teammate, send, answers, sign_up, start_game, with_server,
+  answers, code_of, fill_disk, found_larks, found_team, host_hunt, host_hunt_tomorrow, invite,
+  join_team, log_in, new_code, pass_nights, refusal, remove_all_but, remove_teammate, send, sign_up,
+  start_game, with_server,
 }
 
 test "a team's code lets a friend join it, until they delete their account" with scenarios {
@@ -152,15 +153,6 @@ test "any member can take back a code, before, during or after the hunt" with sc
   })
 }
 
-fn code_of(player: TestClient, hunt: Str) -> Text { player.get("{hunt}/team").text_at("code") }
-
-// Signs someone up, and has them join the inviter's team.
-fn invite(inviter: TestClient, hunt: Str, name: Str) -> TestClient {
-  newcomer = sign_up(name)
-  expect join_team(newcomer, hunt, code_of(inviter, hunt)).status() == 200
-  newcomer
-}
-
 test "only a later teammate can be removed, and a refusal changes nothing" with scenarios {
   with_server(() => {
     (hal, ann, hunt) = start_game()
@@ -179,12 +171,6 @@ test "only a later teammate can be removed, and a refusal changes nothing" with 
 
     expect ann.get("{hunt}/team").body == before
   })
-}
-
-fn found_larks(hunt: Str) -> TestClient {
-  cy = sign_up("cy")
-  expect found_team(cy, hunt, "Larks").status() == 201
-  cy
 }
 
 test "a removed member is an outsider who can't switch, and the team keeps their work"
@@ -258,13 +244,6 @@ test "a removed member can't see the team's reports by repeating a request" with
     _ = remove_teammate(ann, hunt, "eve")
     expect refusal(send(eve, hunt, 1, "guess")) == "403 no_team"
   })
-}
-
-fn fill_disk(player: TestClient, hunt: Str) {
-  // `set_disk_fault(:full)` would also fail the writes to the store's reserve.
-  scenarios.main_host().edit_disk(disk => { disk.free_bytes = 0 })
-  expect List.filled_by(900, i => send(player, hunt, 1, "{i}".pad_end(1_000)).status()).last()
-    == 507
 }
 
 test "a member can be removed while the disk is full" with scenarios {

@@ -12,8 +12,8 @@ import server/scenarios
 import ./banned { banned_in }
 import ./main
 import ./playing {
-  found_team, join_team, log_in, new_code, refusal, remove_teammate, pass_nights, search_for,
-  send_reading, sign_up, silly_event, remove_all_but,
+  found_team, invite, log_in, new_code, pass_nights, refusal, remove_all_but, remove_teammate,
+  search_for, send_reading, sign_up, silly_event,
 }
 import ./search { Matches }
 import ./tablets { DayList }
@@ -62,7 +62,7 @@ test "saved members can't remove each other, but can remove a newcomer" with sce
   with_old_data(() => {
     player = log_in(senior)
     expect refusal(remove_teammate(player, hunt, peer)) == "403 not_senior"
-    _ = join_team(sign_up("eve"), hunt, player.get("{hunt}/team").text_at("code"))
+    _ = invite(player, hunt, "eve")
     expect remove_teammate(player, hunt, "eve").json_at("members") == `["ann","bob"]`
     expect remove_all_but(player, hunt, []).json_at("members") == `["ann","bob"]`
   })
