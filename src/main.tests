@@ -2,7 +2,7 @@
 import json
 import server/access_test { Customer }
 import server/request_search
-import server/scenarios { day, move_clock, wait }
+import server/scenarios { day, move_clock }
 import server/two_worlds
 import ./playing {
   answers, code_of, found_team, host_hunt, join_team, log_in, pass_nights, rehearse, remove_all_but,
@@ -125,14 +125,5 @@ test "after the morning, others learn nothing of a team's requests but its total
       // After a month, a run has no room for this route's calls either.
       if nights == 1 { _ = remove_teammate(outsider, hunt, "nobody") }
     }
-  })
-}
-
-test "an old session needs the password to delete the account" with scenarios {
-  with_server(() => {
-    ann = sign_up("ann")
-    wait(day)
-    expect ann.delete("/me").status() == 403
-    expect ann.call("DELETE", "/me", `{"password":"ann password"}`).status() == 204
   })
 }

@@ -1,3 +1,7 @@
+import json
+import server/scenarios
+import ./playing { found_team, host_hunt, sign_up, start_game, with_server }
+
 test is_legible {
   "Owls\u{200b}"               => true
   "\u{1f469}\u{200d}\u{1f52c}" => true
@@ -49,4 +53,55 @@ fn choose<T: Copy>(choices: [T], pick: u8) -> T { choices[Int(pick) % choices.si
 test "names that look different have different keys" {
   different = ["Night Owls", "NightOwls", "Nigh tOwls", "Night Öwls", "Night-Owls"]
   expect Set.of(different.map(name => key(name))).size == different.size
+}
+
+test "a team can't pass for another by its spacing or invisible characters" with scenarios {
+  with_server(() => {
+    (hal, _, hunt) = start_game()
+    (bob, cy, scientist) = (sign_up("bob"), sign_up("cy"), "\u{1f469}\u{200d}\u{1f52c}")
+    expect found_team(sign_up("di"), hunt, "Night Owls").status() == 201
+    for name in ["Owls\u{200b}", "Ow\u{ad}ls", "Night  Owls", "night\u{a0}owls"] {
+      reply = found_team(bob, hunt, name)
+      expect reply.status() == 409 and reply.text_at("error") == "name_taken"
+    }
+
+    expect found_team(bob, hunt, "NightOwls").status() == 201
+    expect found_team(cy, hunt, scientist).status() == 201
+    expect hal.get("{hunt}/standings").text_at("standings.3.team") == scientist
+  })
+}
+
+test "the blank Braille pattern counts as a space in a team's name" with scenarios {
+  with_server(() => {
+    (_, _, hunt) = start_game()
+    (bob, braille) = (sign_up("bob"), "\u{2815}\u{2800}\u{283a}")
+    _ = found_team(sign_up("di"), hunt, "Night Owls")
+    for name in ["Owls\u{2800}", "Night\u{2800}Owls"] {
+      reply = found_team(bob, hunt, name)
+      expect reply.status() == 409 and reply.text_at("error") == "name_taken"
+    }
+
+    founded = found_team(bob, hunt, braille)
+    expect founded.status() == 201 and founded.text_at("name") == braille
+  })
+}
+
+test "a name or a title that has controls, or shows nothing, is refused" with scenarios {
+  with_server(() => {
+    (hunt, ann) = (host_hunt(sign_up("hal")), sign_up("ann"))
+    for name in [
+      "a\nb\u{1b}[2J",
+      "\u{202e}slwO",
+      "\u{3164}",
+      " ",
+      "\u{2800}",
+      " \u{2800}\u{200b}",
+    ] {
+      hosting = ann.post("/hunts", json.object().put("title", name).put("seed", 1).finish())
+      for (field, reply) in [("name", found_team(ann, hunt, name)), ("title", hosting)] {
+        expect reply.status() == 400 and reply.text_at("error") == "bad_request"
+        expect reply.text_at("field") == field
+      }
+    }
+  })
 }
