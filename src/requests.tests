@@ -1,8 +1,6 @@
 import tasks
-import server/scenarios { move_clock, set_disk_fault, wait }
-import ./playing {
-  answers, found_larks, invite, pass_nights, refusal, send, start_game, with_server,
-}
+import server/scenarios { wait }
+import ./playing { answers, found_larks, invite, pass_nights, send, start_game, with_server }
 
 test "the keeper acts overnight, and a team learns from what he did" with scenarios {
   with_server(() => {
@@ -67,53 +65,6 @@ test "a member can send all that they could use in a day, but can't send without
     // The busiest player has nine open challenges in each of 100 hunts.
     wait(24h)
     for _ in 0..900 { expect send(ann, hunt, 1, "guess").status() == 200 }
-  })
-}
-
-test "setting the clock back doesn't reopen a night" with scenarios {
-  with_server(() => {
-    (_, ann, hunt) = start_game()
-    _ = send(ann, hunt, 1, "guess")
-    pass_nights(1)
-    move_clock(-12h)
-    wait(3s)
-
-    reply = send(ann, hunt, 1, answers()[0])
-    expect reply.text_at("reports.0.text") == "guess" and reply.int_at("worth_tonight") == 2
-  })
-}
-
-test "a night stays passed once a refusal has given its verdict" with scenarios {
-  with_server(() => {
-    (_, ann, hunt) = start_game()
-    pass_nights(2)
-    _ = send(ann, hunt, 1, "guess")
-    move_clock(24h)  // The job hasn't turned the day yet.
-    expect refusal(send(ann, hunt, 1, "guess")) == "409 closed"
-
-    move_clock(-12h)
-    expect ann.get(hunt).int_at("day") == 4
-    expect refusal(send(ann, hunt, 1, answers()[0])) == "409 closed"
-    pass_nights(1)
-    expect ann.get("{hunt}/challenges/1").int_at("points") == 0
-  })
-}
-
-test "no refusal gives a verdict while the new day can't be saved" with scenarios {
-  with_server(() => {
-    (_, ann, hunt) = start_game()
-    _ = send(ann, hunt, 1, answers()[0])
-    _ = send(ann, hunt, 2, "guess")
-    set_disk_fault(:full)
-    pass_nights(4)
-    expect ann.get(hunt).int_at("day") == 1
-    (right, wrong) = (send(ann, hunt, 1, "guess"), send(ann, hunt, 2, "guess"))
-    expect right.status() == 507 and wrong.status() == 507 and right.body == wrong.body
-
-    set_disk_fault(:ok)
-    wait(10s)
-    expect refusal(send(ann, hunt, 1, "guess")) == "409 solved"
-    expect refusal(send(ann, hunt, 2, "guess")) == "409 closed"
   })
 }
 

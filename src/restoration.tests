@@ -1,5 +1,5 @@
 import tasks
-import server/scenarios { TestClient, kill, move_clock, start, wait }
+import server/scenarios { TestClient, kill, start }
 import server/two_worlds
 import ./banned { banned_in }
 import ./playing {
@@ -203,20 +203,6 @@ test "a reading's refusal says which actions have a recipient" with scenarios {
         expect reply.text_at("message").contains(word)
       }
     }
-  })
-}
-
-test "a refusal that gives the verdict is final, even if the clock is then set back"
-    with scenarios {
-  with_server(() => {
-    Game { hunt, ann, right, .. } = game_on_day_five()
-    _ = send_reading(ann, hunt, 5, [silly_event])
-    move_clock(24h)  // The job hasn't turned the day yet.
-    expect refusal(take_back(ann, hunt, 5)) == "409 misread"
-
-    move_clock(-12h)
-    wait(3s)
-    expect send_reading(ann, hunt, 5, right[5]).status() == 409
   })
 }
 

@@ -1,7 +1,72 @@
+// A night stays passed once anyone has been told its verdict, whatever the clock or the disk does.
 import tasks
-import server/scenarios { Reply, TestClient, move_clock }
+import server/scenarios { Reply, TestClient, move_clock, set_disk_fault, wait }
 import ./playing {
-  answers, pass_nights, send, send_reading, silly_event, start_game, take_back, with_server,
+  answers, pass_nights, refusal, right_readings, send, send_reading, silly_event, start_game,
+  take_back, with_server,
+}
+
+test "setting the clock back doesn't reopen a night" with scenarios {
+  with_server(() => {
+    (_, ann, hunt) = start_game()
+    _ = send(ann, hunt, 1, "guess")
+    pass_nights(1)
+    move_clock(-12h)
+    wait(3s)
+
+    reply = send(ann, hunt, 1, answers()[0])
+    expect reply.text_at("reports.0.text") == "guess" and reply.int_at("worth_tonight") == 2
+  })
+}
+
+test "a night stays passed once a refusal has given its verdict" with scenarios {
+  with_server(() => {
+    (_, ann, hunt) = start_game()
+    pass_nights(2)
+    _ = send(ann, hunt, 1, "guess")
+    move_clock(24h)  // The job hasn't turned the day yet.
+    expect refusal(send(ann, hunt, 1, "guess")) == "409 closed"
+
+    move_clock(-12h)
+    expect ann.get(hunt).int_at("day") == 4
+    expect refusal(send(ann, hunt, 1, answers()[0])) == "409 closed"
+    pass_nights(1)
+    expect ann.get("{hunt}/challenges/1").int_at("points") == 0
+  })
+}
+
+test "a refusal that gives the verdict is final, even if the clock is then set back"
+    with scenarios {
+  with_server(() => {
+    (_, ann, hunt) = start_game()
+    pass_nights(4)
+    right = right_readings()
+    _ = send_reading(ann, hunt, 5, [silly_event])
+    move_clock(24h)  // The job hasn't turned the day yet.
+    expect refusal(take_back(ann, hunt, 5)) == "409 misread"
+
+    move_clock(-12h)
+    wait(3s)
+    expect send_reading(ann, hunt, 5, right[5]).status() == 409
+  })
+}
+
+test "no refusal gives a verdict while the new day can't be saved" with scenarios {
+  with_server(() => {
+    (_, ann, hunt) = start_game()
+    _ = send(ann, hunt, 1, answers()[0])
+    _ = send(ann, hunt, 2, "guess")
+    set_disk_fault(:full)
+    pass_nights(4)
+    expect ann.get(hunt).int_at("day") == 1
+    (right, wrong) = (send(ann, hunt, 1, "guess"), send(ann, hunt, 2, "guess"))
+    expect right.status() == 507 and wrong.status() == 507 and right.body == wrong.body
+
+    set_disk_fault(:ok)
+    wait(10s)
+    expect refusal(send(ann, hunt, 1, "guess")) == "409 solved"
+    expect refusal(send(ann, hunt, 2, "guess")) == "409 closed"
+  })
 }
 
 type Call = request | reading | taking_back
@@ -63,13 +128,13 @@ test "calls that race to turn the day get no verdict unless it's saved" with sce
   fault = each(scenarios.DiskFault.ok, :full, :error)
   with_server(() => {
     (ann, hunt) = await_verdicts()
-    scenarios.set_disk_fault(fault)
+    set_disk_fault(fault)
     replies = simulate(only: [], () => {
       move_clock(24h)
       tasks.map_index(6, i => Call.all[i % 3].make(ann, hunt))
     })
 
     for reply in replies { expect (reply.end is :status(409)) == (fault is :ok) }
-    scenarios.set_disk_fault(:ok)
+    set_disk_fault(:ok)
   })
 }
