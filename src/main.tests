@@ -2,11 +2,11 @@
 import json
 import server/access_test { Customer }
 import server/request_search
-import server/scenarios { day, move_clock }
+import server/scenarios { TestClient, day, move_clock }
 import server/two_worlds
 import ./playing {
-  answers, code_of, found_team, host_hunt, join_team, log_in, pass_nights, rehearse, remove_all_but,
-  remove_teammate, search_for, send, send_reading, sign_up, silly_event, start_game,
+  answers, code_of, found_team, host_hunt, join_team, log_in, pass_nights, refusal, rehearse,
+  remove_all_but, remove_teammate, search_for, send, send_reading, sign_up, silly_event, start_game,
   with_many_sends, with_server,
 }
 import ./scenes
@@ -122,8 +122,59 @@ test "after the morning, others learn nothing of a team's requests but its total
     for outsider in [bob, hal] {
       _ = join_team(outsider, hunt, "a guess")
 
-      // After a month, a run has no room for this route's calls either.
+      // After a month, a run has no room for this route's calls either, so the next test has them.
       if nights == 1 { _ = remove_teammate(outsider, hunt, "nobody") }
     }
+  })
+}
+
+// All but the date that a caller is sent, when they try to remove each of these names, or to keep
+// only that one.
+fn removal_replies(caller: TestClient, hunt: Str, names: [Text]) -> List<(Int, List<Text>, Text)> {
+  replies = names.flat_map(name => {
+    [remove_teammate(caller, hunt, name), remove_all_but(caller, hunt, [name])]
+  })
+
+  replies.map(reply => {
+    headers = reply.header_text.lines().filter(line => not line.starts_with("date:"))
+    (reply.status(), headers.map(line => copy line), copy reply.body)
+  })
+}
+
+// Each reply is compared with the one from before Ann sent anything, so it's the same in all
+// worlds.
+test "after a month, the removal route tells others nothing of a team's requests" with scenarios {
+  world = each(0..3)
+  with_server(() => {
+    (hal, ann, hunt) = start_game()
+    (bob, right) = (sign_up("bob"), answers())
+    _ = found_team(bob, hunt, "Larks")
+    _ = send(bob, hunt, 1, right[0])
+    outsiders = [bob, hal, scenarios.anonymous()]
+    worlds: List<List<(Int, Text)>> = [
+      [(1, right[0])],
+      [(1, right[2]), (3, "xyzzy"), (2, right[1].upper_ascii().repeat(2))],
+      [(1, "xyzzy")],
+    ]
+
+    var names: List<Text> = ["ann", "hal", "nobody", "Owls"]
+    for requests in worlds { names += requests.map(((_, text)) => copy text) }
+    before = outsiders.map(outsider => removal_replies(outsider, hunt, names))
+    for (number, text) in worlds[world] { expect send(ann, hunt, number, text).status() == 200 }
+    owls = ann.get("{hunt}/team").body
+
+    pass_nights(30)
+    expect ann.get(hunt).text_at("phase") == "over"
+    expect outsiders.map(outsider => removal_replies(outsider, hunt, names)) == before
+    for (outsider, expected) in [(bob, "404 not_found"), (hal, "403 no_team")] {
+      expect refusal(remove_teammate(outsider, hunt, "ann")) == expected
+      expect refusal(remove_all_but(outsider, hunt, ["ann"])) == expected
+    }
+
+    // The one removal that Bob may make shows him just his own team.
+    larks = remove_all_but(bob, hunt, [])
+    expect larks.body
+      == `{"name":"Larks","code":"CODE","members":["bob"]}`.replace("CODE", code_of(bob, hunt))
+    expect ann.get("{hunt}/team").body == owls
   })
 }
