@@ -2,7 +2,7 @@
 import server/scenarios { day, kill, start, wait }
 import ./playing {
   answers, code_of, fill_disk, found_larks, found_team, host_hunt, invite, join_team, new_code,
-  pass_nights, send, sign_up, start_game, with_server,
+  pass_nights, refusal, send, sign_up, start_game, with_server,
 }
 
 test "an old session needs the password to delete the account" with scenarios {
@@ -99,5 +99,18 @@ test "a team with nobody left keeps its standing, and can't be joined" with scen
     expect join_team(sign_up("ann"), hunt, known).status() == 404
     expect hal.get("{hunt}/standings").json_at("standings")
       == `[{"rank":1,"team":"Owls","points":3,"solved":1,"read":0}]`
+  })
+}
+
+test "whoever takes a deleted host's name gets none of their hunts" with scenarios {
+  with_server(() => {
+    (hal, ann, hunt) = start_game()
+    pass_nights(30)
+    expect hal.call("DELETE", "/me", `{"password":"hal password"}`).status() == 204
+
+    newcomer = sign_up("hal")
+    expect newcomer.get("/hunts").body == `{"hosting":[],"playing":[]}`
+    expect refusal(newcomer.get("{hunt}/solution")) == "403 no_team"
+    expect ann.get("{hunt}/solution").status() == 200
   })
 }

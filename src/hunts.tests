@@ -1,6 +1,7 @@
 import server/scenarios { anonymous, day, kill, move_clock, start, wait }
 import ./playing {
-  found_team, host_hunt, id_of, join_team, pass_nights, send, sign_up, with_server,
+  found_team, host_hunt, host_hunt_tomorrow, id_of, join_team, pass_nights, refusal, send, sign_up,
+  start_game, take_back, with_server,
 }
 
 test "a member can host a hunt, which is listed only for them" with scenarios {
@@ -32,6 +33,42 @@ test "a hunt with a blank title or an impossible calendar is refused" with scena
     ] {
       expect hal.post("/hunts", body).status() == 400
     }
+  })
+}
+
+test "a hunt that starts tomorrow has teams, and nothing else yet" with scenarios {
+  with_server(() => {
+    (hunt, ann) = (host_hunt_tomorrow(sign_up("hal")), sign_up("ann"))
+    _ = found_team(ann, hunt, "Owls")
+    shown = ann.get(hunt)
+    expect shown.text_at("phase") == "upcoming" and shown.json_at("day") == "null"
+    expect shown.text_at("next_dawn") == shown.text_at("starts_at")
+
+    expect ann.get("{hunt}/tablets").body == `{"days":[]}`
+    expect ann.get("{hunt}/challenges").body == `{"challenges":[]}`
+    expect ann.get("{hunt}/fragments").body == `{"fragments":[]}`
+    expect ann.get("{hunt}/standings").body
+      == `{"standings":[{"rank":1,"team":"Owls","points":0,"solved":0,"read":0}]}`
+    expect refusal(send(ann, hunt, 1, "guess")) == "404 not_found"
+    expect refusal(ann.get("{hunt}/solution")) == "403 not_over"
+  })
+}
+
+test "once a hunt is over, its last challenges and fragment are closed" with scenarios {
+  with_server(() => {
+    (_, ann, hunt) = start_game()
+    pass_nights(30)
+    shown = ann.get(hunt)
+    expect shown.text_at("phase") == "over"
+    expect shown.json_at("day") == "null" and shown.json_at("next_dawn") == "null"
+    for (number, last_day) in [(81, 29), (82, 30), (85, 30), (90, 30)] {
+      expect ann.get("{hunt}/challenges/{number}").int_at("last_day") == last_day
+    }
+
+    (request, reading) = (send(ann, hunt, 90, "guess"), take_back(ann, hunt, 30))
+    expect refusal(request) == "409 closed" and refusal(reading) == "409 closed"
+    expect request.text_at("message") == "This challenge is already closed."
+    expect reading.text_at("message") == "This fragment is already closed."
   })
 }
 

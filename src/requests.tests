@@ -40,6 +40,19 @@ test "a right request that was pasted with no-break spaces scores" with scenario
   })
 }
 
+test "a request of nothing but full stops arranges an empty yard" with scenarios {
+  with_server(() => {
+    (_, ann, hunt) = start_game()
+    _ = send(ann, hunt, 1, " . . ")
+    pass_nights(1)
+    shown = ann.get("{hunt}/challenges/1")
+    expect shown.json_at("reports")
+      == `[{"day":1,"text":" . . ","verdict":"other_scene","arranged":{"caption":"","events":[]}}]`
+    expect shown.text_at("status") == "open" and shown.int_at("worth_tonight") == 2
+    expect not shown.contains("waiting")
+  })
+}
+
 test "only a team can send a request, and only for a challenge that has come" with scenarios {
   with_server(() => {
     (hal, ann, hunt) = start_game()

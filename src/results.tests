@@ -17,6 +17,16 @@ test "teams with equal points share a rank" {
   expect rank([]).is_empty()
 }
 
+test "teams that share a rank are listed by the bytes of their names" with scenarios {
+  with_server(() => {
+    (_, ann, hunt) = start_game()
+    _ = found_team(sign_up("bob"), hunt, "Éiders")
+    _ = found_team(sign_up("cy"), hunt, "larks")
+    listed = json.decode<Standings>(ann.get("{hunt}/standings").body).standings
+    expect listed.map(it => "{it.rank} {it.team}") == ["1 Owls", "1 larks", "1 Éiders"]
+  })
+}
+
 test "points reach the standings in the morning" with scenarios {
   with_server(() => {
     (hal, ann, hunt) = start_game()

@@ -3,8 +3,8 @@
 import tasks
 import server/scenarios { day, move_clock, wait }
 import ./playing {
-  found_team, host_hunt, host_hunt_tomorrow, join_team, new_code, pass_nights, refusal, sign_up,
-  with_server,
+  code_of, found_team, host_hunt, host_hunt_tomorrow, invite, join_team, new_code, pass_nights,
+  refusal, remove_teammate, sign_up, start_game, with_server,
 }
 
 test "a team's code lets a friend join it, until they delete their account" with scenarios {
@@ -40,6 +40,32 @@ test "nobody plays in their own hunt, on two teams, or after the end" with scena
 
     pass_nights(30)
     expect join_team(sign_up("cy"), hunt, code).text_at("error") == "hunt_over"
+  })
+}
+
+test "who the caller is counts before the code or the name that they send" with scenarios {
+  with_server(() => {
+    (hal, ann, hunt) = start_game()
+    bob = invite(ann, hunt, "bob")
+    expect refusal(join_team(bob, hunt, "guess")) == "409 already_playing"
+    expect refusal(join_team(hal, hunt, "guess")) == "403 host_cannot_play"
+
+    _ = remove_teammate(ann, hunt, "bob")
+    expect refusal(found_team(bob, hunt, "Owls")) == "409 already_playing"
+    expect refusal(join_team(bob, hunt, "guess")) == "404 not_found"
+  })
+}
+
+test "after the end, only an outsider is told that the hunt is over" with scenarios {
+  with_server(() => {
+    (hal, ann, hunt) = start_game()
+    pass_nights(30)
+    expect refusal(found_team(hal, hunt, "Hosts")) == "403 host_cannot_play"
+    expect refusal(join_team(ann, hunt, code_of(ann, hunt))) == "409 already_playing"
+
+    cy = sign_up("cy")
+    expect refusal(found_team(cy, hunt, "Owls")) == "409 hunt_over"
+    expect refusal(join_team(cy, hunt, "guess")) == "409 hunt_over"
   })
 }
 
