@@ -138,7 +138,7 @@ pub fn Language.write(self, sentence: Sentence) -> Text {
   claim every byte in result.bytes { byte is 'a'..='z' | ' ' }
 
   spellings = @spellings(sentence)
-  proof joined_words_split(spellings)
+  proof spaces_split_what_they_joined(spellings)
   spellings.join(" ")
 }
 
@@ -153,9 +153,9 @@ fn Language.spellings(self, sentence: Sentence) -> List<Text> {
   @draft.grammar.words(sentence).map(word => @draft.spell(word))
 }
 
-pub type Reading = sentence(Sentence) | unknown_word(Text) | ungrammatical
+pub type ParseResult = sentence(Sentence) | unknown_word(Text) | ungrammatical
 
-pub fn Language.read_sentence(self, text: Str) -> Reading {
+pub fn Language.read_sentence(self, text: Str) -> ParseResult {
   claim if result is :sentence(sentence) { @spells(text, sentence) }
   claim every sentence: Sentence {
     if @spells(text, sentence) { result == :sentence(sentence) }

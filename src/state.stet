@@ -120,7 +120,7 @@ pub fn State.replace_code(edit self, team_key: (Text, Text)) {
 
 // Forgets a member who has deleted their account. Their hunts and teams go on, since other people
 // are playing in them, but each team gets a code that they haven't seen.
-pub fn State.remove_member(edit self, edit tx: Tx, _member_id: Str) {
+pub fn State.forget_account(edit self, edit tx: Tx, _member_id: Str) {
   // A new table won't compile until it's listed here.
   State { hunts: _, puzzles: _, teams: _, players: _, removals: _, attempts: _, readings: _ } = self
   keys = @players.keys_in(:under(tx.user_id))

@@ -25,7 +25,7 @@ fn view(state: State, accounts: Members, player: Player) -> TeamView {
   team = state.teams.get(player.team_key()) else panic("a player's team exists")
   places = state.players.all_with_key(it => it.team, player.team_key()).keys()
 
-  // A deleted account keeps its place for a moment, until `State.remove_member` has run.
+  // A deleted account keeps its place for a moment, until `State.forget_account` has run.
   listed = places.filter_map(((member, _)) => accounts.get(member)?.name)
   TeamView { name: team.name, code: player.open(team.code), members: listed.sorted() }
 }
@@ -81,7 +81,7 @@ fn join_by_code(edit state: State, edit tx: Tx, hunt: Str, code: Str) -> TeamVie
   check_can_enter(edit state, edit tx, hunt)
   ((_, id), _) = error.found(state.teams.find(it => it.code, (hunt, code_hash(code))))
 
-  // A deleted account's code stops working at once, before `State.remove_member` has replaced it.
+  // A deleted account's code stops working at once, before `State.forget_account` has replaced it.
   for (member, _) in state.players.all_with_key(it => it.team, (hunt, id)).keys() {
     if tx.members.get(member) is none { fail error.not_found() }
   }

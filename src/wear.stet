@@ -79,7 +79,7 @@ fn can_only_say(language: Language, worn: [u8], separator: Str, event: Event) ->
       splits_into(language, worn, separator, words)
     }
   } by {
-    joined_words_split(language, worn, separator, language.draft.grammar.words(other))
+    worn_text_splits_into_its_words(language, worn, separator, language.draft.grammar.words(other))
   }
 
   fillings(language, worn, separator).all(words => {

@@ -16,7 +16,12 @@ spec fn splits_into(language: Language, worn: [u8], separator: [u8], words: [Wor
     and splits_into(language, rest[separator.size..], separator, words[1..])
 }
 
-proof fn joined_words_split(language: Language, worn: [u8], separator: [u8], words: [Word]) {
+proof fn worn_text_splits_into_its_words(
+  language: Language,
+  worn: [u8],
+  separator: [u8],
+  words: [Word],
+) {
   require words.size > 0, could_be(worn, language.draft.joined(words, separator))
   claim splits_into(language, worn, separator, words)
   claim worn.size > 0
@@ -26,7 +31,12 @@ proof fn joined_words_split(language: Language, worn: [u8], separator: [u8], wor
     spec spellings = words.map(word => language.draft.spelling(word))
     join_from_the_left(spellings, separator)
     prove spellings[1..] == words[1..].map(word => language.draft.spelling(word))
-    joined_words_split(language, worn[first.size..][separator.size..], separator, words[1..])
+    worn_text_splits_into_its_words(
+      language,
+      worn[first.size..][separator.size..],
+      separator,
+      words[1..],
+    )
   }
 }
 
