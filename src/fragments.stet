@@ -2,8 +2,8 @@
 import random { Rng }
 import ./calendar { Day, Today, days_in_hunt }
 import ./challenges { Challenge, is_taught, morphemes_on, nights_open }
+import ./draws { NothingFits, max_draws }
 import ./grammar { Grammar, Morpheme, Sentence, Verb, scene_of }
-import ./invention { NothingFits, max_draws }
 import ./language { Language, shows_banned_string }
 import ./lessons { draw_sentence }
 import ./scenes { Event, Scene }

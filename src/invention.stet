@@ -1,5 +1,6 @@
 // Makes up a language at random.
 import random { Rng }
+import ./draws { NothingFits, max_draws, pick }
 import ./grammar { EndingOrder, Grammar, Morpheme, PartnerPlace, Verb, WordOrder, all_endings }
 import ./language { Draft, Language }
 import ./scenes { Noun }
@@ -9,11 +10,6 @@ const all_consonants: List<Text> = [
 ]
 
 const all_vowels: List<Text> = ["a", "e", "i", "o", "u"]
-
-// A search by chance gives up after this many draws. Changing it changes no puzzle that's found.
-pub const max_draws = 10_000
-
-pub data NothingFits {}
 
 // About three languages in ten have a banned word, and are drawn again whole. Avoiding such words
 // during the draw could change the hunts of the seeds that never had one.
@@ -74,8 +70,4 @@ fn draw_stem(edit rng: Rng, syllables: [Text], consonants: [Text]) -> Text {
 fn spoken_endings(marks_singular: Bool) -> List<Morpheme> {
   all_endings()
     .filter(ending => marks_singular or not (ending is :number(_, :one) | :agreement(:one)))
-}
-
-pub fn pick<T: Copy>(edit rng: Rng, choices: [T]) -> T {
-  rng.choice(choices) else panic("there's something to choose from")
 }

@@ -3,8 +3,8 @@ part proofs/lessons
 
 import random { Rng }
 import ./calendar { days_in_hunt }
+import ./draws { NothingFits, max_draws, pick }
 import ./grammar { Grammar, Morpheme, Sentence, Verb }
-import ./invention { max_draws, NothingFits, pick }
 import ./scenes { Action, Count, Event, Group, Kind, Noun }
 
 const min_tablets_a_day = 6
