@@ -4,8 +4,9 @@
 // can't be missed or done twice. This module keeps that outcome sealed until the day has changed.
 import server/store
 import ./calendar { Day, Today }
-import ./challenges { Challenge, nights_open }
+import ./challenges { Challenge }
 import ./keeper { Outcome }
+import ./window
 
 pub type RequestText = Text where 1 <= it.size <= 1_000
 
@@ -71,15 +72,7 @@ pub fn Attempts.status(self, challenge: Challenge, today: Today) -> Status {
   }
 
   if @winner(today) is not none { return :solved }
-  if challenge.day <= today <= challenge.last_day() { :open } else { :closed }
-}
-
-// What a right request earns if it's sent today: 3, 2 or 1 for each event, by the night.
-pub fn worth(challenge: Challenge, today: Today) -> Int {
-  require challenge.day <= today <= challenge.last_day()
-  claim result == challenge.answer.size * [3, 2, 1][today - challenge.day]
-
-  challenge.answer.size * (nights_open - (today - challenge.day))
+  if window.is_open(challenge.day, today) { :open } else { :closed }
 }
 
 // Leaves a request for tonight, in place of any that's waiting. Returns false unless the challenge
@@ -98,7 +91,7 @@ pub fn Attempts.send(
       and last.day == today
       and last.text == old text
       and last.outcome == old outcome
-      and last.worth == worth(challenge, today)
+      and last.worth == challenge.worth(today)
       and @sent == (old self).reports(today) + [last]
   } else {
     self == old self
@@ -108,7 +101,7 @@ pub fn Attempts.send(
 
   if @status(challenge, today) is not :open { return false }
   @sent = @reports(today)
-  @sent.push(Attempt { day: today, text, outcome, worth: worth(challenge, today) })
+  @sent.push(Attempt { day: today, text, outcome, worth: challenge.worth(today) })
   true
 }
 

@@ -1,16 +1,14 @@
 // Sets the scenes that teams have to get arranged.
 import random { Rng }
-import ./calendar { Day, days_in_hunt }
+import ./calendar { Day, Today, days_in_hunt }
 import ./grammar { Grammar, Morpheme, Sentence, scene_of }
 import ./language { Language }
 import ./lessons { draw_sentence }
 import ./scenes { Event, Scene }
+import ./window
 
 const challenges_a_day = 3
 pub const challenges_in_hunt = challenges_a_day * days_in_hunt
-
-// How many nights the keeper takes requests for a challenge, unless the hunt ends first.
-pub const nights_open = 3
 
 // `answer` is one request that would do. It's kept secret until the hunt is over.
 pub data Challenge { day: Day, answer: List<Sentence> }
@@ -21,10 +19,12 @@ pub fn Challenge.answer_in(self, language: Language) -> Text {
   @answer.map(sentence => "{language.write(sentence)}.").join(" ")
 }
 
-pub fn Challenge.last_day(self) -> Day {
-  claim result == min(@day + 2, 30)
+// What a right request earns if it's sent today.
+pub fn Challenge.worth(self, today: Today) -> Int {
+  require window.is_open(@day, today)
+  claim result == @answer.size * [3, 2, 1][today - @day]
 
-  min(@day + nights_open - 1, days_in_hunt)
+  window.worth(@answer.size, @day, today)
 }
 
 // Whether each of the sentence's stems and endings is on a tablet of one of these days.
@@ -72,7 +72,7 @@ pub fn set_challenges(
     new = known.filter(morpheme => not known_before.has(morpheme))
 
     // An answer can't be copied from a tablet, even one that's found while the challenge is open.
-    told = tablets.first_items(day + nights_open - 1).flat_map(found => found.map(it => it.event))
+    told = tablets.first_items(window.last_day(day)).flat_map(found => found.map(it => it.event))
     var taken = told + challenges.flat_map(earlier => earlier.answer.map(it => it.event))
     for slot in 0..challenges_a_day {
       var answer = List<Sentence>()

@@ -17,9 +17,10 @@ test "each day has three fresh challenges, and the first uses what's new" (
 
     for challenge in challenges[at * 3..at * 3 + 3] {
       expect 1 <= challenge.answer.size <= 3
+      readable = tablets[..window.last_day(challenge.day)]
       for sentence in challenge.answer {
         expect grammar.morphemes_in(sentence).all(morpheme => seen.has(morpheme))
-        expect tablets[..challenge.last_day()].all(day => day.all(it => it.event != sentence.event))
+        expect readable.all(day => day.all(it => it.event != sentence.event))
         expect not asked.has(sentence.event)
         asked.push(sentence.event)
       }

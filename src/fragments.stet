@@ -1,16 +1,19 @@
 // Makes the worn texts that teams have to read.
 import random { Rng }
 import ./calendar { Day, Today, days_in_hunt }
-import ./challenges { Challenge, is_taught, morphemes_on, nights_open }
+import ./challenges { Challenge, is_taught, morphemes_on }
 import ./draws { NothingFits, max_draws }
 import ./grammar { Grammar, Morpheme, Sentence, Verb, scene_of }
 import ./language { Language, shows_banned_string }
 import ./lessons { draw_sentence }
 import ./scenes { Event, Scene }
 import ./wear { is_fairly_worn, wear_down }
+import ./window
 
 const first_day = 5
+const first_day_with_two_sentences = 10
 const first_day_with_converse = 18
+const first_day_with_three_sentences = 20
 const first_day_without_spaces = 20
 
 // A sentence, and what's left of its text.
@@ -27,17 +30,11 @@ pub fn Fragment.restored_in(self, language: Language) -> Text {
 
 pub fn Fragment.scene(self) -> Scene { Scene { events: @lines.map(line => line.sentence.event) } }
 
-pub fn Fragment.last_day(self) -> Day {
-  claim result == min(@day + 2, 30)
-
-  min(@day + nights_open - 1, days_in_hunt)
-}
-
 // What a right reading earns if it's left on this night, which is one of the fragment's three.
 pub fn Fragment.worth(self, night: Today) -> Int {
   claim if @day <= night <= @day + 2 { result == @lines.size * [3, 2, 1][night - @day] }
 
-  @lines.size * (nights_open - (night - @day))
+  window.worth(@lines.size, @day, night)
 }
 
 // Whether it has its day's number of sentences, and from day 18 one with a converse verb, and
@@ -141,7 +138,7 @@ fn draw_sentences(
       and every sentence in result { has_only(grammar, sentence, known) }
   }
 
-  count = min(1 + day / 10, 3)
+  count = sentence_count(day)
   converses = Verb.all.filter(verb => verb.is_converse).map(verb => Morpheme.verb(verb))
   converse_at = rng.below(count)  // A fixed place would be a hint.
 
@@ -157,6 +154,11 @@ fn draw_sentences(
   }
 
   sentences
+}
+
+fn sentence_count(day: Day) -> Int {
+  if day >= first_day_with_three_sentences { return 3 }
+  if day >= first_day_with_two_sentences { 2 } else { 1 }
 }
 
 fn wear_into_fragment(

@@ -11,6 +11,7 @@ import ./invention { invent_language }
 import ./keeper { Inscription, Outcome }
 import ./language { Language }
 import ./lessons { plan_tablets }
+import ./window
 
 // This is saved in place of the seed, so that a release that invents or teaches differently leaves
 // running hunts as they are.
@@ -121,7 +122,7 @@ pub fn Puzzle.fragments_by_day(self, today: Today) -> Map<Int, Fragment> {
 pub fn Puzzle.restore(self, fragment: Fragment, today: Today) -> Text? {
   claim (result is not none) == (today > min(fragment.day + 2, 30))
 
-  if today > fragment.last_day() { fragment.restored_in(@language) } else { none }
+  if today > window.last_day(fragment.day) { fragment.restored_in(@language) } else { none }
 }
 
 // Returns none until the hunt is over.

@@ -5,6 +5,7 @@
 import ./calendar { Day, Today }
 import ./fragments { Fragment }
 import ./scenes { Event, Scene }
+import ./window
 
 pub type Events = List<Event> where 1 <= it.size <= 3
 
@@ -30,7 +31,7 @@ pub fn status_of(fragment: Fragment, left: Reading?, today: Today) -> Status {
     return if reading.scene().is_same_as(fragment.scene()) { :read } else { :misread }
   }
 
-  if fragment.day <= today <= fragment.last_day() { :open } else { :closed }
+  if window.is_open(fragment.day, today) { :open } else { :closed }
 }
 
 // The points that the reading has won, or none unless it has been judged right.

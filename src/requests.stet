@@ -5,13 +5,14 @@ import server/http { Request, Response, SignedIn }
 import server/saved_state { Tx }
 import server/verbs { Verbs }
 import ./access
-import ./attempts { Attempt, Attempts, RequestText, Status, worth }
+import ./attempts { Attempt, Attempts, RequestText, Status }
 import ./calendar { Today }
 import ./challenges { Challenge }
 import ./keeper { Confusion }
 import ./scenes { SceneView }
 import ./state { database, is_judged_fairly, State }
 import ./tonight
+import ./window
 
 pub fn add_routes(edit router: http.Router<Text>) {
   router.read("GET /hunts/:hunt/challenges", list)
@@ -76,10 +77,10 @@ fn view(number: Int, challenge: Challenge, sent: Attempts, today: Today) -> Chal
   ChallengeView {
     number,
     day: challenge.day,
-    last_day: challenge.last_day(),
+    last_day: window.last_day(challenge.day),
     scene: challenge.goal().view(),
     status,
-    worth_tonight: if status is :open { worth(challenge, today) } else { none },
+    worth_tonight: if status is :open { challenge.worth(today) } else { none },
     points: sent.winner(today)?.worth else 0,
     waiting: sent.waiting(today),
     reports: sent.reports(today).map(report),

@@ -12,6 +12,7 @@ import ./readings { Events, Reading, Status, status_of, win_for }
 import ./scenes { SceneView }
 import ./state { database, State }
 import ./tonight
+import ./window
 
 pub fn add_routes(edit router: http.Router<Text>) {
   router.read("GET /hunts/:hunt/fragments", list)
@@ -57,14 +58,14 @@ fn view(puzzle: Puzzle, fragment: Fragment, left: Reading?, today: Today) -> Fra
   status = status_of(fragment, left, today)
   FragmentView {
     day: fragment.day,
-    last_day: fragment.last_day(),
+    last_day: window.last_day(fragment.day),
     text: fragment.text(),
     status,
     worth_tonight: if status is :open { fragment.worth(today) } else { none },
     points: win_for(fragment, left, today) else 0,
     reading: left?.scene().view(),
     restored: puzzle.restore(fragment, today),
-    scene: if today > fragment.last_day() { fragment.scene().view() } else { none },
+    scene: if today > window.last_day(fragment.day) { fragment.scene().view() } else { none },
   }
 }
 

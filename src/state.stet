@@ -6,12 +6,13 @@ import server/private_rows { Private }
 import server/saved_state { Tx }
 import server/store
 import ./access
-import ./attempts { Attempt, Attempts, worth }
+import ./attempts { Attempt, Attempts }
 import ./calendar { Calendar, Today, days_in_hunt, phase_of }
 import ./challenges { Challenge }
 import ./names { is_legible }
 import ./puzzle { Puzzle }
 import ./readings { Reading }
+import ./window
 
 pub type Name = Text
   where 1 <= it.size <= 200 and not it.is_blank(), "must have 1 to 200 bytes, and not be blank"
@@ -311,7 +312,7 @@ pub State is saved_state.Stored {
       hunt = after.hunts.get(id) else return false
       puzzle = after.puzzles.get(id) else return false
       fragment = puzzle.fragments_by_day(night).get(day) else return false
-      night == hunt.calendar.advanced_to(tx.now).today and night <= fragment.last_day()
+      night == hunt.calendar.advanced_to(tx.now).today and night <= window.last_day(fragment.day)
     })
 
     kept_while_open = tx.keeps_rule("a reading is for tonight, and an open fragment", while_open)
@@ -363,9 +364,9 @@ pub fn is_judged_fairly(
   today: Today,
 ) -> Bool {
   attempt.day == today
-    and challenge.day <= today <= challenge.last_day()
+    and window.is_open(challenge.day, today)
     and attempt.outcome == puzzle.carry_out(attempt.text, challenge)
-    and attempt.worth == worth(challenge, today)
+    and attempt.worth == challenge.worth(today)
 }
 
 fn reports_in(row: Private<Attempts>?, today: Today) -> List<Attempt> {
