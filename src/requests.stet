@@ -236,6 +236,8 @@ pub fn save_request(
   challenge = error.found(puzzle.challenges_by_number(today).get(number))
 
   var sent = player.attempts(state, number)
+
+  // allow(slow-guard): it looks at three saved attempts at most, one for each of the nights
   if not sent.send(challenge, today, text, puzzle.carry_out(text, challenge)) {
     fail too_late(sent.status(challenge, today))
   }
