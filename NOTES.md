@@ -50,7 +50,7 @@
 - A request may use words that no tablet has shown yet.
 - A gap in a fragment stands for exactly one letter. Spaces and full stops aren't letters.
 - A gap is enough to break up a banned string across a fragment's words. So "sh?t" can show, and a restored text can have "shi t", as a tablet can.
-- Any of a fragment's sentences may be the one with the mirror verb.
+- Any of a fragment's sentences may be the one with the converse verb.
 - A reading is shown as any scene is, with a caption and each event once. Repeats count toward the three events that can be sent.
 - The host sees a fragment as a team with no reading does.
 - A search matches a fragment by its restored text once its last night has passed. Until then it goes by the worn text, even for the host or a team that has read it, and nothing matches a gap, not even "?".

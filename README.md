@@ -123,7 +123,7 @@ A proof that says "no route or job" covers the whole server. A proof of what a r
    - Proved: the keeper accepts a request just when it spells grammatical sentences whose events are the challenge's, with any white space between the words.
    - Proved: a player's request is taken just when the challenge is open and their team hasn't solved it, and its text is saved as tonight's.
    - Proved: no route or job saves a request for any night but tonight, or with any verdict but the keeper's. The nights that the first release saved aren't checked again.
-   - Only tested: the limit on sends lets a busy player through, the grammar has the word order that it names, each verb means what it does in English ("flee" mirrors "chase", and so on), and a report words the verdict rightly. The solution is only tested too: a test writes every tablet and wins every challenge from it alone.
+   - Only tested: the limit on sends lets a busy player through, the grammar has the word order that it names, each verb means what it does in English ("flee" is the converse of "chase", and so on), and a report words the verdict rightly. The solution is only tested too: a test writes every tablet and wins every challenge from it alone.
 4. **Nothing early.**
    - Proved, in src/privacy.stet: no reply or refusal about tablets, searches, challenges, requests, standings or the solution depends on a later tablet or challenge, on what the keeper will do tonight, or, until the end, on the answers or on any more of the language than the tablets, fragments and reports have shown. That holds for a team's own members, and for the host. The compiler checks that no other route calls the methods that give out a puzzle's contents or a team's requests.
    - Proved: tablets, challenges, fragments, searches, standings and the solution go just to a hunt's players and its host. No route or job lets anyone join a team in their own hunt, or after the last dawn.
@@ -159,7 +159,7 @@ A proof that says "no route or job" covers the whole server. A proof of what a r
     - Only tested: the scene that a reading has to match, and the restored text, are made of just those original sentences.
     - Only tested: a space is never lost, and the gaps vary. A test also fills every gap from the solution alone, for 50 seeds.
 12. **Fair fragments.**
-    - Proved: a new hunt has a fragment for each day from 5 to 30, with that day's number of sentences, and a mirror verb from day 18. Each of its stems and endings is on a tablet of that day or an earlier one.
+    - Proved: a new hunt has a fragment for each day from 5 to 30, with that day's number of sentences, and a converse verb from day 18. Each of its stems and endings is on a tablet of that day or an earlier one.
     - Checked as each fragment is made: its worn text shows no banned string, even across a space or a full stop. A gap is enough to break one up.
     - Only tested: the routes show its worn text from its day on, and its events come up nowhere else. They're drawn as the tablets' are, so that they make sense.
 13. **Private and final readings.**

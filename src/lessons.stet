@@ -75,7 +75,7 @@ spec fn examples_in(grammar: Grammar, tablets: [Sentence], morpheme: Morpheme) -
   tablets.count(tablet => grammar.morphemes_in(tablet).has(morpheme))
 }
 
-// The verbs and endings that each day brings. A converse comes well after the verb that it mirrors.
+// The verbs and endings that each day brings. A converse comes well after its plain verb.
 fn new_grammar(day: Int) -> List<Morpheme> {
   match day {
     1 => [

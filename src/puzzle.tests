@@ -82,7 +82,7 @@ test "a seed keeps its fragments" {
     == "bat?ikhm?pi?ubl?thukh????. bupa?ap??i?u?th?bat?ikhme??. ??a?hlupib?mi?t??epupe?u."
 }
 
-test "a seed has fragments even if each of day 18's mirror verbs makes a banned string" {
+test "a seed has fragments even if each of day 18's converse verbs makes a banned string" {
   fragments = Puzzle("hal", each(1748, 5636, 9823)).fragments
   expect fragments.size == 26
   for fragment in fragments { expect banned_in(fragment.text().replace(" ", "")) == [] }

@@ -174,7 +174,7 @@ test "requests written from the solution win every challenge, with either verb" 
 
     hunt = host_hunt(hal)
     _ = found_team(ann, hunt, "Plain")
-    _ = found_team(bob, hunt, "Mirrored")
+    _ = found_team(bob, hunt, "Converse")
     for today in tasks.chunks(3) {
       for task in today {
         ways = task.scene.events.map(event => writer.ways_to_say(event))

@@ -19,13 +19,13 @@ pub data Student is Json {
 pub fn Student.ways_to_say(self, event: Event) -> List<Text> {
   Event { agent, action, object, recipient } = event
   plain = @sentence(agent, action, object, recipient, "to")
-  mirror = mirror_of(action) else return [plain]
-  mirrored = match recipient {
-    some(group) => @sentence(group, mirror, object, agent, "from")
-    none => @sentence(object, mirror, agent, none, "from")
+  converse = converse_of(action) else return [plain]
+  turned = match recipient {
+    some(group) => @sentence(group, converse, object, agent, "from")
+    none => @sentence(object, converse, agent, none, "from")
   }
 
-  [plain, mirrored]
+  [plain, turned]
 }
 
 // Each event that some way of filling the sentence's gaps would tell, however silly.
@@ -34,7 +34,7 @@ pub fn Student.meanings_of(self, worn: Str, separator: Str) -> List<Event> {
   (subjects, objects) = (@groups_in(worn, "subject"), @groups_in(worn, "object"))
   (takers, givers) = (@groups_in(worn, "to"), @groups_in(worn, "from"))
   for action in "watch lead chase carry wash hide give sell lend show".words() {
-    verbs = [copy action, mirror_of(action) else action]
+    verbs = [copy action, converse_of(action) else action]
     if not verbs.any(verb => fits_somewhere(worn, @verbs[verb])) { continue }
     for subject in subjects {
       for object in objects {
@@ -72,7 +72,7 @@ pub fn fits(worn: Str, text: Str) -> Bool {
     and every at, byte in text.bytes { worn[at] == byte or (worn[at] == '?' and byte != ' ') }
 }
 
-fn mirror_of(action: Str) -> Text? {
+fn converse_of(action: Str) -> Text? {
   match action {
     "lead" => "follow"
     "chase" => "flee"
