@@ -145,7 +145,7 @@ test "only an earlier teammate removes a member" {
   expect not is_allowed(before, each("cy", "hal", ""), state => remove_bob(edit state))
 }
 
-test "a removal changes the code, and is recorded" {
+test "whoever goes, the code changes, and a removal is recorded" {
   var before = with_ann_on_owls()
   before.players.put(("bob", "h"), owl(2))
   expect not is_allowed(before, "ann", state => remove_bob(edit state, code: "code owls"))
@@ -212,12 +212,6 @@ test "only a team's members change its requests" {
     each("bob", "hal", ""),
     state => put_request(edit state, 1),
   )
-}
-
-test "no request is for a night whose dawn has come" {
-  before = with_ann_on_owls()
-  expect is_allowed_at(dawn_of(2) - 1ms, before, "ann", state => put_request(edit state, 1))
-  expect not is_allowed_at(dawn_of(2), before, "ann", state => put_request(edit state, 1))
 }
 
 test "a past night never changes" {
@@ -297,6 +291,16 @@ test "a reading is for tonight, and an open fragment" {
   expect is_allowed(before, "ann", state => put_reading(edit state, fragment, night))
     == (night == 8 and 6 <= fragment <= 8)
   expect not is_allowed_at(dawn_of(9), before, "ann", state => put_reading(edit state, fragment, 8))
+}
+
+test "a request or a reading waits until today is saved" {
+  before = with_ann_on_owls()
+  expect is_allowed_at(dawn_of(2) - 1ms, before, "ann", state => put_request(edit state, 1))
+  expect not is_allowed_at(dawn_of(2), before, "ann", state => put_request(edit state, 1))
+
+  fifth = with_ann_on_day(5)
+  expect is_allowed_at(dawn_of(6) - 1ms, fifth, "ann", state => put_reading(edit state, 5, 5))
+  expect not is_allowed_at(dawn_of(6), fifth, "ann", state => put_reading(edit state, 5, 6))
 }
 
 test "the change that turns the day leaves no request or reading" {
