@@ -10,7 +10,7 @@ import ./challenges { challenges_in_hunt }
 import ./fragments { Fragment }
 import ./puzzle { Puzzle }
 import ./readings { Reading, win_for }
-import ./state { Place, State, Team }
+import ./state { open_as_owner, Place, State, Team }
 
 // A member, as part of their team in one hunt.
 pub check Player { hunt: Text, reader: Reader }
@@ -365,8 +365,7 @@ pub spec fn keeps_wins(before: State, after: State) -> Bool {
 
 spec fn judged_in(row: Private<Reading>?, today: Today) -> Private<Reading>? {
   stored = try row
-  reading = try stored.read(private_rows.read_as(stored.owner))
-  if reading.day < today { stored } else { none }
+  if open_as_owner(stored).day < today { stored } else { none }
 }
 
 // `State.rules` proves `keeps_wins` of every change.
@@ -396,9 +395,7 @@ pub spec fn wins_of(state: State, hunt: Str, team: Str, today: Today) -> [Int?] 
 }
 
 pub spec fn win_in(row: Private<Attempts>?, today: Today) -> Int? {
-  stored = try row
-  sent = try stored.read(private_rows.read_as(stored.owner))
-  sent.winner(today)?.worth
+  open_as_owner(try row).winner(today)?.worth
 }
 
 fn Player.wins(self, state: State, today: Today) -> List<Int?> {

@@ -186,9 +186,7 @@ pub fn is_judged_fairly(
 }
 
 fn reports_in(row: Private<Attempts>?, today: Today) -> List<Attempt> {
-  stored = row else return []
-  sent = stored.read(private_rows.read_as(stored.owner)) else panic("its owner can read a row")
-  sent.reports(today)
+  open_as_owner(row else return []).reports(today)
 }
 
 fn keep_reading_rules(before: State, after: State, edit tx: Tx) {
@@ -201,14 +199,14 @@ fn keep_reading_rules(before: State, after: State, edit tx: Tx) {
 
   before_dawn = after.readings.all_changes(before.readings, ((id, _, _), old_row, _) => {
     hunt = after.hunts.get(id) else return false
-    night_of(old_row else return true) >= hunt.calendar.advanced_to(tx.now).today
+    open_as_owner(old_row else return true).day >= hunt.calendar.advanced_to(tx.now).today
   })
 
   kept_before_dawn = tx.keeps_rule("a reading is final once its dawn has come", before_dawn)
   proved require kept_before_dawn
 
   while_open = after.readings.all_changes(before.readings, ((id, _, day), _, new_row) => {
-    night = night_of(new_row else return true)
+    night = open_as_owner(new_row else return true).day
     hunt = after.hunts.get(id) else return false
     puzzle = after.puzzles.get(id) else return false
     fragment = puzzle.fragments_by_day(night).get(day) else return false
@@ -219,7 +217,7 @@ fn keep_reading_rules(before: State, after: State, edit tx: Tx) {
   proved require kept_while_open
 }
 
-fn night_of(stored: Private<Reading>) -> Today {
-  reading = stored.read(private_rows.read_as(stored.owner)) else panic("its owner can read a row")
-  reading.day
+// Opens any team's row, for a rule or a claim. A claim in main.stet keeps routes from calling it.
+pub fn open_as_owner<T>(stored: Private<T>) -> read T {
+  stored.read(private_rows.read_as(stored.owner)) else panic("its owner can read a row")
 }
