@@ -1,16 +1,13 @@
 // Who may do what. Handlers reach a team's secrets only through these functions.
 import error
-import json { Json }
 import server/http { SignedIn }
 import server/private_rows { Private, Reader }
 import server/saved_state { Tx }
 import ./attempts { Attempts }
-import ./calendar { Day, Today, days_in_hunt }
-import ./challenges { challenges_in_hunt }
-import ./fragments { Fragment }
+import ./calendar { Today }
 import ./puzzle { Puzzle }
-import ./readings { Reading, win_for }
-import ./state { open_as_owner, Place, State, Team }
+import ./readings { Reading }
+import ./state { Place, State }
 
 // A member, as part of their team in one hunt.
 pub check Player { hunt: Text, reader: Reader }
@@ -30,6 +27,12 @@ pub fn player_in(state: State, tx: Tx, hunt: Str) -> Player {
   }
 
   Player { hunt, reader: private_rows.read_as(place_of(state, tx.user_id, hunt).team) }
+}
+
+// Acts for any team, with no test of the caller. A claim in main.stet keeps this for adding up
+// points.
+pub fn any_player(hunt: Str, team: Str) -> Player {
+  Player { hunt, reader: private_rows.read_as(team) }
 }
 
 fn place_of(state: State, member: Str, hunt: Str) -> Place {
@@ -121,7 +124,7 @@ pub spec fn own_reading(state: State, member: Str, hunt: Str, fragment: Int) -> 
   team_reading(state, hunt, place.team, fragment)
 }
 
-spec fn team_reading(state: State, hunt: Str, team: Str, fragment: Int) -> Reading? {
+pub spec fn team_reading(state: State, hunt: Str, team: Str, fragment: Int) -> Reading? {
   stored = try state.readings.row((hunt, team, fragment))
   stored.read(private_rows.read_as(team))
 }
@@ -228,216 +231,6 @@ pub fn today_for(state: State, caller: SignedIn<Text>, hunt: Str) -> Today {
 
   check_takes_part(state, caller, hunt)
   state.today_in(hunt)
-}
-
-pub data Score { team: Text, points: Int = 0, solved: Int = 0, read: Int = 0 }
-
-pub data Totals is Json { points: Int, solved: Int, read: Int }
-
-// Some teams' totals, by their ids.
-pub type Tally = Map<Text, Totals>
-
-// Whether each team in the tally has the totals that it had this morning.
-pub spec fn is_true_tally(tally: Tally, state: State, hunt: Str) -> Bool {
-  every team: Text {
-    if tally.get(team) is some(totals) {
-      totals.are_those_of(state, hunt, team, state.day_of(hunt))
-    }
-  }
-}
-
-// This reads every request and reading in the hunt, which can take a second.
-pub fn tally_for(state: State, caller: SignedIn<Text>, hunt: Str) -> Tally {
-  claim if fails error.Error(refusal) { identical(refusal, outsider_refusal(state, hunt)) }
-  claim succeeds == takes_part(state, caller.id, hunt)
-  claim if succeeds { is_true_tally(result, state, hunt) }
-  claim if succeeds {
-    every id: Text {
-      result.has(id) == any (key, _) in teams_in(state, hunt) { key.1 == id }
-    }
-  }
-
-  (puzzle, today) = (puzzle_for(state, caller, hunt), state.today_in(hunt))
-  found = puzzle.fragments_by_day(today)
-  var tally = Map<Text, Totals>()
-  teams = teams_in(state, hunt)
-  for at, (key, _) in teams {
-    invariant every id: Text {
-      tally.has(id) == any i in 0..at { teams[i].0.1 == id }
-    }
-
-    tally[key.1] = totals_of(state, hunt, key.1, found, today)
-  }
-
-  tally
-}
-
-// Lists every team, and works out the totals of any that the tally lacks.
-pub fn scores_for(state: State, caller: SignedIn<Text>, hunt: Str, tally: Tally) -> List<Score> {
-  claim if fails error.Error(refusal) { identical(refusal, outsider_refusal(state, hunt)) }
-  claim succeeds == takes_part(state, caller.id, hunt)
-  claim if succeeds and is_true_tally(tally, state, hunt) {
-    are_totals(result, state, hunt, state.day_of(hunt))
-  }
-
-  (puzzle, today) = (puzzle_for(state, caller, hunt), state.today_in(hunt))
-  found = puzzle.fragments_by_day(today)
-  teams = teams_in(state, hunt)
-  var scores = List<Score>()
-  for at, (key, team) in teams {
-    invariant scores.size == at
-    invariant if is_true_tally(tally, state, hunt) {
-      every i in 0..at {
-        scores[i].is_that_of(state, hunt, teams[i].0.1, teams[i].1, today)
-      }
-    }
-
-    totals = tally.get(key.1) else totals_of(state, hunt, key.1, found, today)
-    scores.push(Score {
-      team: team.name,
-      points: totals.points,
-      solved: totals.solved,
-      read: totals.read,
-    })
-  }
-
-  scores
-}
-
-// This opens any team's attempts and readings, and lets out only its totals as of this morning.
-fn totals_of(
-  state: State,
-  hunt: Str,
-  team: Str,
-  found: Map<Int, Fragment>,
-  today: Today,
-) -> Totals {
-  proved require today == state.day_of(hunt)
-  proved require every day: Int { found.get(day) == fragment_in(state, hunt, day) }
-  claim result.are_those_of(state, hunt, team, today)
-
-  player = Player { hunt, reader: private_rows.read_as(team) }
-  (wins, fragment_wins) = (player.wins(state, today), player.fragment_wins(state, found, today))
-  Totals {
-    points: wins.sum(won => won else 0) + fragment_wins.sum(won => won else 0),
-    solved: wins.count(won => won is not none),
-    read: fragment_wins.count(won => won is not none),
-  }
-}
-
-// Whether there's a score for each team in order, which adds up its wins as of this morning.
-pub spec fn are_totals(scores: [Score], state: State, hunt: Str, today: Today) -> Bool {
-  teams = teams_in(state, hunt)
-  scores.size == teams.size
-    and every at, (key, team) in teams { scores[at].is_that_of(state, hunt, key.1, team, today) }
-}
-
-spec fn Score.is_that_of(self, state: State, hunt: Str, id: Str, team: Team, today: Today) -> Bool {
-  totals = Totals { points: @points, solved: @solved, read: @read }
-  @team == team.name and totals.are_those_of(state, hunt, id, today)
-}
-
-spec fn Totals.are_those_of(self, state: State, hunt: Str, team: Str, today: Today) -> Bool {
-  (wins, fragment_wins) = (wins_of(state, hunt, team, today), fragment_wins_of(state, hunt, team))
-  @points == wins.sum(won => won else 0) + fragment_wins.sum(won => won else 0)
-    and @solved == wins.count(won => won is not none)
-    and @read == fragment_wins.count(won => won is not none)
-}
-
-// Whether all that has been judged is the same, in each hunt whose day hasn't turned.
-pub spec fn keeps_wins(before: State, after: State) -> Bool {
-  every hunt: Text {
-    if before.hunts.row(hunt)?.calendar.today is some(today)
-        and after.hunts.row(hunt)?.calendar.today == today {
-      identical(before.puzzles.row(hunt), after.puzzles.row(hunt)) and every team: Text {
-        every number: Int {
-          key = (hunt, team, number)
-          win_in(before.attempts.row(key), today) == win_in(after.attempts.row(key), today)
-            and identical(
-              judged_in(before.readings.row(key), today),
-              judged_in(after.readings.row(key), today),
-            )
-        }
-      }
-    }
-  }
-}
-
-spec fn judged_in(row: Private<Reading>?, today: Today) -> Private<Reading>? {
-  stored = try row
-  if open_as_owner(stored).day < today { stored } else { none }
-}
-
-// `State.rules` proves `keeps_wins` of every change.
-pub proof fn a_tally_is_true_all_day(tally: Tally, before: State, after: State, hunt: Str) {
-  require keeps_wins(before, after)
-  require before.hunts.row(hunt) is not none, after.day_of(hunt) == before.day_of(hunt)
-  claim is_true_tally(tally, after, hunt) == is_true_tally(tally, before, hunt)
-
-  spec today = before.day_of(hunt)
-  prove every team: Text {
-    wins_of(before, hunt, team, today) == wins_of(after, hunt, team, today)
-  }
-
-  prove every team: Text {
-    fragment_wins_of(before, hunt, team) == fragment_wins_of(after, hunt, team)
-  }
-}
-
-fn teams_in(state: State, hunt: Str) -> List<((Text, Text), Team)> {
-  state.teams.all().under(hunt).to_list()
-}
-
-// The points that a team has won for each challenge in order, or none for one that isn't solved.
-pub spec fn wins_of(state: State, hunt: Str, team: Str, today: Today) -> [Int?] {
-  range_list(0, challenges_in_hunt)
-    .map(at => win_in(state.attempts.row((hunt, team, at + 1)), today))
-}
-
-pub spec fn win_in(row: Private<Attempts>?, today: Today) -> Int? {
-  open_as_owner(try row).winner(today)?.worth
-}
-
-fn Player.wins(self, state: State, today: Today) -> List<Int?> {
-  claim result == wins_of(state, @hunt, @reader.owner, today)
-
-  var wins = List<Int?>.filled(challenges_in_hunt, none)
-  for row in state.attempts.all().under(@team_key()) {
-    invariant wins.size == challenges_in_hunt
-    invariant every at in 0..challenges_in_hunt {
-      key = (@hunt, @reader.owner, at + 1)
-      wins[at]
-        == if _rest.rows_left().has(key) { none } else { win_in(state.attempts.row(key), today) }
-    }
-
-    wins[row.key().2 - 1] = row.read(stored => @open(stored).winner(today)?.worth)
-  }
-
-  wins
-}
-
-// The points that a team has won for each day's fragment, or none where it hasn't read one.
-pub spec fn fragment_wins_of(state: State, hunt: Str, team: Str) -> [Int?] {
-  range_list(0, days_in_hunt).map(at => fragment_win(state, hunt, team, at + 1))
-}
-
-spec fn fragment_win(state: State, hunt: Str, team: Str, day: Int) -> Int? {
-  fragment = try fragment_in(state, hunt, day)
-  win_for(fragment, team_reading(state, hunt, team, day), state.day_of(hunt))
-}
-
-// The hunt's fragment of that day, if it has been found.
-pub spec fn fragment_in(state: State, hunt: Str, day: Int) -> Fragment? {
-  puzzle = try state.puzzles.row(hunt)
-  puzzle.fragments_by_day(state.day_of(hunt)).get(day)
-}
-
-fn Player.fragment_wins(self, state: State, found: Map<Int, Fragment>, today: Today) -> List<Int?> {
-  proved require today == state.day_of(@hunt)
-  proved require every day: Int { found.get(day) == fragment_in(state, @hunt, day) }
-  claim result == fragment_wins_of(state, @hunt, @reader.owner)
-
-  List.filled_by(days_in_hunt, at => win_for(try found.get(at + 1), @reading(state, at + 1), today))
 }
 
 pub spec fn takes_part(state: State, member: Str, hunt: Str) -> Bool {

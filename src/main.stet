@@ -19,9 +19,10 @@ import ./privacy
 import ./puzzle { Puzzle }
 import ./requests
 import ./restoration
-import ./results
 import ./search
 import ./sends
+import ./solution
+import ./standings
 import ./state { database }
 import ./tablets
 import ./teams
@@ -31,21 +32,21 @@ import ./teams
 claim never uses private_rows.read_as except [
   access.player_for,
   access.player_in,
-  access.totals_of,
+  standings.totals_of,
   state.State.rules,
 ]
 
 // Only the functions that privacy.stet covers, and the store's rules, look into a puzzle or a
 // team's requests or readings. Give a function a proof there before you list it here.
 claim never uses Puzzle.inscriptions except [tablets.all_days, tablets.one_day]
-claim never uses Puzzle.revealed_language except [results.solution_of]
+claim never uses Puzzle.revealed_language except [solution.solution_of]
 claim never uses Puzzle.carry_out except [requests.save_request, state.State.rules]
 
 claim never uses Puzzle.challenges_by_number except [
   requests.all_challenges,
   requests.one_challenge,
   requests.save_request,
-  results.solution_of,
+  solution.solution_of,
   state.State.rules,
 ]
 
@@ -66,8 +67,8 @@ claim never uses Attempts.winner except [
   requests.all_challenges,
   requests.one_challenge,
   requests.save_request,
-  results.standings_of,
-  access.tally_for,
+  standings.standings_of,
+  standings.tally_for,
 ]
 
 claim never uses Puzzle.restore except [
@@ -80,8 +81,8 @@ claim never uses Puzzle.fragments_by_day except [
   restoration.all_fragments,
   restoration.one_fragment,
   restoration.save_reading,
-  results.standings_of,
-  access.tally_for,
+  standings.standings_of,
+  standings.tally_for,
   state.State.rules,
 ]
 
@@ -89,8 +90,8 @@ claim never uses access.Player.reading except [
   restoration.all_fragments,
   restoration.one_fragment,
   restoration.save_reading,
-  results.standings_of,
-  access.tally_for,
+  standings.standings_of,
+  standings.tally_for,
 ]
 
 fn add_routes(edit router: http.Router<Text>) {
@@ -101,7 +102,8 @@ fn add_routes(edit router: http.Router<Text>) {
   requests.add_routes(edit router)
   restoration.add_routes(edit router)
   search.add_routes(edit router)
-  results.add_routes(edit router)
+  standings.add_routes(edit router)
+  solution.add_routes(edit router)
   router.health("/healthz", () => true)
 }
 

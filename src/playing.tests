@@ -4,8 +4,8 @@ import json
 import server/scenarios { Reply, TestClient, anonymous, as_user, day, move_clock, wait }
 import ./main
 import ./puzzle { Puzzle }
-import ./results { Standings }
 import ./scenes { Event, Group }
+import ./standings { Standings }
 
 pub fn with_server(scenario: fn()) { scenarios.run(main.main, scenario) }
 

@@ -14,8 +14,9 @@ import ./puzzle { Puzzle }
 import ./readings { Events, Reading }
 import ./requests
 import ./restoration { FragmentList, FragmentView }
-import ./results
 import ./search
+import ./solution
+import ./standings
 import ./state { State }
 import ./tablets
 
@@ -90,9 +91,9 @@ spec fn is_judged_alike(left: Reading?, a: Fragment?, b: Fragment?, today: Today
 // Other teams' requests and readings may differ in any other way.
 spec fn have_the_same_totals(a: State, b: State, hunt: Str, today: Today) -> Bool {
   every team: Text {
-    (first, second) = (access.wins_of(a, hunt, team, today), access.wins_of(b, hunt, team, today))
-    first_read = access.fragment_wins_of(a, hunt, team)
-    second_read = access.fragment_wins_of(b, hunt, team)
+    (first, second) = (standings.wins_of(a, hunt, team, today), standings.wins_of(b, hunt, team, today))
+    first_read = standings.fragment_wins_of(a, hunt, team)
+    second_read = standings.fragment_wins_of(b, hunt, team)
     points_in(first) + points_in(first_read) == points_in(second) + points_in(second_read)
       and first.count(won => won is not none) == second.count(won => won is not none)
       and first_read.count(won => won is not none) == second_read.count(won => won is not none)
@@ -209,8 +210,8 @@ pub fn tally_keeps_secrets(a: State, b: State, caller: SignedIn<Text>, hunt: Str
   proved require look_alike(a, b, caller.id, hunt)
   claim result
 
-  first = response(() => access.tally_for(a, caller, hunt))
-  second = response(() => access.tally_for(b, caller, hunt))
+  first = response(() => standings.tally_for(a, caller, hunt))
+  second = response(() => standings.tally_for(b, caller, hunt))
   if first is :replied(x) and second is :replied(y) { return proof_only(x == y) }
   proof_only(identical(first, second))
 }
@@ -220,19 +221,19 @@ pub fn standings_keep_secrets(
   b: State,
   caller: SignedIn<Text>,
   hunt: Str,
-  tally_a: access.Tally,
-  tally_b: access.Tally,
+  tally_a: standings.Tally,
+  tally_b: standings.Tally,
 ) -> ProofOnly<Bool> fails nothing {
   proved require look_alike(a, b, caller.id, hunt)
-  proved require access.is_true_tally(tally_a, a, hunt) and access.is_true_tally(tally_b, b, hunt)
+  proved require standings.is_true_tally(tally_a, a, hunt) and standings.is_true_tally(tally_b, b, hunt)
   claim result
 
-  first = response(() => results.standings_of(a, caller, hunt, tally_a))
-  second = response(() => results.standings_of(b, caller, hunt, tally_b))
+  first = response(() => standings.standings_of(a, caller, hunt, tally_a))
+  second = response(() => standings.standings_of(b, caller, hunt, tally_b))
   spec today = a.day_of(hunt)
-  prove every x: List<access.Score> {
-    every y: List<access.Score> {
-      if access.are_totals(x, a, hunt, today) and access.are_totals(y, b, hunt, today) { x == y }
+  prove every x: List<standings.Score> {
+    every y: List<standings.Score> {
+      if standings.are_totals(x, a, hunt, today) and standings.are_totals(y, b, hunt, today) { x == y }
     }
   } by {
     scores_agree(x, y, a, b, hunt, today)
@@ -250,8 +251,8 @@ pub fn solution_keeps_secrets(
   proved require look_alike(a, b, caller.id, hunt)
   claim result
 
-  first = response(() => results.solution_of(a, caller, hunt))
-  second = response(() => results.solution_of(b, caller, hunt))
+  first = response(() => solution.solution_of(a, caller, hunt))
+  second = response(() => solution.solution_of(b, caller, hunt))
   prove (first is :replied(_)) == (second is :replied(_))  // The hunt is over in both or neither.
   proof_only(identical(first, second))
 }
@@ -339,8 +340,8 @@ pub fn one_fragment_keeps_secrets(
       and second is :replied(y)
       and a.puzzles.row(hunt) is some(p)
       and b.puzzles.row(hunt) is some(q)
-      and access.fragment_in(a, hunt, day) is some(f)
-      and access.fragment_in(b, hunt, day) is some(g) {
+      and restoration.fragment_in(a, hunt, day) is some(f)
+      and restoration.fragment_in(b, hunt, day) is some(g) {
     spec left = access.visible_reading(a, caller.id, hunt, day)
     fragment_views_agree(x, y, p, q, f, g, left, a.day_of(hunt))
   }

@@ -126,7 +126,7 @@ pub fn one_fragment(state: State, caller: SignedIn<Text>, hunt: Str, day: Int) -
     )
   }
 
-  claim if takes_part and access.fragment_in(state, hunt, day) is some(fragment) {
+  claim if takes_part and fragment_in(state, hunt, day) is some(fragment) {
     left = access.visible_reading(state, caller.id, hunt, day)
     succeeds
       and state.puzzles.row(hunt) is some(puzzle)
@@ -138,6 +138,12 @@ pub fn one_fragment(state: State, caller: SignedIn<Text>, hunt: Str, day: Int) -
   (puzzle, today) = (access.puzzle_for(state, caller, hunt), state.today_in(hunt))
   fragment = error.found(puzzle.fragments_by_day(today).get(day))
   view(puzzle, fragment, access.reading_for(state, caller, hunt, day), today)
+}
+
+// The hunt's fragment of that day, if it has been found.
+pub spec fn fragment_in(state: State, hunt: Str, day: Int) -> Fragment? {
+  puzzle = try state.puzzles.row(hunt)
+  puzzle.fragments_by_day(state.day_of(hunt)).get(day)
 }
 
 data NewReading is Json { events: Events }
@@ -191,7 +197,7 @@ pub fn save_reading(
     left?.events == events
       and (left is none or left?.day == today)
       and state.puzzles.row(hunt) is some(puzzle)
-      and access.fragment_in(state, hunt, day) is some(fragment)
+      and fragment_in(state, hunt, day) is some(fragment)
       and result.shows(puzzle, fragment, left, today)
   }
 
@@ -223,7 +229,7 @@ spec fn why_not_saved(state: State, member: Str, hunt: Str, day: Int) -> error.E
     return access.outsider_refusal(state, hunt)
   }
 
-  fragment = access.fragment_in(state, hunt, day) else return error.not_found()
+  fragment = fragment_in(state, hunt, day) else return error.not_found()
   status = status_of(fragment, access.own_reading(state, member, hunt, day), state.day_of(hunt))
   if status is :open { none } else { too_late(status) }
 }

@@ -7,13 +7,13 @@ import sha256
 import server/private_rows { Private }
 import server/saved_state { Tx }
 import server/store
-import ./access
 import ./attempts { Attempt, Attempts }
 import ./calendar { Calendar, Today, days_in_hunt, phase_of }
 import ./challenges { Challenge }
 import ./names { is_legible }
 import ./puzzle { Puzzle }
 import ./readings { Reading }
+import ./standings
 import ./window
 
 pub type Name = Text
@@ -170,7 +170,7 @@ pub State is saved_state.Stored {
 
     // The standings keep a hunt's tally for the whole day. This is proved, and never runs.
     if not tx.skips_proof {
-      proved require access.keeps_wins(before, after)
+      proved require standings.keeps_wins(before, after)
     }
   }
 }

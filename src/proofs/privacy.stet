@@ -54,14 +54,14 @@ proof fn views_agree(
 }
 
 proof fn scores_agree(
-  x: [access.Score],
-  y: [access.Score],
+  x: [standings.Score],
+  y: [standings.Score],
   a: State,
   b: State,
   hunt: Str,
   today: Today,
 ) {
-  require access.are_totals(x, a, hunt, today), access.are_totals(y, b, hunt, today)
+  require standings.are_totals(x, a, hunt, today), standings.are_totals(y, b, hunt, today)
   require identical(a.teams, b.teams), have_the_same_totals(a, b, hunt, today)
   claim x == y
 }

@@ -1,7 +1,6 @@
-// The routes for a hunt's standings, and for its solution once it's over.
+// The route for a hunt's solution, which comes out once it's over.
 import error
 import json { Json }
-import server/cached
 import server/http { Request, SignedIn }
 import server/verbs { Verbs }
 import ./access
@@ -12,66 +11,7 @@ import ./scenes { Noun }
 import ./state { database, State }
 
 pub fn add_routes(edit router: http.Router<Text>) {
-  router.read("GET /hunts/:hunt/standings", show_standings)
   router.read("GET /hunts/:hunt/solution", show_solution)
-}
-
-pub data Standing { rank: Int, team: Text, points: Int, solved: Int, read: Int }
-pub data Standings is Json { standings: List<Standing> }
-
-fn show_standings(caller: SignedIn<Text>, request: Request, hunt: Str) -> Standings {
-  // These reads all have to be of the same day.
-  state = database.state()
-  today = database.read(request, _ => access.today_for(state, caller, hunt))
-
-  // A tally is true all day, and the same for everyone, so those who ask at once share one.
-  tally = cached.any_answer("tallies", 24h, (copy hunt, today), () => {
-    database.read(request, _ => access.tally_for(state, caller, hunt))
-  })
-
-  database.read(request, _ => standings_of(state, caller, hunt, tally))
-}
-
-pub fn standings_of(
-  state: State,
-  caller: SignedIn<Text>,
-  hunt: Str,
-  tally: access.Tally,
-) -> Standings {
-  claim succeeds == access.takes_part(state, caller.id, hunt)
-  claim if fails error.Error(refusal) { identical(refusal, access.outsider_refusal(state, hunt)) }
-  claim if succeeds and access.is_true_tally(tally, state, hunt) {
-    any scores: List<access.Score> {
-      access.are_totals(scores, state, hunt, state.day_of(hunt))
-        and result.standings == rank(scores)
-    }
-  }
-
-  Standings { standings: rank(access.scores_for(state, caller, hunt, tally)) }
-}
-
-// Teams with equal points share a rank.
-fn rank(scores: [access.Score]) -> List<Standing> {
-  claim is_permutation(result.map(standing => standing.score()), scores)
-  claim every standing in result {
-    standing.rank == 1 + scores.count(other => other.points > standing.points)
-  }
-
-  claim every at in 1..result.size { result[at - 1].rank <= result[at].rank }
-
-  standings = scores.map(score => Standing {
-    rank: 1 + scores.count(other => other.points > score.points),
-    team: score.team,
-    points: score.points,
-    solved: score.solved,
-    read: score.read,
-  })
-
-  standings.sorted_by(standing => (standing.rank, standing.team[..]))
-}
-
-spec fn Standing.score(self) -> access.Score {
-  access.Score { team: @team, points: @points, solved: @solved, read: @read }
 }
 
 pub data Answer { number: Int, text: Text }
