@@ -5,7 +5,7 @@ import server/scenarios { Reply, TestClient, anonymous, as_user, day, move_clock
 import ./main
 import ./puzzle { Puzzle }
 import ./scenes { Event, Group }
-import ./standings { Standings }
+import ./standings { Standings, Totals }
 
 pub fn with_server(scenario: fn()) { scenarios.run(main.main, scenario) }
 
@@ -142,7 +142,10 @@ pub fn standings_for(client: TestClient, hunt: Str) -> List<Text> {
 // A line for each team in a reply from the standings, in order.
 pub fn standings_in(reply: Reply) -> List<Text> {
   shown = json.decode<Standings>(reply.body).standings
-  shown.map(it => "{it.team}: {it.points} points, {it.read} read, {it.solved} solved")
+  shown.map(standing => {
+    Totals { points, solved, read } = standing.totals.value
+    "{standing.team}: {points} points, {read} read, {solved} solved"
+  })
 }
 
 pub fn fill_disk(player: TestClient, hunt: Str) {

@@ -107,6 +107,6 @@ test "requests written from the solution win every challenge, with either verb" 
     }
 
     standings = json.decode<Standings>(hal.get("{hunt}/standings").body).standings
-    expect standings.map(standing => standing.solved) == [90, 90]
+    expect standings.map(standing => standing.totals.value.solved) == [90, 90]
   })
 }

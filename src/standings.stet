@@ -1,5 +1,6 @@
 // The route for the standings. Each team's wins are added up once a day, and then ranked.
 import error
+import format { Flat }
 import json { Json }
 import server/cached
 import server/http { Request, SignedIn }
@@ -18,12 +19,13 @@ pub fn add_routes(edit router: http.Router<Text>) {
   router.read("GET /hunts/:hunt/standings", show_standings)
 }
 
-pub data Standing { rank: Int, team: Text, points: Int, solved: Int, read: Int }
-pub data Standings is Json { standings: List<Standing> }
-
-pub data Score { team: Text, points: Int = 0, solved: Int = 0, read: Int = 0 }
-
+// A team's points, the challenges that it has solved, and the fragments that it has read.
 pub data Totals is Json { points: Int, solved: Int, read: Int }
+
+// `team` is its name. A `Standing` is a score that has been ranked, as players get it.
+pub data Score { team: Text, totals: Totals }
+pub data Standing { rank: Int, team: Text, totals: Flat<Totals> }
+pub data Standings is Json { standings: List<Standing> }
 
 // Some teams' totals, by their ids.
 pub type Tally = Map<Text, Totals>
@@ -57,25 +59,21 @@ pub fn standings_of(state: State, caller: SignedIn<Text>, hunt: Str, tally: Tall
 fn rank(scores: [Score]) -> List<Standing> {
   claim is_permutation(result.map(standing => standing.score()), scores)
   claim every standing in result {
-    standing.rank == 1 + scores.count(other => other.points > standing.points)
+    standing.rank == 1 + scores.count(other => other.totals.points > standing.totals.value.points)
   }
 
   claim every at in 1..result.size { result[at - 1].rank <= result[at].rank }
 
   standings = scores.map(score => Standing {
-    rank: 1 + scores.count(other => other.points > score.points),
+    rank: 1 + scores.count(other => other.totals.points > score.totals.points),
     team: score.team,
-    points: score.points,
-    solved: score.solved,
-    read: score.read,
+    totals: Flat(score.totals),
   })
 
   standings.sorted_by(standing => (standing.rank, standing.team[..]))
 }
 
-spec fn Standing.score(self) -> Score {
-  Score { team: @team, points: @points, solved: @solved, read: @read }
-}
+spec fn Standing.score(self) -> Score { Score { team: @team, totals: @totals.value } }
 
 // Lists every team, and works out the totals of any that the tally lacks.
 fn scores_for(state: State, caller: SignedIn<Text>, hunt: Str, tally: Tally) -> List<Score> {
@@ -98,12 +96,7 @@ fn scores_for(state: State, caller: SignedIn<Text>, hunt: Str, tally: Tally) -> 
     }
 
     totals = tally.get(key.1) else totals_of(state, hunt, key.1, found, today)
-    scores.push(Score {
-      team: team.name,
-      points: totals.points,
-      solved: totals.solved,
-      read: totals.read,
-    })
+    scores.push(Score { team: team.name, totals })
   }
 
   scores
@@ -197,8 +190,7 @@ fn fragment_wins(
   )
 }
 
-// The rest says what the totals should be, for the claims. It adds them up apart from the code
-// above.
+// The rest is for the claims. It says what the totals should be, apart from the code above.
 
 // Whether each team in the tally has the totals that it had this morning.
 pub spec fn is_true_tally(tally: Tally, state: State, hunt: Str) -> Bool {
@@ -217,8 +209,7 @@ pub spec fn are_totals(scores: [Score], state: State, hunt: Str, today: Today) -
 }
 
 spec fn Score.is_that_of(self, state: State, hunt: Str, id: Str, team: Team, today: Today) -> Bool {
-  totals = Totals { points: @points, solved: @solved, read: @read }
-  @team == team.name and totals.are_those_of(state, hunt, id, today)
+  @team == team.name and @totals.are_those_of(state, hunt, id, today)
 }
 
 spec fn Totals.are_those_of(self, state: State, hunt: Str, team: Str, today: Today) -> Bool {

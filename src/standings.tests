@@ -8,8 +8,7 @@ import ./playing {
 test "teams with equal points share a rank" {
   scores = [("d", 0), ("c", 5), ("a", 3), ("b", 5)].map(((team, points)) => Score {
     team,
-    points,
-    solved: 1,
+    totals: Totals { points, solved: 1, read: 0 },
   })
 
   expect rank(scores).map(it => "{it.rank}{it.team}") == ["1b", "1c", "3a", "4d"]
