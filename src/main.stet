@@ -1,5 +1,5 @@
 // Tablets from Nowhere: a server for decipherment hunts. NOTES.md has the rules that must always
-// hold, and README.md says what checks each of them.
+// hold, and README.md says what is proved of them and what is only tested.
 
 import cores
 import settings

@@ -91,7 +91,8 @@ spec fn is_judged_alike(left: Reading?, a: Fragment?, b: Fragment?, today: Today
 // Other teams' requests and readings may differ in any other way.
 spec fn have_the_same_totals(a: State, b: State, hunt: Str, today: Today) -> Bool {
   every team: Text {
-    (first, second) = (standings.wins_of(a, hunt, team, today), standings.wins_of(b, hunt, team, today))
+    (first, second) =
+      (standings.wins_of(a, hunt, team, today), standings.wins_of(b, hunt, team, today))
     first_read = standings.fragment_wins_of(a, hunt, team)
     second_read = standings.fragment_wins_of(b, hunt, team)
     points_in(first) + points_in(first_read) == points_in(second) + points_in(second_read)
@@ -225,7 +226,8 @@ pub fn standings_keep_secrets(
   tally_b: standings.Tally,
 ) -> ProofOnly<Bool> fails nothing {
   proved require look_alike(a, b, caller.id, hunt)
-  proved require standings.is_true_tally(tally_a, a, hunt) and standings.is_true_tally(tally_b, b, hunt)
+  proved require standings.is_true_tally(tally_a, a, hunt)
+    and standings.is_true_tally(tally_b, b, hunt)
   claim result
 
   first = response(() => standings.standings_of(a, caller, hunt, tally_a))
@@ -233,7 +235,9 @@ pub fn standings_keep_secrets(
   spec today = a.day_of(hunt)
   prove every x: List<standings.Score> {
     every y: List<standings.Score> {
-      if standings.are_totals(x, a, hunt, today) and standings.are_totals(y, b, hunt, today) { x == y }
+      if standings.are_totals(x, a, hunt, today) and standings.are_totals(y, b, hunt, today) {
+        x == y
+      }
     }
   } by {
     scores_agree(x, y, a, b, hunt, today)
